@@ -1,0 +1,104 @@
+// The rolling checksum, and the search for the places where it shows the chosen pattern.
+import hint
+
+// The checksum after a byte depends only on the `window` bytes that end there. That's what lets a
+// thread, or a vector lane, start in the middle of a file and agree with a single pass.
+pub const window = 32
+
+// This has to be even: each step then shifts older bytes up by a bit, until they leave the sum.
+const multiplier: u32 = 0x9e37_79b2
+
+const lanes = 32
+const block_size = 64
+
+// The lowest of the 32 bits is always 0, so a pattern has no use for it.
+pub type PatternBits = Int where 1 <= it <= 31
+
+// The checksum shows a pattern when its top `bits` bits equal `value`.
+pub data Pattern { bits: PatternBits, value: u32 } where Int(value) < 1 << bits
+
+// The checksums that show the pattern are `lowest()` and the `slack()` values that follow it.
+fn Pattern.lowest(self) -> u32 { @value << (32 - @bits) }
+fn Pattern.slack(self) -> u32 { (u32(1) << (32 - @bits)) - 1 }
+
+inline fn roll(sum: u32, byte: u32) -> u32 { (sum +% byte) *% multiplier }
+
+// Returns the candidate cuts in `bytes[from..]` in rising order, each as the offset just after the
+// byte at which the pattern shows. `bytes` has to begin where its file does, or at least `window`
+// bytes before `from`.
+pub fn find_candidates(bytes: [u8], from: Size, pattern: Pattern) -> List<Int> {
+  require from <= bytes.size
+
+  // Each lane needs a block before its own to warm up on, so the first block isn't for the lanes.
+  head_end = min(from + block_size, bytes.size)
+  blocks_per_lane = (bytes.size - head_end) / (lanes * block_size)
+  tail_start = head_end + blocks_per_lane * lanes * block_size
+
+  var found = List<Int>()
+  search(bytes, from, head_end, pattern, edit found)
+  if blocks_per_lane > 0 {
+    for start in blocks_with_candidates(bytes[from..tail_start], blocks_per_lane, pattern) {
+      search(bytes, from + start, from + start + block_size, pattern, edit found)
+    }
+  }
+
+  search(bytes, tail_start, bytes.size, pattern, edit found)
+  found
+}
+
+// Adds the candidates in `bytes[from..to]` to `found`, a byte at a time.
+fn search(bytes: [u8], from: Size, to: Size, pattern: Pattern, edit found: List<Int>) {
+  lowest = pattern.lowest()
+  slack = pattern.slack()
+  var sum: u32 = 0
+  for byte in bytes[max(from - window, 0)..from] { sum = roll(sum, byte) }
+
+  for at, byte in bytes[from..to] {
+    sum = roll(sum, byte)
+    if sum -% lowest <= slack { found.push(from + at + 1) }
+  }
+}
+
+// Returns where each block that holds a candidate starts, in rising order. After its first block,
+// `bytes` is divided into one stretch for each lane, and the lanes roll through them side by side.
+simd fn blocks_with_candidates(bytes: [u8], blocks_per_lane: Size, pattern: Pattern) -> List<Int> {
+  require bytes.size == (1 + lanes * blocks_per_lane) * block_size
+
+  lowest = pattern.lowest()
+  slack = pattern.slack()
+  stride = blocks_per_lane * block_size
+  var starts = List<Int>(), sums = [u32(0); lanes], words = [[u32(0); lanes]; block_size / 4]
+
+  // Step 0 is the warm-up, on the block before each lane's stretch.
+  for step in 0..blocks_per_lane + 1 {
+    for lane in 0..lanes {
+      start = lane * stride + step * block_size
+      block = bytes[start..start + block_size]
+      for word in 0..block_size / 4 { words[word][lane] = block.load_le32(4 * word) }
+    }
+
+    var nearest = [u32(0xffff_ffff); lanes]
+    for word in 0..block_size / 4 {
+      for byte in 0..4 {
+        for lane in 0..lanes {
+          sums[lane] = roll(sums[lane], (words[word][lane] >> (8 * byte)) & 0xff)
+          nearest[lane] = min(nearest[lane], sums[lane] -% lowest)
+        }
+      }
+    }
+
+    var hits: u32 = 0
+    for lane in 0..lanes {
+      hits |= if nearest[lane] <= slack { u32(1) << lane } else { 0 }
+    }
+
+    while step > 0 and hits != 0 {
+      hint.cold_path()
+      starts.push(hits.trailing_zeros() * stride + step * block_size)
+      hits &= hits - 1
+    }
+  }
+
+  starts.sort()
+  starts
+}

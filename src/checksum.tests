@@ -1,0 +1,44 @@
+import ./plain
+
+fn expect_plain_candidates(bytes: [u8], from: Size, pattern: Pattern) {
+  expected = plain.candidates(bytes, pattern.bits, pattern.value).filter(at => at > from)
+  expect find_candidates(bytes, from, pattern) == expected
+
+  // A thread has only one window of what comes before its range.
+  skipped = max(from - window, 0)
+  found = find_candidates(bytes[skipped..], from - skipped, pattern)
+  expect found.map(at => at + skipped) == expected
+}
+
+type FewBits = Int where 1 <= it <= 10
+
+test "a search from anywhere finds a single pass's candidates" (
+  parts: plain.Parts,
+  from: u8,
+  bits: FewBits,
+  value: u16,
+) {
+  bytes = plain.contents(parts, scale: 20)
+  pattern = Pattern { bits, value: u32(value % (1 << bits)) }
+  expect_plain_candidates(bytes, min(from, bytes.size), pattern)
+}
+
+test "sizes on both sides of where the lanes take over" {
+  size = each(0, 64, 2112, 4160, 10_304) + each(0, 1, 63) + each(0, 2047)
+  expect_plain_candidates(plain.noise(1, size), 0, Pattern { bits: each(1, 7), value: 1 })
+}
+
+test "a lone candidate is found at every place in a block, and at the ends of a lane" {
+  bytes = plain.noise(2, 4200)
+  at = 60 + each(0..140)
+  var sum: u32 = 0
+  for byte in bytes[..at] { sum = roll(sum, byte) }
+
+  expect find_candidates(bytes, 0, Pattern { bits: 31, value: sum >> 1 }) == [at]
+}
+
+test "in a run of zeros, either every offset is a candidate or none is" {
+  bytes = plain.zeros(5000)
+  expect find_candidates(bytes, 0, Pattern { bits: 16, value: 0 }).size == 5000
+  expect find_candidates(bytes, 0, Pattern { bits: 16, value: 1 }) == []
+}

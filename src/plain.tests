@@ -1,0 +1,37 @@
+// Slow and obvious versions of the program's rules, and samples to try them on. They're written
+// from README.md, and must not call the code that they check.
+import random
+
+fn next_sum(sum: u32, byte: u8) -> u32 { (sum +% u32(byte)) *% 0x9e37_79b2 }
+
+// Returns every offset after which the checksum's top `bits` bits equal `pattern`.
+pub fn candidates(bytes: [u8], bits: Int, pattern: u32) -> List<Int> {
+  var found = List<Int>(), sum: u32 = 0
+  for at, byte in bytes {
+    sum = next_sum(sum, byte)
+    if sum >> (32 - bits) == pattern { found.push(at + 1) }
+  }
+
+  found
+}
+
+pub fn noise(seed: u64, size: Size) -> List<u8> {
+  var rng = random.new(seed)
+  List.filled_by(size, _ => u8(rng.below(256)))
+}
+
+pub fn zeros(size: Size) -> List<u8> { List.filled(size, u8(0)) }
+
+// A part of a generated file. There are few seeds, so that parts often repeat.
+pub type Part = noise(Seed, u8) | zeros(u8) | stripes(u8)
+pub type Seed = u64 where it < 3
+pub type Parts = List<Part> where it.size <= 6
+
+// Returns the parts one after another, each `scale` times its size.
+pub fn contents(parts: [Part], scale: Size = 1) -> List<u8> {
+  parts.flat_map(part => match part {
+    :noise(seed, size) => noise(seed, scale * size)
+    :zeros(size) => zeros(scale * size)
+    :stripes(size) => List.filled_by(scale * size, at => u8(at % 3))
+  })
+}
