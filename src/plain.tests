@@ -15,6 +15,33 @@ pub fn candidates(bytes: [u8], bits: Int, pattern: u32) -> List<Int> {
   found
 }
 
+pub data Rule { min: Int, max: Int, bits: Int, pattern: u32 }
+
+// Cuts a file in a single pass.
+pub fn chunks(bytes: [u8], rule: Rule) -> List<List<u8>> {
+  var finished = List<List<u8>>(), chunk = List<u8>(), sum: u32 = 0
+  for byte in bytes {
+    chunk.push(byte)
+    sum = next_sum(sum, byte)
+    shows_pattern = sum >> (32 - rule.bits) == rule.pattern
+    if chunk.size == rule.max or (chunk.size >= rule.min and shows_pattern) {
+      finished.push(replace(edit chunk, []))
+    }
+  }
+
+  if not chunk.is_empty() { finished.push(chunk) }
+  finished
+}
+
+// Generates rules that make many chunks of a small file.
+pub data SmallRule { min: SmallSize, spread: SmallSize, bits: FewBits, pattern: u8 }
+pub type SmallSize = Int where 1 <= it <= 80
+pub type FewBits = Int where 1 <= it <= 7
+
+pub fn SmallRule.rule(self) -> Rule {
+  Rule { min: @min, max: @min + @spread - 1, bits: @bits, pattern: @pattern % (1 << @bits) }
+}
+
 pub fn noise(seed: u64, size: Size) -> List<u8> {
   var rng = random.new(seed)
   List.filled_by(size, _ => u8(rng.below(256)))
