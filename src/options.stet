@@ -1,0 +1,51 @@
+// The command line. The comments on its fields are the text of --help.
+import cli
+import settings
+import ./batches
+import ./checksum
+import ./stitch
+
+// Cuts backups into chunks by their content, and measures how much they share.
+// A SIZE is in bytes, or has a unit, as in 64KiB or 4TB.
+pub data Options {
+  min: ByteCount = ByteCount { bytes: 16 << 10 },  // the smallest chunk
+  max: ByteCount = ByteCount { bytes: 256 << 10 },  // the largest chunk
+  bits: checksum.PatternBits = 16,  // the pattern's length, so it shows about every 2^N bytes
+  pattern: u32 = 1,  // cut where the checksum's top bits equal this
+  jobs: Jobs?,  // use at most N cores
+  command: Command,
+}
+  where 1 <= min.bytes <= max.bytes, "--min must be from 1 to --max",
+    max.bytes <= stitch.largest_chunk, "--max must be at most 1GiB",
+    Int(pattern) < 1 << bits, "--pattern doesn't fit in --bits"
+
+pub type Command =
+  | cuts(file: cli.File)  // print each chunk's offset and size
+
+pub type Jobs = Int where it >= 1
+
+pub Options is cli.Cli {
+  min as "--min SIZE", max as "--max SIZE", jobs as "-j --jobs", command as "COMMAND"
+}
+
+pub fn Options.cut_rule(self) -> batches.CutRule {
+  batches.CutRule {
+    pattern: checksum.Pattern { bits: @bits, value: @pattern },
+    sizes: stitch.Sizes { min: @min.bytes, max: @max.bytes },
+  }
+}
+
+pub data ByteCount { bytes: Int } where bytes >= 0
+
+pub ByteCount is Shown {
+  fn text(self) -> Text { "{@bytes}" }
+}
+
+pub ByteCount is FromText {
+  misfit = "must be a size, such as 4096, 64KiB or 4TB"
+
+  // Drives are sold in powers of 1,000, and reading 4TB as 4TiB would promise 10% too much room.
+  fn read(text: Str) -> ByteCount? {
+    ByteCount { bytes: try settings.SizeBase.decimal.parse_size(text) }
+  }
+}

@@ -1,0 +1,37 @@
+#!/usr/bin/env python3
+"""Compares the built program's cuts, on real threads, with a single pass written from README.md."""
+import os
+import random
+import subprocess
+
+MIB = 1 << 20
+
+
+def single_pass(data, smallest, largest, bits, pattern):
+    lines, start, checksum, shift = [], 0, 0, 32 - bits
+    for end, byte in enumerate(data, 1):
+        checksum = (checksum + byte) * 0x9E3779B2 & 0xFFFFFFFF
+        size = end - start
+        if size == largest or (checksum >> shift == pattern and size >= smallest):
+            lines.append(f"{start} {size}\n")
+            start = end
+    if start < len(data):
+        lines.append(f"{start} {len(data) - start}\n")
+    return "".join(lines)
+
+
+def check(data, flags, rule):
+    expected = single_pass(data, *rule)
+    for jobs in ("1", "3", "64"):
+        command = [os.environ["PROGRAM"], "cuts", "disk.img", "--jobs", jobs, *flags.split()]
+        assert subprocess.check_output(command, text=True) == expected, command
+
+
+# The zeros span many ranges, and the end of the first batch.
+noise = random.Random(1).randbytes
+image = noise(21 * MIB + 77) + bytes(13 * MIB + 5) + noise(2 * MIB)
+with open("disk.img", "wb") as file:
+    file.write(image)
+
+check(image, "", (16 << 10, 256 << 10, 16, 1))
+check(image, "--min 5000 --max 3MB --bits 20 --pattern 0", (5000, 3_000_000, 20, 0))
