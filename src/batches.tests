@@ -21,10 +21,8 @@ fn expect_single_pass(files: [List<u8>], rule: plain.Rule, layout: Layout) {
   expect found == files.map(bytes => plain.chunks(bytes, rule))
 }
 
-type Files = List<plain.Parts> where it.size <= 3
-
 test "however the work is divided, the chunks are those of a single pass" (
-  files: Files,
+  files: plain.Files,
   rule: plain.SmallRule,
   range_size: u8,
   batch_size: u8,

@@ -33,6 +33,22 @@ pub fn chunks(bytes: [u8], rule: Rule) -> List<List<u8>> {
   finished
 }
 
+// Returns the bytes that it takes to store these nights, each a list of files, with every distinct
+// chunk kept once.
+pub fn stored_size(nights: [List<List<u8>>], rule: Rule) -> Int {
+  var distinct_chunks = Set<List<u8>>()
+  for files in nights {
+    for bytes in files { distinct_chunks.extend(chunks(bytes, rule)) }
+  }
+
+  distinct_chunks.keys().sum(chunk => chunk.size)
+}
+
+// Returns how much less it takes to store the nights without the oldest `count` of them.
+pub fn freed_size(nights: [List<List<u8>>], count: Size, rule: Rule) -> Int {
+  stored_size(nights, rule) - stored_size(nights[count..], rule)
+}
+
 // Generates rules that make many chunks of a small file.
 pub data SmallRule { min: SmallSize, spread: SmallSize, bits: FewBits, pattern: u8 }
 pub type SmallSize = Int where 1 <= it <= 80
@@ -53,6 +69,8 @@ pub fn zeros(size: Size) -> List<u8> { List.filled(size, u8(0)) }
 pub type Part = noise(Seed, u8) | zeros(u8) | stripes(u8)
 pub type Seed = u64 where it < 3
 pub type Parts = List<Part> where it.size <= 6
+pub type Files = List<Parts> where it.size <= 3
+pub type Nights = List<Files> where 1 <= it.size <= 4
 
 // Returns the parts one after another, each `scale` times its size.
 pub fn contents(parts: [Part], scale: Size = 1) -> List<u8> {
