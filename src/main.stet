@@ -3,7 +3,9 @@ import cli
 import cores
 import io
 import ./batches { CutRule, Layout }
-import ./options { Options }
+import ./catalog { Catalog, Fingerprinting }
+import ./options { Estimate, Options }
+import ./report
 import ./sources { Source }
 
 const exit_bad_input = 2
@@ -23,11 +25,34 @@ fn print_cuts(file: Path, rule: CutRule) {
   })
 }
 
+fn print_estimate(backups: [cli.File], rule: CutRule, wanted: Estimate) {
+  // Measuring can take hours, so a mistyped name is reported before it starts.
+  for backup in backups { sources.check_exists(backup.path()) }
+
+  seed = u64(Random.below(Int.max_value()))
+  var measured = Catalog.new(rule, Layout {}, Fingerprinting { seed })
+  var nights = List<report.Night>()
+  for backup in backups {
+    listing = sources.list(backup.path())
+    measured.add_night(listing.files)
+    nights.push(report.Night {
+      name: backup.text(),
+      file_count: listing.files.size,
+      size: listing.files.sum(file => file.size()),
+      skipped: listing.skipped,
+    })
+  }
+
+  units: report.Units = if wanted.exact { :exact } else { :rounded }
+  print(report.sharing(nights, measured.totals(), units))
+}
+
 fn run(given: Options) -> u8 {
   if given.jobs is some(jobs) { cores.at_most(jobs) }
 
   match given.command {
     :cuts(file) => print_cuts(file.path(), given.cut_rule())
+    :estimate(backups, wanted) => print_estimate(backups, given.cut_rule(), wanted)
   }
 
   0

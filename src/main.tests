@@ -1,5 +1,7 @@
 // These tests run the real main on a simulated machine.
-import server/scenarios { CommandResult, run_command, start_command, write_file }
+import file_details
+import io
+import server/scenarios { CommandResult, main_host, run_command, start_command, write_file }
 import ./plain
 
 fn with_tool(scene: fn()) { scenarios.run(main, autostart: false, scene) }
@@ -70,5 +72,85 @@ test "a reader that goes away ends the command quietly" with scenarios {
     process.close_output()
     expect process.wait_for_exit(1m) == 3
     expect process.stderr() == ""
+  })
+}
+
+// With these flags, every four bytes are a chunk.
+const in_fours = "--min 4 --max 4"
+
+fn write_three_nights() {
+  write_file("mon/donors", "aaaabbbbcccc")
+  write_file("mon/old/donors", "aaaaxxxx")
+  write_file("tue/donors", "aaaadddd")
+  write_file("tue/empty", "")
+  write_file("wed.tar", "bbbbddddee")
+}
+
+test "estimate reports each night's new bytes, and what dropping old nights frees" with scenarios {
+  expected = """
+    night    files  size   new  stored  freeable
+    mon          2  20 B  16 B    16 B       8 B
+    tue          2   8 B   4 B    20 B      12 B
+    wed.tar      1  10 B   2 B    22 B      22 B
+
+    "freeable" is what dropping that night and all older ones would free.
+    Storing 3 nights takes 22 B instead of 38 B, since 42.1% is shared.
+
+    """
+
+  with_tool(() => {
+    write_three_nights()
+    expect run_command("estimate mon tue wed.tar {in_fours}") == CommandResult { stdout: expected }
+  })
+}
+
+test "each row agrees with a plain model" (parts: plain.Nights, small: plain.SmallRule)
+    with scenarios {
+  nights = parts.map(files => files.map(file => plain.contents(file)))
+  rule = small.rule()
+  with_tool(() => {
+    var command = "estimate --exact {flags(rule)}"
+    for night, files in nights {
+      command.add(" n{night}")
+      main_host().run_function(() => io.make_folders("./n{night}"))
+      for index, bytes in files { write_file("n{night}/{index}", bytes) }
+    }
+
+    outcome = run_command(command)
+    expect outcome.exit_code == 0
+    for night, files in nights {
+      size = files.sum(bytes => bytes.size)
+      stored = plain.stored_size(nights[..night + 1], rule)
+      added = stored - plain.stored_size(nights[..night], rule)
+      freed = plain.freed_size(nights, night + 1, rule)
+      expect outcome.stdout.lines()[night + 1].words().list().join(" ")
+        == "n{night} {files.size} {size} {added} {stored} {freed}"
+    }
+  })
+}
+
+test "a link is followed on the command line, but not inside a backup" with scenarios {
+  with_tool(() => {
+    write_three_nights()
+    main_host().run_function(() => {
+      file_details.make_symlink("tue", "latest")
+      file_details.make_symlink("../mon", "tue/yesterday")
+    })
+
+    printed = run_command("estimate latest --exact").stdout
+    expect printed.lines()[1].words().list() == ["latest", "2", "8", "8", "8", "8"]
+    expect printed.contains("Not counted: 1 link or special file.")
+  })
+}
+
+test "there's no estimate if any part of a backup is missing or can't be read" with scenarios {
+  with_tool(() => {
+    write_three_nights()
+    expect_refusal("estimate", "NIGHTS")
+    expect_refusal("estimate mon thu", "thu\": no such file or folder")
+
+    denied: Text = each("mon/old", "mon/old/donors", "wed.tar")
+    main_host().edit_disk(disk => { disk.denied = [denied] })
+    expect_refusal("estimate mon tue wed.tar", "access is denied")
   })
 }

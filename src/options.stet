@@ -20,7 +20,16 @@ pub data Options {
     Int(pattern) < 1 << bits, "--pattern doesn't fit in --bits"
 
 pub type Command =
-  | cuts(file: cli.File)  // print each chunk's offset and size
+  | cuts(file: cli.File)                // print each chunk's offset and size
+  | estimate(nights: Nights, Estimate)  // measure backups, oldest first, each a file or a folder
+
+pub type Nights = List<cli.File> where it.size > 0
+
+pub data Estimate {
+  exact: Bool,  // print sizes as numbers of bytes
+}
+
+pub Estimate is cli.Cli
 
 pub type Jobs = Int where it >= 1
 

@@ -21,3 +21,27 @@ pub fn Source.read(self, offset: Size, size: Size) -> List<u8> {
   if file.stat() != @stat { fail file.error(:changed) }
   bytes
 }
+
+// One night's backup. `skipped` counts the links, pipes, sockets and devices in it.
+pub data Listing { files: List<Source>, skipped: Size }
+
+// Fails if there's no such backup, without taking the time to list it.
+pub fn check_exists(backup: Path) {
+  if not io.exists(backup) { fail io.error(backup, :missing) }
+}
+
+// Lists a backup that's one file, or all that's below a folder.
+pub fn list(backup: Path) -> Listing {
+  if io.stat(backup)?.kind != :folder { return Listing { files: [Source.of(backup)], skipped: 0 } }
+
+  var listing = Listing { files: [], skipped: 0 }
+  for entry in io.walk(backup, enter: _ => true) {
+    match entry.stat.kind {
+      :file => listing.files.push(Source { path: entry.path, stat: entry.stat })
+      :folder => {}
+      :link | :pipe | :socket | :char_device | :block_device | :unknown => listing.skipped += 1
+    }
+  }
+
+  listing
+}

@@ -1,0 +1,67 @@
+// Words the results for the administrator.
+import printf
+import unicode
+import ./ledger { Totals }
+
+pub data Night { name: Text, file_count: Size, size: Int, skipped: Size }
+
+pub type Units = exact | rounded
+
+fn Units.cell(self, bytes: Int) -> Text {
+  match self {
+    :exact => "{bytes}"
+    :rounded => printf.format_size(bytes, :decimal)
+  }
+}
+
+fn Units.amount(self, bytes: Int) -> Text {
+  match self {
+    :exact => bytes.with_noun("byte", "bytes")
+    :rounded => @cell(bytes)
+  }
+}
+
+// Returns a table with a row for each night, and a summary.
+pub fn sharing(nights: [Night], totals: Totals, units: Units) -> Text {
+  var rows: List<List<Text>> = [["night", "files", "size", "new", "stored", "freeable"]]
+  for index, night in nights {
+    stored = totals.stored[index + 1]
+    rows.push([
+      night.name,
+      "{night.file_count}",
+      units.cell(night.size),
+      units.cell(stored - totals.stored[index]),
+      units.cell(stored),
+      units.cell(totals.freed[index + 1]),
+    ])
+  }
+
+  var text = unicode.format_table(rows, [:left, :right, :right, :right, :right, :right])
+  text.add("\n\"freeable\" is what dropping that night and all older ones would free.\n")
+
+  skipped = nights.sum(night => night.skipped)
+  if skipped > 0 {
+    text.add(
+      "Not counted: {skipped.with_noun("link or special file", "links or special files")}.\n"
+    )
+  }
+
+  text + summary(nights.size, nights.sum(night => night.size), totals.stored[nights.size], units)
+}
+
+fn summary(night_count: Size, size: Int, stored: Int, units: Units) -> Text {
+  opening = "Storing {nights_text(night_count)} takes {units.amount(stored)}"
+  if stored == size { return "{opening}, and nothing is shared.\n" }
+
+  // This rounds down, so that it never says 100%.
+  tenths = (size - stored).mul_div(1000, size, :floor) else panic("a share is at most the whole")
+  "{opening} instead of {units.amount(size)}, since {tenths / 10}.{tenths % 10}% is shared.\n"
+}
+
+fn nights_text(count: Int) -> Text { count.with_noun("night", "nights") }
+
+test summary {
+  1, 0, 0, :rounded            => "Storing 1 night takes 0 B, and nothing is shared.\n"
+  2, 5_000_000, 1500, :rounded => "Storing 2 nights takes 1.5 kB instead of 5.0 MB, since 99.9% is shared.\n"
+  2, 2, 1, :exact              => "Storing 2 nights takes 1 byte instead of 2 bytes, since 50.0% is shared.\n"
+}
