@@ -4,10 +4,13 @@ import cores
 import io
 import ./batches { CutRule, Layout }
 import ./catalog { Catalog, Fingerprinting }
+import ./drive
+import ./ledger
 import ./options { Estimate, Options }
 import ./report
 import ./sources { Source }
 
+const exit_too_large = 1
 const exit_bad_input = 2
 const exit_output_lost = 3
 
@@ -25,7 +28,7 @@ fn print_cuts(file: Path, rule: CutRule) {
   })
 }
 
-fn print_estimate(backups: [cli.File], rule: CutRule, wanted: Estimate) {
+fn measure(backups: [cli.File], rule: CutRule) -> (List<report.Night>, ledger.Totals) {
   // Measuring can take hours, so a mistyped name is reported before it starts.
   for backup in backups { sources.check_exists(backup.path()) }
 
@@ -43,8 +46,23 @@ fn print_estimate(backups: [cli.File], rule: CutRule, wanted: Estimate) {
     })
   }
 
+  (nights, measured.totals())
+}
+
+// Returns false if there's a drive and the backups don't fit on it.
+fn print_estimate(backups: [cli.File], rule: CutRule, wanted: Estimate) -> Bool {
+  (nights, totals) = measure(backups, rule)
   units: report.Units = if wanted.exact { :exact } else { :rounded }
-  print(report.sharing(nights, measured.totals(), units))
+  var text = report.sharing(nights, totals, units), fits = true
+
+  if wanted.drive?.bytes is some(capacity) {
+    verdict = drive.verdict(totals, capacity)
+    text.add(report.fit(verdict, totals, capacity, units))
+    fits = verdict is :all_fit
+  }
+
+  print(text)
+  fits
 }
 
 fn run(given: Options) -> u8 {
@@ -52,7 +70,9 @@ fn run(given: Options) -> u8 {
 
   match given.command {
     :cuts(file) => print_cuts(file.path(), given.cut_rule())
-    :estimate(backups, wanted) => print_estimate(backups, given.cut_rule(), wanted)
+    :estimate(backups, wanted) => {
+      if not print_estimate(backups, given.cut_rule(), wanted) { return exit_too_large }
+    }
   }
 
   0

@@ -154,3 +154,31 @@ test "there's no estimate if any part of a backup is missing or can't be read" w
     expect_refusal("estimate mon tue wed.tar", "access is denied")
   })
 }
+
+// Returns the exit code for the three nights, and the lines that follow the summary.
+fn conclusion(extra_flags: Str) -> (Int, List<Text>) {
+  outcome = run_command("estimate mon tue wed.tar {in_fours} {extra_flags}")
+  (outcome.exit_code, outcome.stdout.lines()[7..].map(line => "{line}"))
+}
+
+test "--drive says whether the nights fit, and what to drop if they don't" with scenarios {
+  with_tool(() => {
+    write_three_nights()
+    expect conclusion("--drive 4TB") == (0, ["That fits in 4.0 TB, with 4.0 TB to spare."])
+    expect conclusion("--drive 22") == (0, ["That fits in 22 B, with 0 B to spare."])
+    expect conclusion("--drive 21 --exact")
+      == (
+        1,
+        [
+          "That doesn't fit in 21 bytes: it's 1 byte over.",
+          "Dropping 1 night, oldest first, would leave 14 bytes, which fits.",
+        ],
+      )
+
+    expect conclusion("--drive 9")
+      == (
+        1,
+        ["That doesn't fit in 9 B: it's 13 B over.", "Even the newest night alone takes 10 B."],
+      )
+  })
+}

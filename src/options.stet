@@ -26,10 +26,11 @@ pub type Command =
 pub type Nights = List<cli.File> where it.size > 0
 
 pub data Estimate {
-  exact: Bool,  // print sizes as numbers of bytes
+  drive: ByteCount?,  // say whether the backups fit in this much space
+  exact: Bool,        // print sizes as numbers of bytes
 }
 
-pub Estimate is cli.Cli
+pub Estimate is cli.Cli { drive as "--drive SIZE" }
 
 pub type Jobs = Int where it >= 1
 

@@ -1,6 +1,7 @@
 // Words the results for the administrator.
 import printf
 import unicode
+import ./drive
 import ./ledger { Totals }
 
 pub data Night { name: Text, file_count: Size, size: Int, skipped: Size }
@@ -56,6 +57,30 @@ fn summary(night_count: Size, size: Int, stored: Int, units: Units) -> Text {
   // This rounds down, so that it never says 100%.
   tenths = (size - stored).mul_div(1000, size, :floor) else panic("a share is at most the whole")
   "{opening} instead of {units.amount(size)}, since {tenths / 10}.{tenths % 10}% is shared.\n"
+}
+
+pub fn fit(verdict: drive.Verdict, totals: Totals, capacity: Int, units: Units) -> Text {
+  night_count = totals.stored.size - 1
+  advice = match verdict {
+    :all_fit => ""
+    :drop_oldest(count) => {
+      kept = units.amount(drive.needed(totals, count))
+      "Dropping {nights_text(count)}, oldest first, would leave {kept}, which fits.\n"
+    }
+    :none_fit => {
+      "Even the newest night alone takes {units.amount(drive.needed(totals, night_count - 1))}.\n"
+    }
+  }
+
+  margin(totals.stored[night_count], capacity, units) + advice
+}
+
+fn margin(needed: Int, capacity: Int, units: Units) -> Text {
+  if needed <= capacity {
+    "That fits in {units.amount(capacity)}, with {units.amount(capacity - needed)} to spare.\n"
+  } else {
+    "That doesn't fit in {units.amount(capacity)}: it's {units.amount(needed - capacity)} over.\n"
+  }
 }
 
 fn nights_text(count: Int) -> Text { count.with_noun("night", "nights") }
