@@ -38,6 +38,18 @@ pub fn verdict(totals: Totals, capacity: Int) -> Verdict {
   :none_fit
 }
 
+// Guesses the bytes that `planned` nights would take, if each night to come adds the average of the
+// measured ones. The first night is left out of that average, since all of it is new. Returns none
+// if the answer is too large for an Int.
+pub fn forecast(totals: Totals, planned: Int) -> Int? {
+  require 2 <= totals.stored.size - 1 <= planned
+
+  measured = totals.stored.size - 1
+  growth = totals.stored[measured] - totals.stored[1]
+  to_come = try growth.mul_div(planned - measured, measured - 1, :ceiling)
+  totals.stored[measured].checked_add(to_come)
+}
+
 const three_nights = Totals { stored: [0, 16, 20, 22], freed: [0, 8, 12, 22] }
 
 test verdict {
@@ -48,4 +60,11 @@ test verdict {
   three_nights, 10                            => :drop_oldest(2)
   three_nights, 9                             => :none_fit
   Totals { stored: [0, 5], freed: [0, 5] }, 0 => :none_fit
+}
+
+test forecast {
+  three_nights, 3               => 22
+  three_nights, 30              => 103
+  three_nights, Int.max_value() => none
+  Totals { stored: [0, 9, 10, 10], freed: [0, 0, 0, 10] }, 4 => 11
 }

@@ -16,6 +16,12 @@ const exit_output_lost = 3
 
 type OutputLost { cause: io.Error }
 
+table BadPlan      | message: LogLine {
+  too_few_measured | "--plan needs at least two nights to measure growth"
+  too_short        | "--plan is less than the number of nights given"
+  too_long         | "--plan is so long that its size can't be counted"
+}
+
 fn print(text: Str) {
   io.write_stdout(text) catch cause { fail OutputLost { cause } }
 }
@@ -51,6 +57,11 @@ fn measure(backups: [cli.File], rule: CutRule) -> (List<report.Night>, ledger.To
 
 // Returns false if there's a drive and the backups don't fit on it.
 fn print_estimate(backups: [cli.File], rule: CutRule, wanted: Estimate) -> Bool {
+  if wanted.plan is some(planned) {
+    if backups.size < 2 { fail BadPlan.too_few_measured }
+    if planned < backups.size { fail BadPlan.too_short }
+  }
+
   (nights, totals) = measure(backups, rule)
   units: report.Units = if wanted.exact { :exact } else { :rounded }
   var text = report.sharing(nights, totals, units), fits = true
@@ -59,6 +70,12 @@ fn print_estimate(backups: [cli.File], rule: CutRule, wanted: Estimate) -> Bool 
     verdict = drive.verdict(totals, capacity)
     text.add(report.fit(verdict, totals, capacity, units))
     fits = verdict is :all_fit
+  }
+
+  if wanted.plan is some(planned) {
+    needed = drive.forecast(totals, planned) else fail BadPlan.too_long
+    text.add(report.forecast(planned, needed, wanted.drive?.bytes, units))
+    if wanted.drive?.bytes is some(capacity) and needed > capacity { fits = false }
   }
 
   print(text)
@@ -82,6 +99,7 @@ fn main() -> u8 {
   given = cli.read<Options>("backup-chunks") catch e { return cli.report(e) }
   run(given) catch failure {
     match failure {
+      BadPlan(plan) => cli.report(cli.invalid("backup-chunks", plan.message))
       io.Error(e) => io.report(exit_bad_input, "backup-chunks: {e}")
       // A reader such as `head` has all that it wants, so there's nothing to tell the user.
       OutputLost(lost) if lost.cause.reason is :closed => exit_output_lost

@@ -182,3 +182,39 @@ test "--drive says whether the nights fit, and what to drop if they don't" with 
       )
   })
 }
+
+test "--plan extends the nights to a month, and that has to fit too" with scenarios {
+  month = "If they keep growing at that rate, 30 nights would take about 103 B."
+  with_tool(() => {
+    write_three_nights()
+    expect conclusion("--plan 30") == (0, [month])
+    expect conclusion("--plan 30 --drive 103")
+      == (
+        0,
+        [
+          "That fits in 103 B, with 81 B to spare.",
+          month,
+          "That fits in 103 B, with 0 B to spare.",
+        ],
+      )
+
+    expect conclusion("--plan 30 --drive 102")
+      == (
+        1,
+        [
+          "That fits in 102 B, with 80 B to spare.",
+          month,
+          "That doesn't fit in 102 B: it's 1 B over.",
+        ],
+      )
+  })
+}
+
+test "a plan that can't be worked out is refused" with scenarios {
+  with_tool(() => {
+    write_three_nights()
+    expect_refusal("estimate mon --plan 30", "needs at least two nights")
+    expect_refusal("estimate mon tue wed.tar --plan 2", "less than the number of nights")
+    expect_refusal("estimate mon tue --plan {Int.max_value()}", "can't be counted")
+  })
+}

@@ -27,6 +27,7 @@ pub type Nights = List<cli.File> where it.size > 0
 
 pub data Estimate {
   drive: ByteCount?,  // say whether the backups fit in this much space
+  plan: Int?,         // predict the space for N nights in all, from the growth so far
   exact: Bool,        // print sizes as numbers of bytes
 }
 

@@ -75,6 +75,13 @@ pub fn fit(verdict: drive.Verdict, totals: Totals, capacity: Int, units: Units) 
   margin(totals.stored[night_count], capacity, units) + advice
 }
 
+pub fn forecast(planned: Int, needed: Int, capacity: Int?, units: Units) -> Text {
+  var text = "If they keep growing at that rate, {nights_text(planned)} would take about "
+  text.add("{units.amount(needed)}.\n")
+  if capacity is some(bytes) { text.add(margin(needed, bytes, units)) }
+  text
+}
+
 fn margin(needed: Int, capacity: Int, units: Units) -> Text {
   if needed <= capacity {
     "That fits in {units.amount(capacity)}, with {units.amount(capacity - needed)} to spare.\n"
