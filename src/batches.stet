@@ -2,7 +2,7 @@
 // one pass stitches their candidates together.
 import cores
 import io
-import ./checksum
+import ./checksum { Span }
 import ./sources { Source }
 import ./stitch
 
@@ -21,7 +21,7 @@ pub data Chunk { file: Size, offset: Size, size: Size }
 data Range { file: Size, start: Size, end: Size }
 
 // `bytes` begins up to one window before the range does. `candidates` are offsets in the file.
-data SearchedRange { range: Range, bytes: List<u8>, candidates: List<Int> }
+data SearchedRange { range: Range, bytes: List<u8>, candidates: List<Span> }
 
 // Consecutive chunks, which may be from several files, and their bytes.
 pub type Batch { pub readonly chunks: List<Chunk>, ranges: List<SearchedRange> }
@@ -72,7 +72,10 @@ fn search(source: Source, range: Range, pattern: checksum.Pattern) -> SearchedRa
   first = max(range.start - checksum.window, 0)
   bytes = source.read(first, range.end - first)
   var candidates = checksum.find_candidates(bytes, range.start - first, pattern)
-  for edit candidate in candidates { candidate += first }
+  for edit span in candidates {
+    span = Span { first: first + span.first, last: first + span.last }
+  }
+
   SearchedRange { range, bytes, candidates }
 }
 
@@ -81,7 +84,7 @@ fn stitch_ranges(files: [Source], searched: [SearchedRange], sizes: stitch.Sizes
   for parts in searched.chunks_by(part => part.range.file) {
     first = parts[0].range
     end = parts[parts.size - 1].range.end
-    var candidates = List<Int>()
+    var candidates = List<Span>()
     for part in parts { candidates.extend(part.candidates) }
 
     cuts = stitch.boundaries(candidates, sizes, first.start, end, files[first.file].size())

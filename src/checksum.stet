@@ -21,12 +21,16 @@ pub data Pattern { bits: PatternBits, value: u32 } where Int(value) < 1 << bits
 fn Pattern.lowest(self) -> u32 { @value << (32 - @bits) }
 fn Pattern.slack(self) -> u32 { (u32(1) << (32 - @bits)) - 1 }
 
+// Every offset from `first` to `last` is a candidate cut. If zeros show the pattern, a gigabyte of
+// them is a billion candidates, but only one span.
+pub data Span { first: Int, last: Int } where first <= last
+
 inline fn roll(sum: u32, byte: u32) -> u32 { (sum +% byte) *% multiplier }
 
 // Returns the candidate cuts in `bytes[from..]` in rising order, each as the offset just after the
 // byte at which the pattern shows. `bytes` has to begin where its file does, or at least `window`
 // bytes before `from`.
-pub fn find_candidates(bytes: [u8], from: Size, pattern: Pattern) -> List<Int> {
+pub fn find_candidates(bytes: [u8], from: Size, pattern: Pattern) -> List<Span> {
   require from <= bytes.size
 
   // Each lane needs a block before its own to warm up on, so the first block isn't for the lanes.
@@ -34,7 +38,7 @@ pub fn find_candidates(bytes: [u8], from: Size, pattern: Pattern) -> List<Int> {
   blocks_per_lane = (bytes.size - head_end) / (lanes * block_size)
   tail_start = head_end + blocks_per_lane * lanes * block_size
 
-  var found = List<Int>()
+  var found = List<Span>()
   search(bytes, from, head_end, pattern, edit found)
   if blocks_per_lane > 0 {
     for start in blocks_with_candidates(bytes[from..tail_start], blocks_per_lane, pattern) {
@@ -47,15 +51,29 @@ pub fn find_candidates(bytes: [u8], from: Size, pattern: Pattern) -> List<Int> {
 }
 
 // Adds the candidates in `bytes[from..to]` to `found`, a byte at a time.
-fn search(bytes: [u8], from: Size, to: Size, pattern: Pattern, edit found: List<Int>) {
+fn search(bytes: [u8], from: Size, to: Size, pattern: Pattern, edit found: List<Span>) {
   lowest = pattern.lowest()
   slack = pattern.slack()
   var sum: u32 = 0
   for byte in bytes[max(from - window, 0)..from] { sum = roll(sum, byte) }
 
-  for at, byte in bytes[from..to] {
-    sum = roll(sum, byte)
-    if sum -% lowest <= slack { found.push(from + at + 1) }
+  var first = from + 1  // Every offset from here to the current one is a candidate.
+  for at in from..to {
+    sum = roll(sum, bytes[at])
+    if sum -% lowest > slack {
+      if first <= at { add_span(edit found, Span { first, last: at }) }
+      first = at + 2
+    }
+  }
+
+  if first <= to { add_span(edit found, Span { first, last: to }) }
+}
+
+fn add_span(edit spans: List<Span>, span: Span) {
+  if spans.last() is some(previous) and previous.last + 1 == span.first {
+    spans[spans.size - 1] = Span { first: previous.first, last: span.last }
+  } else {
+    spans.push(span)
   }
 }
 

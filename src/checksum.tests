@@ -1,13 +1,17 @@
 import ./plain
 
+fn offsets(spans: [Span]) -> List<Int> {
+  spans.flat_map(span => List.filled_by(span.last - span.first + 1, k => span.first + k))
+}
+
 fn expect_plain_candidates(bytes: [u8], from: Size, pattern: Pattern) {
   expected = plain.candidates(bytes, pattern.bits, pattern.value).filter(at => at > from)
-  expect find_candidates(bytes, from, pattern) == expected
+  expect offsets(find_candidates(bytes, from, pattern)) == expected
 
   // A thread has only one window of what comes before its range.
   skipped = max(from - window, 0)
   found = find_candidates(bytes[skipped..], from - skipped, pattern)
-  expect found.map(at => at + skipped) == expected
+  expect offsets(found).map(at => at + skipped) == expected
 }
 
 type FewBits = Int where 1 <= it <= 10
@@ -34,11 +38,12 @@ test "a lone candidate is found at every place in a block, and at the ends of a 
   var sum: u32 = 0
   for byte in bytes[..at] { sum = roll(sum, byte) }
 
-  expect find_candidates(bytes, 0, Pattern { bits: 31, value: sum >> 1 }) == [at]
+  expect offsets(find_candidates(bytes, 0, Pattern { bits: 31, value: sum >> 1 })) == [at]
 }
 
 test "in a run of zeros, either every offset is a candidate or none is" {
   bytes = plain.zeros(5000)
-  expect find_candidates(bytes, 0, Pattern { bits: 16, value: 0 }).size == 5000
+  expect find_candidates(bytes, 0, Pattern { bits: 16, value: 0 })
+    == [Span { first: 1, last: 5000 }]
   expect find_candidates(bytes, 0, Pattern { bits: 16, value: 1 }) == []
 }
