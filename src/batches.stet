@@ -9,10 +9,13 @@ import ./stitch
 // All that decides where the cuts fall.
 pub data CutRule { pattern: checksum.Pattern, sizes: stitch.Sizes }
 
-// How the work is divided, which affects only speed and memory. A range fits in a core's own cache,
-// so it's searched without a second trip to memory.
-pub data Layout { range_size: WorkSize = 1 << 19, batch_size: WorkSize = 1 << 25 }
+// How the work is divided, which affects only speed and memory. A range is still in the cache when
+// it's searched, and a batch is long enough that threads seldom wait at its end.
+pub data Layout { range_size: WorkSize = 1 << 20, batch_size: WorkSize = 1 << 26 }
 pub type WorkSize = Int where 1 <= it <= 1 << 30
+
+// Tiny chunks take far more memory to track than to hold, so they get shorter batches.
+const chunks_per_batch = 1 << 20
 
 // `file` is an index into the list that's being cut.
 pub data Chunk { file: Size, offset: Size, size: Size }
@@ -36,11 +39,13 @@ pub fn each_batch<E>(
   layout: Layout,
   visit: fn(Batch) fails E | io.Error,
 ) {
+  // The unfinished chunk at a batch's end is read again by the next one. Adding the maximum size
+  // makes up for that, so that every batch gets further.
+  budget = min(layout.batch_size, chunks_per_batch * rule.sizes.min) + rule.sizes.max
+
   var position = Position { file: 0, offset: 0 }
   loop {
-    // The unfinished chunk at a batch's end is read again by the next one. Adding the maximum size
-    // makes up for that, so that every batch gets further.
-    ranges = plan_ranges(files, position, layout.batch_size + rule.sizes.max, layout.range_size)
+    ranges = plan_ranges(files, position, budget, layout.range_size)
     if ranges.is_empty() { return }
 
     searched = cores.map(ranges, range => search(files[range.file], range, rule.pattern))

@@ -29,7 +29,7 @@ def check(data, flags, rule):
 
 # The zeros span many ranges, and the end of the first batch.
 noise = random.Random(1).randbytes
-image = noise(21 * MIB + 77) + bytes(13 * MIB + 5) + noise(2 * MIB)
+image = noise(21 * MIB + 77) + bytes(50 * MIB + 5) + noise(2 * MIB)
 with open("disk.img", "wb") as file:
     file.write(image)
 
