@@ -47,3 +47,9 @@ test "in a run of zeros, either every offset is a candidate or none is" {
     == [Span { first: 1, last: 5000 }]
   expect find_candidates(bytes, 0, Pattern { bits: 16, value: 1 }) == []
 }
+
+// Otherwise the filler in a disk image would be cut into the most chunks possible.
+test "no long run of one byte shows the default pattern" {
+  bytes = List.filled(200, u8(each(0..256)))
+  expect find_candidates(bytes, window, Pattern { bits: 16, value: 1 }) == []
+}
