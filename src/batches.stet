@@ -92,6 +92,7 @@ fn stitch_ranges(files: [Source], searched: [SearchedRange], sizes: stitch.Sizes
     var candidates = List<Span>()
     for part in parts { candidates.extend(part.candidates) }
 
+    // allow(slow-guard): checking that the candidates are in order costs less than finding them.
     cuts = stitch.boundaries(candidates, sizes, first.start, end, files[first.file].size())
     for k in 1..cuts.size {
       chunks.push(Chunk { file: first.file, offset: cuts[k - 1], size: cuts[k] - cuts[k - 1] })

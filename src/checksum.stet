@@ -1,5 +1,4 @@
 // The rolling checksum, and the search for the places where it shows the chosen pattern.
-import hint
 
 // The checksum after a byte depends only on the `window` bytes that end there. That's what lets a
 // thread, or a vector lane, start in the middle of a file and agree with a single pass.
@@ -111,7 +110,6 @@ simd fn blocks_with_candidates(bytes: [u8], blocks_per_lane: Size, pattern: Patt
     }
 
     while step > 0 and hits != 0 {
-      hint.cold_path()
       starts.push(hits.trailing_zeros() * stride + step * block_size)
       hits &= hits - 1
     }
