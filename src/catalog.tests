@@ -71,3 +71,16 @@ test "it's an error if an earlier night's file has changed when it's needed" {
     ..,
   }
 }
+
+test "whatever the disk does, and in any order of threads, the totals are right or there are none" {
+  nights = one_file_a_night(["aaaabbbbaaaacccc", "ccccdddd", "ddddbbbb"])
+  saved = List.filled_by(nights.size, night => fixtures.save("night{night}", nights[night]))
+  simulate(() => {
+    var catalog = new_catalog(fixed_size, Layout { range_size: 3, batch_size: 6 }, mask: 1)
+    for files in saved {
+      catalog.add_night(files) catch _ { return }
+    }
+
+    expect catalog.totals() == ledger.Totals { stored: [0, 12, 16, 16], freed: [0, 4, 8, 16] }
+  })
+}
