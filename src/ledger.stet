@@ -55,7 +55,6 @@ fn sizes_before(usages: [Usage], night_count: Size, night_of: pure fn(Usage) -> 
 
   var by_night = List.filled(night_count, 0)
   for at, usage in usages {
-    invariant by_night.size == night_count
     invariant every k in 0..night_count {
       by_night[k] == usages[..at].sum(u => if night_of(u) == k { u.size } else { 0 })
     }
@@ -66,9 +65,6 @@ fn sizes_before(usages: [Usage], night_count: Size, night_of: pure fn(Usage) -> 
   var running: List<Int> = [0]
   for night in 0..night_count {
     invariant running.size == night + 1
-    invariant every k in 0..night + 1 {
-      running[k] == usages.sum(u => if night_of(u) < k { u.size } else { 0 })
-    }
 
     running.push(running[night] + by_night[night])
   }

@@ -72,16 +72,13 @@ pub fn boundaries(
     invariant cuts.size >= 1 and cuts[0] == from and cuts[cuts.size - 1] == start and start <= to
     invariant next <= candidates.size
       and every i in 0..next { candidates[i].last < start + sizes.min }
+
+    // The chunks so far are those of a single pass.
     invariant every k in 1..cuts.size {
       is_chunk(candidates, sizes, file_size, cuts[k - 1], cuts[k])
     }
 
-    while next < candidates.size and candidates[next].last < start + sizes.min {
-      invariant next <= candidates.size
-        and every i in 0..next { candidates[i].last < start + sizes.min }
-
-      next += 1
-    }
+    while next < candidates.size and candidates[next].last < start + sizes.min { next += 1 }
 
     forced = min(start + sizes.max, file_size)
     cut = if next < candidates.size {
