@@ -17,3 +17,17 @@
 5. I'm never told that my backups fit when their chunks need more than the drive holds.
 6. If a file can't be read, or changes while it's needed, I get an error and no estimate.
 7. My backups are only read, never changed.
+
+## Other rules
+- Each file is cut by itself, so no chunk spans two files, and an empty file has none.
+- Repeats within one night are shared too. Hard links count as separate files with equal bytes.
+- A link on the command line is followed. Inside a folder, links, pipes, sockets and devices are
+  left out, and the report counts them. Other disks that are mounted inside it are included.
+- A pipe or a device can't be a night, since earlier chunks have to be read again.
+- Nights are taken in the order given, whatever their names and dates.
+- `--max` is at most 1 GiB, since a chunk and its suspected original are held in memory.
+- `--plan` needs at least two nights, and can't be less than the number given. It supposes that no
+  night is dropped, and rounds up.
+- Backups that take exactly the drive's size fit.
+- An edit that keeps a file's size and modification time isn't noticed as a change.
+- If `cuts` fails partway, the lines that it has printed stand, and it exits with 2.
