@@ -1,4 +1,5 @@
 // The rolling checksum, and the search for the places where it shows the chosen pattern.
+import cpu/simd512
 
 // The checksum after a byte depends only on the `window` bytes that end there. That's what lets a
 // thread, or a vector lane, start in the middle of a file and agree with a single pass.
@@ -7,8 +8,9 @@ pub const window = 32
 // This has to be even: each step then shifts older bytes up by a bit, until they leave the sum.
 const multiplier: u32 = 0x9e37_79b2
 
-const lanes = 32
+const lanes = 64
 const block_size = 64
+const step_size = lanes * block_size
 
 // The lowest of the 32 bits is always 0, so a pattern has no use for it.
 pub type PatternBits = Int where 1 <= it <= 31
@@ -28,25 +30,54 @@ inline fn roll(sum: u32, byte: u32) -> u32 { (sum +% byte) *% multiplier }
 
 // Returns the candidate cuts in `bytes[from..]` in rising order, each as the offset just after the
 // byte at which the pattern shows. `bytes` has to begin where its file does, or at least `window`
-// bytes before `from`.
+// bytes before `from`. It's quickest with a whole block there, for the first lane to warm up on.
 pub fn find_candidates(bytes: [u8], from: Size, pattern: Pattern) -> List<Span> {
   require from <= bytes.size
 
-  // Each lane needs a block before its own to warm up on, so the first block isn't for the lanes.
-  head_end = min(from + block_size, bytes.size)
-  blocks_per_lane = (bytes.size - head_end) / (lanes * block_size)
-  tail_start = head_end + blocks_per_lane * lanes * block_size
-
   var found = List<Span>()
-  search(bytes, from, head_end, pattern, edit found)
-  if blocks_per_lane > 0 {
-    for start in blocks_with_candidates(bytes[from..tail_start], blocks_per_lane, pattern) {
-      search(bytes, from + start, from + start + block_size, pattern, edit found)
-    }
+  head_end = max(from, block_size)
+  if bytes.size - head_end < step_size {
+    search(bytes, from, bytes.size, pattern, edit found)
+    return found
   }
 
-  search(bytes, tail_start, bytes.size, pattern, edit found)
+  search(bytes, from, head_end, pattern, edit found)
+  if is_one_byte_repeated(bytes[head_end - window..]) {
+    // Every window is the same, so one of them answers for all.
+    search(bytes, head_end, head_end + 1, pattern, edit found)
+    if found.last()?.last == head_end + 1 {
+      add_span(edit found, Span { first: head_end + 2, last: bytes.size })
+    }
+
+    return found
+  }
+
+  // The lanes take whole steps, so they go over some bytes again to reach the last ones.
+  tail_start = bytes.size - (bytes.size - head_end) % step_size
+  search_in_lanes(bytes[..tail_start], head_end, pattern, edit found)
+  if tail_start < bytes.size { search_in_lanes(bytes, tail_start, pattern, edit found) }
   found
+}
+
+fn is_one_byte_repeated(bytes: [u8]) -> Bool {
+  require bytes.size >= block_size
+
+  // Bytes that are a block apart are the quickest to compare.
+  bytes[1..block_size] == bytes[..block_size - 1]
+    and bytes[block_size..] == bytes[..bytes.size - block_size]
+}
+
+// Adds the candidates in `bytes[from..]` to `found`. There has to be room before `from` to round
+// that up to whole steps, and for one block more.
+fn search_in_lanes(bytes: [u8], from: Size, pattern: Pattern, edit found: List<Span>) {
+  steps = (bytes.size - from).ceil_div(step_size)
+  first = bytes.size - steps * step_size - block_size
+  for start in blocks_with_candidates(bytes[first..], steps, pattern) {
+    end = first + start + block_size
+    if end > from {
+      search(bytes, max(first + start, from), end, pattern, edit found)
+    }
+  }
 }
 
 // Adds the candidates in `bytes[from..to]` to `found`, a byte at a time.
@@ -81,6 +112,7 @@ fn add_span(edit spans: List<Span>, span: Span) {
 simd fn blocks_with_candidates(bytes: [u8], blocks_per_lane: Size, pattern: Pattern) -> List<Int> {
   require bytes.size == (1 + lanes * blocks_per_lane) * block_size
 
+  simd512.enable()
   lowest = pattern.lowest()
   slack = pattern.slack()
   stride = blocks_per_lane * block_size
@@ -104,9 +136,9 @@ simd fn blocks_with_candidates(bytes: [u8], blocks_per_lane: Size, pattern: Patt
       }
     }
 
-    var hits: u32 = 0
+    var hits: u64 = 0
     for lane in 0..lanes {
-      hits |= if nearest[lane] <= slack { u32(1) << lane } else { 0 }
+      hits |= if nearest[lane] <= slack { u64(1) << lane } else { 0 }
     }
 
     while step > 0 and hits != 0 {
