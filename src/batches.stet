@@ -3,16 +3,9 @@
 import cores
 import io
 import ./checksum { Span }
+import ./rules { CutRule, Layout, WorkSize }
 import ./sources { Source }
 import ./stitch
-
-// All that decides where the cuts fall.
-pub data CutRule { pattern: checksum.Pattern, sizes: stitch.Sizes }
-
-// How the work is divided, which affects only speed and memory. A range is still in the cache when
-// it's searched, and a batch is long enough that threads seldom wait at its end.
-pub data Layout { range_size: WorkSize = 1 << 20, batch_size: WorkSize = 1 << 26 }
-pub type WorkSize = Int where 1 <= it <= 1 << 30
 
 // Tiny chunks take far more memory to track than to hold, so they get shorter batches.
 const chunks_per_batch = 1 << 20
@@ -45,7 +38,7 @@ pub fn each_batch<E>(
 
   var position = Position { file: 0, offset: 0 }
   loop {
-    ranges = plan_ranges(files, position, budget, layout.range_size)
+    ranges = plan_ranges(files, position, budget, min(layout.range_size, 1 << 20))
     if ranges.is_empty() { return }
 
     searched = cores.map(ranges, range => search(files[range.file], range, rule.pattern))
@@ -77,9 +70,7 @@ fn search(source: Source, range: Range, pattern: checksum.Pattern) -> SearchedRa
   first = max(range.start - checksum.window, 0)
   bytes = source.read(first, range.end - first)
   var candidates = checksum.find_candidates(bytes, range.start - first, pattern)
-  for edit span in candidates {
-    span = Span { first: first + span.first, last: first + span.last }
-  }
+  for edit span in candidates { span = span.moved(first) }
 
   SearchedRange { range, bytes, candidates }
 }

@@ -4,8 +4,9 @@
 // two count as one only if their bytes are equal.
 import cores
 import xxh
-import ./batches { Batch, Chunk, CutRule, Layout }
+import ./batches { Batch, Chunk }
 import ./ledger
+import ./rules { CutRule, Layout }
 import ./shards { Key, Match, Place, Query }
 import ./sources { Source }
 
@@ -58,7 +59,7 @@ fn Catalog.add_batch(edit self, batch: Batch, files: [Source]) {
     }
 
     lookups.clear()
-    runs = runs_to_read(suspects, @layout.range_size)
+    runs = runs_to_read(suspects, @layout.read_size)
     for index, is_equal in cores.map(runs, run => @compare(batch, run)).flatten() {
       if is_equal {
         @stored.confirm(suspects[index].original, @night)

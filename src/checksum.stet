@@ -12,6 +12,9 @@ const lanes = 64
 const block_size = 64
 const step_size = lanes * block_size
 
+// A search is quickest with this many bytes before its start, for the first lane to warm up on.
+pub const lead_in = block_size
+
 // The lowest of the 32 bits is always 0, so a pattern has no use for it.
 pub type PatternBits = Int where 1 <= it <= 31
 
@@ -26,11 +29,15 @@ fn Pattern.slack(self) -> u32 { (u32(1) << (32 - @bits)) - 1 }
 // them is a billion candidates, but only one span.
 pub data Span { first: Int, last: Int } where first <= last
 
+pub fn Span.moved(self, distance: Int) -> Span {
+  Span { first: @first + distance, last: @last + distance }
+}
+
 inline fn roll(sum: u32, byte: u32) -> u32 { (sum +% byte) *% multiplier }
 
 // Returns the candidate cuts in `bytes[from..]` in rising order, each as the offset just after the
 // byte at which the pattern shows. `bytes` has to begin where its file does, or at least `window`
-// bytes before `from`. It's quickest with a whole block there, for the first lane to warm up on.
+// bytes before `from`.
 pub fn find_candidates(bytes: [u8], from: Size, pattern: Pattern) -> List<Span> {
   require from <= bytes.size
 

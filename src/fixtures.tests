@@ -1,13 +1,13 @@
 // Turns plain values into what the real code takes.
 import io
-import ./batches
 import ./checksum
 import ./plain
+import ./rules
 import ./sources { Source }
 import ./stitch
 
-pub fn cut_rule(rule: plain.Rule) -> batches.CutRule {
-  batches.CutRule {
+pub fn cut_rule(rule: plain.Rule) -> rules.CutRule {
+  rules.CutRule {
     pattern: checksum.Pattern { bits: rule.bits, value: rule.pattern },
     sizes: stitch.Sizes { min: rule.min, max: rule.max },
   }

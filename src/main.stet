@@ -2,12 +2,13 @@
 import cli
 import cores
 import io
-import ./batches { CutRule, Layout }
 import ./catalog { Catalog, Fingerprinting }
+import ./cuts
 import ./drive
 import ./ledger
 import ./options { Estimate, Options }
 import ./report
+import ./rules { CutRule, Layout }
 import ./sources { Source }
 
 const exit_too_large = 1
@@ -27,9 +28,12 @@ fn print(text: Str) {
 }
 
 fn print_cuts(file: Path, rule: CutRule) {
-  batches.each_batch([Source.of(file)], rule, Layout {}, batch => {
+  cuts.each_stretch(Source.of(file), rule, Layout {}, offsets => {
     var lines = ""
-    for chunk in batch.chunks { lines.add("{chunk.offset} {chunk.size}\n") }
+    for k in 1..offsets.size {
+      lines.add("{offsets[k - 1]} {offsets[k] - offsets[k - 1]}\n")
+    }
+
     print(lines)
   })
 }

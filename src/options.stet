@@ -1,8 +1,8 @@
 // The command line. The comments on its fields are the text of --help.
 import cli
 import settings
-import ./batches
 import ./checksum
+import ./rules
 import ./stitch
 
 // Cuts backups into chunks by their content, and measures how much they share.
@@ -39,8 +39,8 @@ pub Options is cli.Cli {
   min as "--min SIZE", max as "--max SIZE", jobs as "-j --jobs", command as "COMMAND"
 }
 
-pub fn Options.cut_rule(self) -> batches.CutRule {
-  batches.CutRule {
+pub fn Options.cut_rule(self) -> rules.CutRule {
+  rules.CutRule {
     pattern: checksum.Pattern { bits: @bits, value: @pattern },
     sizes: stitch.Sizes { min: @min.bytes, max: @max.bytes },
   }

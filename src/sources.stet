@@ -1,6 +1,7 @@
 // The files that are being measured. This is the only module that touches the disk.
 import file_details
 import io
+import system { Disk }
 
 // A regular file, as it was when it was listed.
 pub type Source { path: Path, stat: io.Stat }
@@ -10,6 +11,25 @@ pub fn Source.of(path: Path) -> Source {
 }
 
 pub fn Source.size(self) -> Size { @stat.size }
+
+// An open Source.
+pub type Reader { file: io.File, stat: io.Stat }
+
+pub fn Source.open(self) -> Reader { Reader { file: io.open(@path), stat: @stat } }
+
+// Fills `into`. Fails if the file has changed since it was listed, because its parts are read at
+// different times and would no longer belong together.
+pub fn Reader.read(self, offset: Size, edit into: [u8]) {
+  require offset + into.size <= @stat.size
+
+  // `File.read_at` would hand each read from a cold disk to another thread.
+  count = match Disk.read_at(@file.handle, offset, edit into) {
+    :ok(count) => count
+    :failed(reason) => fail @file.error(reason)
+  }
+
+  if count < into.size or @file.stat() != @stat { fail @file.error(:changed) }
+}
 
 // Fails if the file has changed since it was listed, because its parts are read at different times
 // and would no longer belong together.

@@ -1,0 +1,60 @@
+// Cuts one file. Threads search its ranges, and their candidates are stitched as they arrive.
+import cores
+import io
+import ./checksum { Span }
+import ./rules { CutRule, Layout }
+import ./sources { Source }
+import ./stitch
+
+data SearchedRange { end: Size, candidates: List<Span> }
+
+// Passes `visit` the boundaries of the file's chunks, in order, some at a time. Each list begins
+// where the one before it ended.
+pub fn each_stretch<E: Copy>(
+  file: Source,
+  rule: CutRule,
+  layout: Layout,
+  visit: concurrent fn([Int]) fails E | io.Error,
+) {
+  range_size = layout.range_size_for(file.size(), rule)
+  _ = cores.fold_stream(
+    Size(0),
+    (edit next) => {
+      if next >= file.size() { return none }
+      start = next
+      next = min(start + range_size, file.size())
+      (start, next)
+    },
+    :in_order,
+    Size(0),
+    (take range) => search(file, range.0, range.1, rule.pattern, layout),
+    (edit last_cut, take range) => {
+      // An earlier range's candidates are too close to the last cut, or they'd have been taken.
+      cuts = stitch.boundaries(range.candidates, rule.sizes, last_cut, range.end, file.size())
+      last_cut = cuts[cuts.size - 1]
+      visit(cuts)
+    },
+  )
+}
+
+fn search(
+  file: Source,
+  start: Size,
+  end: Size,
+  pattern: checksum.Pattern,
+  layout: Layout,
+) -> SearchedRange {
+  reader = file.open()
+  var buffer = List.filled(min(layout.read_size, end - start) + checksum.lead_in, u8(0))
+  var candidates = List<Span>()
+  for at in start..end by layout.read_size {
+    first = max(at - checksum.lead_in, 0)
+    edit bytes = buffer[..min(at + layout.read_size, end) - first]
+    reader.read(first, edit bytes)
+    for span in checksum.find_candidates(bytes, at - first, pattern) {
+      candidates.push(span.moved(first))
+    }
+  }
+
+  SearchedRange { end, candidates }
+}
