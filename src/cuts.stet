@@ -2,6 +2,7 @@
 import cores
 import io
 import ./checksum { Span }
+import ./ranges
 import ./rules { CutRule, Layout }
 import ./sources { Source }
 import ./stitch
@@ -27,7 +28,10 @@ pub fn each_stretch<E: Copy>(
     },
     :in_order,
     Size(0),
-    (take range) => search(file, range.0, range.1, rule.pattern, layout),
+    (take range) => SearchedRange {
+      end: range.1,
+      candidates: ranges.search(file, range.0, range.1, rule.pattern, layout),
+    },
     (edit last_cut, take range) => {
       // An earlier range's candidates are too close to the last cut, or they'd have been taken.
       cuts = stitch.boundaries(range.candidates, rule.sizes, last_cut, range.end, file.size())
@@ -35,26 +39,4 @@ pub fn each_stretch<E: Copy>(
       visit(cuts)
     },
   )
-}
-
-fn search(
-  file: Source,
-  start: Size,
-  end: Size,
-  pattern: checksum.Pattern,
-  layout: Layout,
-) -> SearchedRange {
-  reader = file.open()
-  var buffer = List.filled(min(layout.read_size, end - start) + checksum.lead_in, u8(0))
-  var candidates = List<Span>()
-  for at in start..end by layout.read_size {
-    first = max(at - checksum.lead_in, 0)
-    edit bytes = buffer[..min(at + layout.read_size, end) - first]
-    reader.read(first, edit bytes)
-    for span in checksum.find_candidates(bytes, at - first, pattern) {
-      candidates.push(span.moved(first))
-    }
-  }
-
-  SearchedRange { end, candidates }
 }

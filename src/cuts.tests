@@ -29,11 +29,9 @@ fn expect_single_pass(bytes: List<u8>, rule: plain.Rule, layout: Layout) {
 test "however the work is divided, the cuts are those of a single pass" (
   parts: plain.Parts,
   rule: plain.SmallRule,
-  read_size: u8,
-  range_size: u8,
+  layout: fixtures.SmallLayout,
 ) {
-  layout = Layout { read_size: 1 + Int(read_size), range_size: 1 + 4 * Int(range_size) }
-  expect_single_pass(plain.contents(parts), rule.rule(), layout)
+  expect_single_pass(plain.contents(parts), rule.rule(), layout.layout())
 }
 
 // Zeros show pattern 0 everywhere and pattern 1 nowhere. Either way, each cut in the run depends on

@@ -1,6 +1,7 @@
 // Turns plain values into what the real code takes.
 import io
 import ./checksum
+import ./ledger
 import ./plain
 import ./rules
 import ./sources { Source }
@@ -10,6 +11,29 @@ pub fn cut_rule(rule: plain.Rule) -> rules.CutRule {
   rules.CutRule {
     pattern: checksum.Pattern { bits: rule.bits, value: rule.pattern },
     sizes: stitch.Sizes { min: rule.min, max: rule.max },
+  }
+}
+
+pub fn settings(
+  rule: plain.Rule,
+  layout: rules.Layout,
+  mask: u64 = 0xffff_ffff_ffff_ffff,
+) -> rules.Settings {
+  fingerprinting = rules.Fingerprinting { seed: 1, mask }
+  rules.Settings { rule: cut_rule(rule), layout, fingerprinting }
+}
+
+// Generates layouts that divide a small file into many parts.
+pub data SmallLayout { read_size: u8, range_size: u8 }
+
+pub fn SmallLayout.layout(self) -> rules.Layout {
+  rules.Layout { read_size: 1 + Int(@read_size), range_size: 1 + 4 * Int(@range_size) }
+}
+
+pub fn plain_totals(nights: [List<List<u8>>], rule: plain.Rule) -> ledger.Totals {
+  ledger.Totals {
+    stored: List.filled_by(nights.size + 1, k => plain.stored_size(nights[..k], rule)),
+    freed: List.filled_by(nights.size + 1, k => plain.freed_size(nights, k, rule)),
   }
 }
 

@@ -2,7 +2,6 @@
 import cli
 import cores
 import io
-import ./catalog { Catalog, Fingerprinting }
 import ./cuts
 import ./drive
 import ./ledger
@@ -10,6 +9,7 @@ import ./options { Estimate, Options }
 import ./report
 import ./rules { CutRule, Layout }
 import ./sources { Source }
+import ./survey
 
 const exit_too_large = 1
 const exit_bad_input = 2
@@ -39,24 +39,17 @@ fn print_cuts(file: Path, rule: CutRule) {
 }
 
 fn measure(backups: [cli.File], rule: CutRule) -> (List<report.Night>, ledger.Totals) {
-  // Measuring can take hours, so a mistyped name is reported before it starts.
-  for backup in backups { sources.check_exists(backup.path()) }
+  fingerprinting = rules.Fingerprinting { seed: u64(Random.below(Int.max_value())) }
+  settings = rules.Settings { rule, layout: Layout {}, fingerprinting }
+  measured = survey.measure(backups.map(backup => backup.path()), settings)
+  nights = List.filled_by(backups.size, night => report.Night {
+    name: backups[night].text(),
+    file_count: measured.contents[night].file_count,
+    size: measured.contents[night].size,
+    skipped: measured.contents[night].skipped,
+  })
 
-  seed = u64(Random.below(Int.max_value()))
-  var measured = Catalog.new(rule, Layout {}, Fingerprinting { seed })
-  var nights = List<report.Night>()
-  for backup in backups {
-    listing = sources.list(backup.path())
-    measured.add_night(listing.files)
-    nights.push(report.Night {
-      name: backup.text(),
-      file_count: listing.files.size,
-      size: listing.files.sum(file => file.size()),
-      skipped: listing.skipped,
-    })
-  }
-
-  (nights, measured.totals())
+  (nights, measured.totals)
 }
 
 // Returns false if there's a drive and the backups don't fit on it.

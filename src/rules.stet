@@ -7,12 +7,17 @@ pub data CutRule { pattern: checksum.Pattern, sizes: stitch.Sizes }
 
 // How the work is divided, which affects only speed and memory.
 pub data Layout {
-  read_size: WorkSize = 1 << 17,   // What's been read has to stay in the core's cache.
+  read_size: WorkSize = 1 << 18,   // What's been read has to stay in the core's cache.
   range_size: WorkSize = 1 << 24,  // The most of a file that a thread takes at a time.
-  batch_size: WorkSize = 1 << 26,  // Long enough that threads seldom wait at its end.
 }
 
 pub type WorkSize = Int where 1 <= it <= 1 << 30
+
+// No result depends on these. A random seed keeps prepared files from slowing the run with
+// collisions, and tests narrow the mask to cause them.
+pub data Fingerprinting { seed: u64, mask: u64 = 0xffff_ffff_ffff_ffff }
+
+pub data Settings { rule: CutRule, layout: Layout, fingerprinting: Fingerprinting }
 
 // Candidates and chunks take far more memory to track than a byte, so where they'd be close
 // together, ranges are shorter.

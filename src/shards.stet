@@ -1,7 +1,7 @@
-// The table of stored chunks. It's divided into shards by fingerprint, and only one thread works on
-// a shard at a time, so it needs no locks.
-import parallel
+// The table of stored chunks. It's divided into shards by fingerprint, each with its own lock, so
+// threads seldom wait for each other.
 import ./ledger { Totals, Usage }
+import ./sources { Source }
 
 const shard_count = 64
 
@@ -10,60 +10,62 @@ const shard_count = 64
 pub data Key { fingerprint: u64, size: u32, rank: u32 }
 
 // Where a chunk's bytes can be read again.
-pub data Place { file_id: Size, offset: Size }
+pub data Place { file: Frozen<Source>, offset: Size }
 
-pub data Query { key: Key, place: Place }
+// The first and last of some nights that use a chunk. No total depends on those in between.
+pub data Nights { first: u32, last: u32 }
 
-// A stored chunk that has a query's key. Its bytes have yet to be compared.
+// A stored chunk that has the key that was asked for. Its bytes have yet to be compared.
 pub type Match { pub readonly place: Place, shard: Size, slot: Size }
 
+// Provide this with `empty()`, around the threads that share it.
+pub port Table {
+  find_or_store(shard: Int, key: Key, place: Place, nights: Nights) -> Match?
+  add_nights(shard: Int, slot: Size, nights: Nights)
+  totals(shard: Int, night_count: Size) -> Totals
+}
+
 // A slot is an index into both lists.
-type Shard { slots: Map<Key, Size> = Map(), places: List<Place> = [], usages: List<Usage> = [] }
+pub locked type Shard {
+  slots: Map<Key, Size> = Map(),
+  places: List<Place> = [],
+  usages: List<Usage> = [],
+}
 
-pub type Table { shards: List<Shard> }
+pub Shard is Table {
+  fn find_or_store(edit self, shard: Int, key: Key, place: Place, nights: Nights) -> Match? {
+    slot = @slots.get_or_insert(key, @places.size)
+    if slot < @places.size { return Match { place: @places[slot], shard, slot } }
 
-pub fn Table.new() -> Table { Table { shards: List.filled(shard_count, Shard {}) } }
-
-// Returns the match for each query. Where there's none, it stores the chunk as one that `night`
-// uses, and a later query in the same call can match it.
-pub fn Table.match_or_store(edit self, queries: [Query], night: u32) -> List<Match?> {
-  var routed = List.filled(shard_count, List<Size>())
-  for index, query in queries { routed[Int(query.key.fingerprint % shard_count)].push(index) }
-
-  var found = List.filled(shard_count, List<(Size, Match)>())
-  edit shards = @shards[..]
-  parallel.each_index(shard_count, shard => {
-    for index in routed[shard] {
-      if shards[shard].find_or_store(queries[index], night) is some(slot) {
-        found[shard].push((index, Match { place: shards[shard].places[slot], shard, slot }))
-      }
-    }
-  })
-
-  var matches = List<Match?>.filled(queries.size, none)
-  for pairs in found {
-    for (index, stored) in pairs { matches[index] = stored }
+    var usage = Usage.new(key.size, nights.first)
+    usage.add_night(nights.last)
+    @places.push(place)
+    @usages.push(usage)
+    none
   }
 
-  matches
+  fn add_nights(edit self, _shard: Int, slot: Size, nights: Nights) {
+    @usages[slot].add_night(nights.first)
+    @usages[slot].add_night(nights.last)
+  }
+
+  fn totals(self, _shard: Int, night_count: Size) -> Totals { ledger.totals(@usages, night_count) }
 }
 
-fn Shard.find_or_store(edit self, query: Query, night: u32) -> Size? {
-  slot = @slots.get_or_insert(query.key, @places.size)
-  if slot < @places.size { return slot }
+pub fn empty() -> List<Shard> { List.filled_by(shard_count, _ => Shard {}) }
 
-  @places.push(query.place)
-  @usages.push(Usage.new(query.key.size, night))
-  none
+// Returns the stored chunk that has this key. If there's none, it stores the one at `place`.
+pub fn match_or_store(key: Key, place: Place, nights: Nights) -> Match? {
+  Table.find_or_store(Int(key.fingerprint % shard_count), key, place, nights)
 }
 
-// Records that `night` uses a stored chunk. Call it only once the bytes are known to be equal.
-pub fn Table.confirm(edit self, stored: Match, night: u32) {
-  @shards[stored.shard].usages[stored.slot].add_night(night)
+// Records that `nights` use a stored chunk. Call it only once the bytes are known to be equal.
+pub fn confirm(stored: Match, nights: Nights) {
+  Table.add_nights(stored.shard, stored.slot, nights)
 }
 
-pub fn Table.totals(self, night_count: Size) -> Totals {
-  parts = parallel.map(@shards, shard => ledger.totals(shard.usages, night_count))
+pub fn totals(night_count: Size) -> Totals {
+  parts = List.filled_by(shard_count, shard => Table.totals(shard, night_count))
   Totals {
     stored: List.filled_by(night_count + 1, k => parts.sum(part => part.stored[k])),
     freed: List.filled_by(night_count + 1, k => parts.sum(part => part.freed[k])),

@@ -1,37 +1,51 @@
-fn query(fingerprint: u64, offset: Size, size: u32 = 10, rank: u32 = 0) -> Query {
-  Query { key: Key { fingerprint, size, rank }, place: Place { file_id: 0, offset } }
-}
+import cores
+import system { FakeDisk }
+import ./fixtures
 
-fn offsets(matches: [Match?]) -> List<Size?> { matches.map(stored => stored?.place.offset) }
+with Fs, Disk, FileInfo, FileControl = FakeDisk.new(), Table = empty()
 
-test "each query matches the first one that had its key" (calls: List<List<u8>>) {
-  var stored = Table.new(), seen = List<u8>()
-  for fingerprints in calls {
-    var queries = List<Query>(), expected = List<Size?>()
-    for fingerprint in fingerprints {
-      queries.push(query(fingerprint, offset: seen.size))
-      expected.push(seen.find(fingerprint))
-      seen.push(fingerprint)
-    }
+fn key(fingerprint: u64, size: u32 = 10, rank: u32 = 0) -> Key { Key { fingerprint, size, rank } }
+fn night(number: u32) -> Nights { Nights { first: number, last: number } }
+fn any_file() -> Frozen<Source> { Frozen.of(fixtures.save("night", [[]])[0]) }
 
-    expect offsets(stored.match_or_store(queries, night: 0)) == expected
+test "each query matches the first one that had its key" (fingerprints: List<u8>) {
+  file = any_file()
+  for offset, fingerprint in fingerprints {
+    found = match_or_store(key(fingerprint), Place { file, offset }, night(0))
+    expect found?.place.offset == fingerprints[..offset].find(fingerprint)
   }
 
-  expect stored.totals(1).stored == [0, 10 * Set.of(seen).size]
+  expect totals(1).stored == [0, 10 * Set.of(fingerprints).size]
 }
 
 test "another size or rank is another chunk" {
-  var stored = Table.new()
-  queries = [query(7, 0), query(7, 1, size: 11), query(7, 2, rank: 1), query(7, 3, rank: 1)]
-  expect offsets(stored.match_or_store(queries, night: 0)) == [none, none, none, 2]
+  file = any_file()
+  var offsets = List<Size?>()
+  for offset, asked in [key(7), key(7, size: 11), key(7, rank: 1), key(7, rank: 1)] {
+    offsets.push(match_or_store(asked, Place { file, offset }, night(0))?.place.offset)
+  }
+
+  expect offsets == [none, none, none, 2]
 }
 
 test "a night uses a matched chunk only once the match is confirmed" {
-  var stored = Table.new()
-  _ = stored.match_or_store([query(7, 0)], night: 0)
-  found = stored.match_or_store([query(7, 1)], night: 1)[0] else panic("it was just stored")
-  expect stored.totals(2).freed == [0, 10, 10]
+  place = Place { file: any_file(), offset: 0 }
+  _ = match_or_store(key(7), place, night(0))
+  found = match_or_store(key(7), place, night(1)) else panic("it was just stored")
+  expect totals(2).freed == [0, 10, 10]
 
-  stored.confirm(found, night: 1)
-  expect stored.totals(2).freed == [0, 0, 10]
+  confirm(found, night(1))
+  expect totals(2).freed == [0, 0, 10]
+}
+
+test "threads that bring the same chunk at once store it once, for all of their nights" {
+  place = Place { file: any_file(), offset: 0 }
+  visits = [night(2), Nights { first: 1, last: 2 }, Nights { first: 2, last: 3 }]
+  simulate(only: [], () => {
+    _ = cores.map(visits, nights => {
+      if match_or_store(key(7), place, nights) is some(found) { confirm(found, nights) }
+    })
+
+    expect totals(5) == Totals { stored: [0, 0, 10, 10, 10, 10], freed: [0, 0, 0, 0, 10, 10] }
+  })
 }

@@ -12,6 +12,10 @@ pub fn Source.of(path: Path) -> Source {
 
 pub fn Source.size(self) -> Size { @stat.size }
 
+fn Source.is_same(self, other: Source) -> Bool {
+  @stat == other.stat and @path.encoded() == other.path.encoded()
+}
+
 // An open Source.
 pub type Reader { file: io.File, stat: io.Stat }
 
@@ -31,15 +35,38 @@ pub fn Reader.read(self, offset: Size, edit into: [u8]) {
   if count < into.size or @file.stat() != @stat { fail @file.error(:changed) }
 }
 
-// Fails if the file has changed since it was listed, because its parts are read at different times
-// and would no longer belong together.
-pub fn Source.read(self, offset: Size, size: Size) -> List<u8> {
-  require offset + size <= @size()
+// Keeps the last file that it read open, and the last bytes, since the next that are wanted are
+// often the same or just after them.
+pub type Window {
+  open: (Frozen<Source>, Reader)? = none,
+  buffer: List<u8> = [],
+  start: Size = 0,  // The buffer begins with the file's bytes from `start` to `end`.
+  end: Size = 0,
+}
 
-  file = io.open(@path)
-  bytes = file.read_exact(offset, size) else fail file.error(:changed)
-  if file.stat() != @stat { fail file.error(:changed) }
-  bytes
+// A shorter read would take about as long.
+const least_read = 1 << 13
+
+pub fn Window.new() -> Window { Window {} }
+
+// After a failure, the window is of no further use.
+pub fn Window.read(edit self, file: Frozen<Source>, offset: Size, size: Size) -> edit [u8]
+    fails io.Error {
+  require offset + size <= file.size()
+
+  if not (@open is some((current, _)) and current.is_same(file)) {
+    @open = (file, file.open())
+    (@start, @end) = (0, 0)
+  }
+
+  if offset < @start or offset + size > @end {
+    (@start, @end) = (offset, min(offset + max(size, least_read), file.size()))
+    @buffer.grow_to(@end - @start, 0)
+    (_, reader) = @open else panic("it was opened above")
+    reader.read(offset, edit @buffer[..@end - @start])
+  }
+
+  @buffer[offset - @start..offset - @start + size]
 }
 
 // One night's backup. `skipped` counts the links, pipes, sockets and devices in it.

@@ -1,0 +1,34 @@
+// Measures nights of backups.
+import ./large_files { Version }
+import ./ledger { Totals }
+import ./rules { Settings }
+import ./shards { Nights, Table }
+import ./sources
+
+// What's in one night's backup. `skipped` counts its links, pipes, sockets and devices.
+pub data Contents { file_count: Size = 0, size: Int = 0, skipped: Size = 0 }
+
+pub data Survey { contents: List<Contents>, totals: Totals }
+
+// The backups have to be given oldest first.
+pub fn measure(backups: [Path], settings: Settings) -> Survey {
+  // Measuring can take hours, so a mistyped name is reported before it starts.
+  for backup in backups { sources.check_exists(backup) }
+
+  var table = shards.empty(), contents = List<Contents>()
+  with Table = edit table {
+    for night, backup in backups {
+      listing = sources.list(backup)
+      nights = Nights { first: u32(night), last: u32(night) }
+      versions = listing.files.map(file => Version { file: Frozen.of(file), nights })
+      large_files.measure(versions, settings)
+      contents.push(Contents {
+        file_count: listing.files.size,
+        size: listing.files.sum(file => file.size()),
+        skipped: listing.skipped,
+      })
+    }
+
+    Survey { contents, totals: shards.totals(backups.size) }
+  }
+}

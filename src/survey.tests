@@ -1,0 +1,67 @@
+import system { FakeDisk }
+import ./fixtures
+import ./plain
+import ./rules { Layout }
+
+with Fs, Disk, FileInfo, FileControl = FakeDisk.new()
+
+const fixed_size = plain.Rule { min: 4, max: 4, bits: 1, pattern: 0 }
+
+fn save(nights: [List<List<u8>>]) -> List<Path> {
+  for night, files in nights { _ = fixtures.save("night{night}", files) }
+  List.filled_by(nights.size, night => "./night{night}")
+}
+
+fn totals_of(nights: [List<List<u8>>], rule: plain.Rule, layout: Layout, mask: u64) -> Totals {
+  measure(save(nights), fixtures.settings(rule, layout, mask)).totals
+}
+
+fn one_file_a_night(texts: [Str]) -> List<List<List<u8>>> { texts.map(text => [copy text.bytes]) }
+
+table Collisions | mask: u64 {
+  rare           | 0xffff_ffff_ffff_ffff
+  common         | 0xf
+}
+
+test "the totals are those of a set of every chunk's bytes" (
+  parts: plain.Nights,
+  small: plain.SmallRule,
+  layout: fixtures.SmallLayout,
+  collisions: Collisions,
+) {
+  nights = parts.map(files => files.map(file => plain.contents(file)))
+  expect totals_of(nights, small.rule(), layout.layout(), collisions.mask)
+    == fixtures.plain_totals(nights, small.rule())
+}
+
+test "when every fingerprint is the same, only equal bytes are duplicates" {
+  nights = one_file_a_night(["aaaabbbbaaaaccccbbbb", "ccccdddd", "ddddbbbb"])
+  layout = Layout { read_size: each(1, 3, 100), range_size: each(1, 100) }
+  expect totals_of(nights, fixed_size, layout, mask: 0)
+    == Totals { stored: [0, 12, 16, 16], freed: [0, 4, 8, 16] }
+}
+
+test "one different byte, anywhere in a chunk that spans ranges, makes it new" {
+  changed: Str = each("Xbcd", "aXcd", "abXd", "abcX")
+  layout = Layout { read_size: each(1, 2, 3), range_size: each(1, 2, 3) }
+  expect totals_of(one_file_a_night(["abcd", changed]), fixed_size, layout, mask: 0)
+    == Totals { stored: [0, 4, 8], freed: [0, 4, 8] }
+}
+
+test "an insertion costs only the chunks around it" {
+  before = plain.noise(1, 20_000)
+  after = before[..5000] + plain.noise(2, 7) + before[5000..]
+  rule = plain.Rule { min: 32, max: 512, bits: 7, pattern: 1 }
+  stored = totals_of([[before], [after]], rule, Layout {}, Collisions.rare.mask).stored
+  expect stored[1] == 20_000 and 7 <= stored[2] - stored[1] <= 1024
+}
+
+test "whatever the disk does, and in any order of threads, the totals are right or there are none" {
+  nights = one_file_a_night(["aaaabbbbaaaacccc", "ccccdddd", "ddddbbbb"])
+  backups = save(nights)
+  settings = fixtures.settings(fixed_size, Layout { read_size: 3, range_size: 6 }, mask: 1)
+  simulate(() => {
+    measured = measure(backups, settings) catch _ { return }
+    expect measured.totals == Totals { stored: [0, 12, 16, 16], freed: [0, 4, 8, 16] }
+  })
+}
