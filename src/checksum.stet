@@ -29,10 +29,6 @@ fn Pattern.slack(self) -> u32 { (u32(1) << (32 - @bits)) - 1 }
 // them is a billion candidates, but only one span.
 pub data Span { first: Int, last: Int } where first <= last
 
-pub fn Span.moved(self, distance: Int) -> Span {
-  Span { first: @first + distance, last: @last + distance }
-}
-
 inline fn roll(sum: u32, byte: u32) -> u32 { (sum +% byte) *% multiplier }
 
 // Returns the candidate cuts in `bytes[from..]` in rising order, each as the offset just after the

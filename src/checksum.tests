@@ -1,8 +1,5 @@
+import ./fixtures { offsets }
 import ./plain
-
-fn offsets(spans: [Span]) -> List<Int> {
-  spans.flat_map(span => List.filled_by(span.last - span.first + 1, k => span.first + k))
-}
 
 fn expect_plain_candidates(bytes: [u8], from: Size, pattern: Pattern) {
   expected = plain.candidates(bytes, pattern.bits, pattern.value).filter(at => at > from)

@@ -17,6 +17,7 @@ pub fn each_stretch<E: Copy>(
   layout: Layout,
   visit: concurrent fn([Int]) fails E | io.Error,
 ) {
+  versions = [Frozen.of(file)]
   range_size = layout.range_size_for(file.size(), rule)
   _ = cores.fold_stream(
     Size(0),
@@ -30,7 +31,7 @@ pub fn each_stretch<E: Copy>(
     Size(0),
     (take range) => SearchedRange {
       end: range.1,
-      candidates: ranges.search(file, range.0, range.1, rule.pattern, layout),
+      candidates: ranges.search(versions, range.0, range.1, rule.pattern, layout)[0].candidates,
     },
     (edit last_cut, take range) => {
       // An earlier range's candidates are too close to the last cut, or they'd have been taken.

@@ -24,10 +24,14 @@ pub fn settings(
 }
 
 // Generates layouts that divide a small file into many parts.
-pub data SmallLayout { read_size: u8, range_size: u8 }
+pub data SmallLayout { read_size: u8, range_size: u8, probe_size: u8 }
 
 pub fn SmallLayout.layout(self) -> rules.Layout {
-  rules.Layout { read_size: 1 + Int(@read_size), range_size: 1 + 4 * Int(@range_size) }
+  rules.Layout {
+    read_size: 1 + 2 * Int(@read_size),
+    range_size: 1 + 4 * Int(@range_size),
+    probe_size: 1 + Int(@probe_size) % 32,
+  }
 }
 
 pub fn plain_totals(nights: [List<List<u8>>], rule: plain.Rule) -> ledger.Totals {
@@ -35,6 +39,10 @@ pub fn plain_totals(nights: [List<List<u8>>], rule: plain.Rule) -> ledger.Totals
     stored: List.filled_by(nights.size + 1, k => plain.stored_size(nights[..k], rule)),
     freed: List.filled_by(nights.size + 1, k => plain.freed_size(nights, k, rule)),
   }
+}
+
+pub fn offsets(spans: [checksum.Span]) -> List<Int> {
+  spans.flat_map(span => List.filled_by(span.last - span.first + 1, k => span.first + k))
 }
 
 // Saves the files in `folder`, named 0, 1 and so on.

@@ -70,9 +70,12 @@ fn next_range(files: [Version], edit position: Position, settings: Settings) -> 
 fn run(job: Job, files: [Version], settings: Settings) -> Outcome {
   match job {
     :search(range) => {
-      file = files[range.file].file
+      file = [files[range.file].file]
       pattern = settings.rule.pattern
-      :searched(range, ranges.search(file, range.start, range.end, pattern, settings.layout))
+      :searched(
+        range,
+        ranges.search(file, range.start, range.end, pattern, settings.layout)[0].candidates,
+      )
     }
     :record(stitched) => {
       record(stitched, files, settings)

@@ -80,3 +80,31 @@ pub fn contents(parts: [Part], scale: Size = 1) -> List<u8> {
     :stripes(size) => List.filled_by(scale * size, at => u8(at % 3))
   })
 }
+
+// Generates versions of one file, each made from the one before by a few edits.
+pub data History { first: Parts, nights: EditsByNight }
+pub type EditsByNight = List<Edits> where it.size <= 4
+pub type Edits = List<Edit> where it.size <= 3
+pub type Edit = overwrite(u16, u8) | insert(u16, Part) | delete(u16, u8) | truncate(u16)
+
+pub fn History.versions(self) -> List<List<u8>> {
+  var bytes = noise(3, 300) + contents(@first), versions: List<List<u8>> = [bytes]
+  for edits in @nights {
+    for change in edits { bytes = edited(bytes, change) }
+    versions.push(bytes)
+  }
+
+  versions
+}
+
+fn edited(bytes: [u8], change: Edit) -> List<u8> {
+  (place, removed, added) = match change {
+    :overwrite(place, byte) => (place, 1, List.filled(1, byte))
+    :insert(place, part) => (place, 0, contents([part]))
+    :delete(place, count) => (place, Int(count), zeros(0))
+    :truncate(place) => (place, bytes.size, zeros(0))
+  }
+
+  at = Int(place) % (bytes.size + 1)
+  bytes[..at] + added + bytes[min(at + removed, bytes.size)..]
+}

@@ -1,27 +1,126 @@
 // One thread's share of the search for candidate cuts.
-import ./checksum { Span }
+//
+// It takes the same range of several versions of a file, and reads a part of each in turn. Where a
+// version's bytes equal those of the one before, which are still in the cache, so do its
+// candidates, and only the rest has to be searched.
+import ./checksum { Pattern, Span, lead_in }
+import ./overlaps { Overlap }
 import ./rules { Layout }
 import ./sources { Source }
 
-// Returns the candidates that follow the file's bytes from `start` to `end`.
+// What's in one version's range, by offsets in the file. The overlaps are with the version before.
+pub data Findings { candidates: List<Span> = [], overlaps: List<Overlap> = [] }
+
+// The part of a version that's in memory, which is the first `size` bytes of `buffer`. Its
+// candidates are by offsets in the buffer.
+data Part { buffer: List<u8> = [], size: Size = 0, candidates: List<Span> = [] }
+
+// Returns each version's findings for its bytes from `start` to `end`, as far as it has them.
 pub fn search(
-  file: Source,
+  versions: [Frozen<Source>],
   start: Size,
   end: Size,
-  pattern: checksum.Pattern,
+  pattern: Pattern,
   layout: Layout,
-) -> List<Span> {
-  reader = file.open()
-  var buffer = List.filled(min(layout.read_size, end - start) + checksum.lead_in, u8(0))
-  var candidates = List<Span>()
+) -> List<Findings> {
+  limits = overlaps.Limits { probe_size: layout.probe_size, reach: reach_for(versions, layout) }
+  readers = versions.map(file => file.open())
+  var findings = versions.map(_ => Findings {}), part = Part {}, earlier = Part {}
+
   for at in start..end by layout.read_size {
-    first = max(at - checksum.lead_in, 0)
-    edit bytes = buffer[..min(at + layout.read_size, end) - first]
-    reader.read(first, edit bytes)
-    for span in checksum.find_candidates(bytes, at - first, pattern) {
-      candidates.push(span.moved(first))
+    // A part has a margin on each side, for the bytes that have moved across its ends.
+    part_end = min(at + layout.read_size, end)
+    first = max(at - limits.reach - lead_in, 0)
+    part.size = 0
+    for version, file in versions {
+      swap(edit part, edit earlier)
+      part.size = if at < file.size() {
+        min(part_end + limits.reach, file.size()) - first
+      } else {
+        0
+      }
+
+      if part.size == 0 { continue }
+
+      part.buffer.grow_to(part.size, 0)
+      readers[version].read(first, edit part.buffer[..part.size])
+      likely_shift = findings[version].overlaps.last()?.shift else 0
+      equal = overlaps.find(part.bytes(), earlier.bytes(), likely_shift, limits)
+      from = if first == 0 { 0 } else { lead_in }
+      part.candidates = candidates_of(part.bytes(), from, equal, earlier.candidates, pattern)
+      findings[version].add(part.candidates, equal, first, at, part_end)
     }
   }
 
-  candidates
+  findings
+}
+
+fn Part.bytes(self) -> [u8] { @buffer[..@size] }
+
+// Guesses from the versions' sizes how far bytes move from one to the next. The margins are read
+// twice, so it doesn't try to follow a long move.
+fn reach_for(versions: [Frozen<Source>], layout: Layout) -> Size {
+  var reach = 0
+  for k in 1..versions.size {
+    growth = (versions[k].size() - versions[k - 1].size()).abs()
+    if 0 < growth <= layout.read_size / 4 { reach = max(reach, growth + layout.read_size / 128) }
+  }
+
+  reach.round_up(lead_in)
+}
+
+// Returns what `checksum.find_candidates` would. `earlier` are the candidates of the bytes that
+// `equal` are overlaps with, and only have to be right after the first `lead_in` of those.
+fn candidates_of(
+  bytes: [u8],
+  from: Size,
+  equal: [Overlap],
+  earlier: [Span],
+  pattern: Pattern,
+) -> List<Span> {
+  var found = List<Span>(), done = from
+  for overlap in equal {
+    // The checksums near an overlap's start depend on bytes that aren't in it.
+    after = overlap.start + lead_in
+    if after >= overlap.end { continue }
+
+    found.append(checksum.find_candidates(bytes[..after], done, pattern))
+    copy_spans(earlier, overlap.shift, after, overlap.end, edit found)
+    done = overlap.end
+  }
+
+  found.append(checksum.find_candidates(bytes, done, pattern))
+  found
+}
+
+// Moves `spans` by `distance`, and adds what's then over `after` and not over `end` to `into`.
+fn copy_spans(spans: [Span], distance: Int, after: Int, end: Int, edit into: List<Span>) {
+  for span in spans[spans.partition_point(span => span.last + distance <= after)..] {
+    if span.first + distance > end { break }
+    into.push(Span {
+      first: max(span.first + distance, after + 1),
+      last: min(span.last + distance, end),
+    })
+  }
+}
+
+// Adds what was found in a part that begins at `first`, but for its margins.
+fn Findings.add(
+  edit self,
+  candidates: [Span],
+  equal: [Overlap],
+  first: Size,
+  start: Size,
+  end: Size,
+) {
+  copy_spans(candidates, first, start, end, edit @candidates)
+  for overlap in equal {
+    inside = Overlap {
+      start: max(first + overlap.start, start),
+      end: min(first + overlap.end, end),
+      shift: overlap.shift,
+    }
+
+    if inside.start < inside.end { overlaps.add(edit @overlaps, inside) }
+  }
 }

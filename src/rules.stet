@@ -9,6 +9,7 @@ pub data CutRule { pattern: checksum.Pattern, sizes: stitch.Sizes }
 pub data Layout {
   read_size: WorkSize = 1 << 18,   // What's been read has to stay in the core's cache.
   range_size: WorkSize = 1 << 24,  // The most of a file that a thread takes at a time.
+  probe_size: WorkSize = 128,      // Enough bytes that they seldom come twice in a text by chance.
 }
 
 pub type WorkSize = Int where 1 <= it <= 1 << 30

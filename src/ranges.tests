@@ -1,0 +1,39 @@
+import system { FakeDisk }
+import ./fixtures
+import ./plain
+
+with Fs, Disk, FileInfo, FileControl = FakeDisk.new()
+
+fn saved(versions: [List<u8>]) -> List<Frozen<Source>> {
+  fixtures.save("night", versions).map(file => Frozen.of(file))
+}
+
+test "each version's candidates are a single pass's, and its overlaps have equal bytes" (
+  history: plain.History,
+  small: plain.SmallRule,
+  layout: fixtures.SmallLayout,
+  start: u8,
+  size: u16,
+) {
+  versions = history.versions()
+  rule = small.rule()
+  end = Int(start) + 1 + Int(size) % 2000
+  pattern = fixtures.cut_rule(rule).pattern
+  for k, found in search(saved(versions), start, end, pattern, layout.layout()) {
+    expect fixtures.offsets(found.candidates)
+      == plain.candidates(versions[k], rule.bits, rule.pattern).filter(at => start < at <= end)
+    for overlap in found.overlaps {
+      expect versions[k][overlap.start..overlap.end]
+        == versions[k - 1][overlap.start - overlap.shift..overlap.end - overlap.shift]
+    }
+  }
+}
+
+test "an overlap is followed from part to part, though its bytes have moved" {
+  before = plain.noise(1, 9000)
+  after = before[..100] + plain.noise(2, 70) + before[100..]
+  layout = Layout { read_size: 1000, probe_size: 16 }
+  found = search(saved([before, after, before]), 500, 8000, Pattern { bits: 4, value: 1 }, layout)
+  expect found[1].overlaps == [Overlap { start: 500, end: 8000, shift: 70 }]
+  expect found[2].overlaps == [Overlap { start: 500, end: 8000, shift: -70 }]
+}
