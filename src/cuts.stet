@@ -18,7 +18,7 @@ pub fn each_stretch<E: Copy>(
   visit: concurrent fn([Int]) fails E | io.Error,
 ) {
   versions = [Frozen.of(file)]
-  range_size = layout.range_size_for(file.size(), rule)
+  range_size = layout.range_size_for(file.size(), 1, rule)
   _ = cores.fold_stream(
     Size(0),
     (edit next) => {

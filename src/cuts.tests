@@ -44,7 +44,7 @@ test "a long run of zeros is cut as in a single pass" {
 
 test "in any order of threads, the cuts are those of a single pass" {
   rule = plain.Rule { min: 5, max: 30, bits: 3, pattern: 1 }
-  simulate(only: [], () => expect_single_pass(plain.noise(1, 200), rule, Layout { range_size: 9 }))
+  simulate(only: [], () => expect_single_pass(plain.noise(1, 200), rule, Layout { read_size: 9 }))
 }
 
 test "a file that changes between ranges is an error" {
@@ -54,7 +54,7 @@ test "a file that changes between ranges is an error" {
   expect each_stretch(
     file,
     rule,
-    Layout { range_size: 10 },
+    Layout { read_size: 10, range_size: 10 },
     _ => io.save("night/0", replacement),
   ) fails io.Error { reason: :changed, .. }
 }

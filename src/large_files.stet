@@ -2,23 +2,25 @@
 // they arrive, and the chunks that it finds go back to the threads to be recorded.
 import cores
 import ./catalog { Recorder }
-import ./checksum { Span }
-import ./ranges
+import ./ranges { Findings }
 import ./rules { Settings }
+import ./series { Lasting, Stitcher }
 import ./shards { Nights, Place }
 import ./sources { Source }
-import ./stitch
 
 // A file, and the nights that have it.
 pub data Version { file: Frozen<Source>, nights: Nights }
 
-// `file` is an index into the list that's being measured.
-data Range { file: Size, start: Size, end: Size }
-data Position { file: Size, offset: Size }
-data Stitched { file: Size, cuts: List<Int> }
+// The versions of one file, oldest first.
+pub type Series = List<Version>
+
+// `series` is an index into the list that's being measured.
+data Range { series: Size, start: Size, end: Size }
+data Position { series: Size, offset: Size }
+data Stitched { series: Size, chunks: List<Lasting> }
 
 type Job = search(Range) | record(Stitched)
-type Outcome = searched(Range, List<Span>) | recorded
+type Outcome = searched(Range, List<Findings>) | recorded
 
 // What has been stitched, and is waiting for a thread to record it.
 port type Waiting { stitched: Deque<Stitched> = Deque() }
@@ -27,68 +29,71 @@ locked port Backlog = Waiting
 pub fn Waiting.add(edit self, take stitched: Stitched) { @stitched.push_back(stitched) }
 pub fn Waiting.next(edit self) -> Stitched? { @stitched.pop_front() }
 
-// Adds the files' chunks to the table.
-pub fn measure(files: [Version], settings: Settings) {
+// Adds all the files' chunks to the table.
+pub fn measure(all: [Series], settings: Settings) {
   with Backlog = Waiting {} {
     _ = cores.fold_stream(
-      Position { file: 0, offset: 0 },
+      Position { series: 0, offset: 0 },
       // The backlog goes first, while the system still has its bytes in memory.
       (edit position) => {
         if Backlog.next() is some(stitched) { return Job.record(stitched) }
-        Job.search(try next_range(files, edit position, settings))
+        Job.search(try next_range(all, edit position, settings))
       },
       :in_order,
-      Size(0),
-      (take job) => run(job, files, settings),
-      (edit last_cut, take outcome) => {
-        :searched(range, candidates) = outcome else return
-        size = files[range.file].file.size()
-        from = if range.start == 0 { 0 } else { last_cut }
-        cuts = stitch.boundaries(candidates, settings.rule.sizes, from, range.end, size)
-        last_cut = cuts[cuts.size - 1]
-        Backlog.add(Stitched { file: range.file, cuts })
+      Stitcher.new(settings.rule.sizes, []),
+      (take job) => run(job, all, settings),
+      (edit stitcher, take outcome) => {
+        :searched(range, findings) = outcome else return
+        if range.start == 0 {
+          stitcher = Stitcher.new(settings.rule.sizes, all[range.series].map(v => v.file.size()))
+        }
+
+        chunks = stitcher.add_range(findings, range.end)
+        Backlog.add(Stitched { series: range.series, chunks })
       },
     )
 
     var rest = List<Stitched>()
     while Backlog.next() is some(stitched) { rest.push(stitched) }
-    _ = cores.map(rest, stitched => record(stitched, files, settings))
+    _ = cores.map(rest, stitched => record(stitched.chunks, all[stitched.series], settings))
   }
 }
 
-fn next_range(files: [Version], edit position: Position, settings: Settings) -> Range? {
-  while position.offset == (try files.get(position.file)).file.size() {
-    position = Position { file: position.file + 1, offset: 0 }
+fn next_range(all: [Series], edit position: Position, settings: Settings) -> Range? {
+  while all.get(position.series) is some(versions) {
+    size = versions.map(version => version.file.size()).max() else 0
+    start = position.offset
+    if start < size {
+      length = settings.layout.range_size_for(size, versions.size, settings.rule)
+      position.offset = min(start + length, size)
+      return Range { series: position.series, start, end: position.offset }
+    }
+
+    position = Position { series: position.series + 1, offset: 0 }
   }
 
-  size = files[position.file].file.size()
-  start = position.offset
-  position.offset = min(start + settings.layout.range_size_for(size, settings.rule), size)
-  Range { file: position.file, start, end: position.offset }
+  none
 }
 
-fn run(job: Job, files: [Version], settings: Settings) -> Outcome {
+fn run(job: Job, all: [Series], settings: Settings) -> Outcome {
   match job {
     :search(range) => {
-      file = [files[range.file].file]
+      files = all[range.series].map(version => version.file)
       pattern = settings.rule.pattern
-      :searched(
-        range,
-        ranges.search(file, range.start, range.end, pattern, settings.layout)[0].candidates,
-      )
+      :searched(range, ranges.search(files, range.start, range.end, pattern, settings.layout))
     }
     :record(stitched) => {
-      record(stitched, files, settings)
+      record(stitched.chunks, all[stitched.series], settings)
       :recorded
     }
   }
 }
 
-fn record(stitched: Stitched, files: [Version], settings: Settings) {
+fn record(chunks: [Lasting], versions: Series, settings: Settings) {
   var recorder = Recorder.new(settings)
-  version = files[stitched.file]
-  for k in 1..stitched.cuts.size {
-    offset = stitched.cuts[k - 1]
-    recorder.add(Place { file: version.file, offset }, stitched.cuts[k] - offset, version.nights)
+  for chunk in chunks {
+    oldest = versions[chunk.first]
+    nights = Nights { first: oldest.nights.first, last: versions[chunk.last].nights.last }
+    recorder.add(Place { file: oldest.file, offset: chunk.offset }, chunk.size, nights)
   }
 }

@@ -7,7 +7,7 @@ import ./shards { Table }
 
 with Fs, Disk, FileInfo, FileControl = FakeDisk.new(), Table = shards.empty()
 
-// Saves the files, as those of one night each.
+// Saves the files, as the versions of one.
 fn versions(files: [List<u8>]) -> List<Version> {
   saved = fixtures.save("night", files)
   List.filled_by(saved.size, k => Version {
@@ -17,7 +17,7 @@ fn versions(files: [List<u8>]) -> List<Version> {
 }
 
 fn expect_plain_totals(files: [List<u8>], rule: plain.Rule, layout: Layout) {
-  measure(versions(files), fixtures.settings(rule, layout))
+  measure([versions(files)], fixtures.settings(rule, layout))
   expect shards.totals(files.size) == fixtures.plain_totals(files.map(file => [file]), rule)
 }
 
@@ -29,12 +29,21 @@ test "however the work is divided, the chunks are those of a single pass" (
   expect_plain_totals(files.map(parts => plain.contents(parts)), rule.rule(), layout.layout())
 }
 
+test "a file that's edited each night has the totals of a set of every chunk's bytes" (
+  history: plain.History,
+  rule: plain.SmallRule,
+  layout: fixtures.SmallLayout,
+) {
+  expect_plain_totals(history.versions(), rule.rule(), layout.layout())
+}
+
 // Zeros show pattern 0 everywhere and pattern 1 nowhere. Either way, each cut in the run depends on
 // the last one before it, which is many ranges back.
 test "a long run of zeros is cut as in a single pass" {
   bytes = plain.noise(1, each(0, 333)) + plain.zeros(20_000) + plain.noise(2, 700)
   rule = plain.Rule { min: 37, max: 301, bits: 6, pattern: each(0, 1) }
-  expect_plain_totals([bytes], rule, Layout { read_size: each(100, 2500), range_size: 5000 })
+  moved = bytes[..5000] + plain.noise(3, 20) + bytes[5000..]
+  expect_plain_totals([bytes, moved], rule, Layout { read_size: each(100, 2500), range_size: 5000 })
 }
 
 test "empty files have no chunks, wherever they come" {
@@ -47,5 +56,5 @@ test "a file that has changed since it was listed is an error" {
   listed = versions([plain.noise(1, 100)])
   io.save("night/0", plain.noise(2, each(20, 100, 200)))
   settings = fixtures.settings(plain.Rule { min: 5, max: 10, bits: 2, pattern: 1 }, Layout {})
-  expect measure(listed, settings) fails io.Error { reason: :changed, .. }
+  expect measure([listed], settings) fails io.Error { reason: :changed, .. }
 }

@@ -7,9 +7,17 @@ pub data CutRule { pattern: checksum.Pattern, sizes: stitch.Sizes }
 
 // How the work is divided, which affects only speed and memory.
 pub data Layout {
-  read_size: WorkSize = 1 << 18,   // What's been read has to stay in the core's cache.
-  range_size: WorkSize = 1 << 24,  // The most of a file that a thread takes at a time.
-  probe_size: WorkSize = 128,      // Enough bytes that they seldom come twice in a text by chance.
+  // What's been read has to stay in the core's cache.
+  read_size: WorkSize = 1 << 18,
+
+  // The most that a thread takes at a time, from all of a file's versions together.
+  range_size: WorkSize = 1 << 25,
+
+  // Enough bytes that they seldom come twice in a text by chance.
+  probe_size: WorkSize = 128,
+
+  // How many versions a thread keeps open. It opens any others again for each read.
+  open_files: Size = 32,
 }
 
 pub type WorkSize = Int where 1 <= it <= 1 << 30
@@ -27,8 +35,9 @@ const cuts_per_range = 1 << 14
 // Smaller files get shorter ranges too, so that all threads have work until the end.
 const ranges_per_file = 64
 
-pub fn Layout.range_size_for(self, file_size: Size, rule: CutRule) -> WorkSize {
+// Returns how much of each of a file's versions one thread takes at a time.
+pub fn Layout.range_size_for(self, file_size: Size, versions: Size, rule: CutRule) -> Size {
   spacing = min(rule.sizes.min, 1 << rule.pattern.bits)
-  share = (file_size / ranges_per_file + 1).round_up(@read_size)
-  min(min(@range_size, share), cuts_per_range * spacing)
+  of_all_versions = min(@range_size, cuts_per_range * spacing)
+  min(of_all_versions.ceil_div(versions), file_size / ranges_per_file + 1).round_up(@read_size)
 }

@@ -69,8 +69,9 @@ pub fn Window.read(edit self, file: Frozen<Source>, offset: Size, size: Size) ->
   @buffer[offset - @start..offset - @start + size]
 }
 
-// One night's backup. `skipped` counts the links, pipes, sockets and devices in it.
-pub data Listing { files: List<Source>, skipped: Size }
+// One night's files, by their paths within it. `skipped` counts its links, pipes, sockets and
+// devices.
+pub data Listing { files: Map<Text, Source>, skipped: Size }
 
 // Fails if there's no such backup, without taking the time to list it.
 pub fn check_exists(backup: Path) {
@@ -79,12 +80,14 @@ pub fn check_exists(backup: Path) {
 
 // Lists a backup that's one file, or all that's below a folder.
 pub fn list(backup: Path) -> Listing {
-  if io.stat(backup)?.kind != :folder { return Listing { files: [Source.of(backup)], skipped: 0 } }
+  if io.stat(backup)?.kind != :folder {
+    return Listing { files: Map.of_pairs([("", Source.of(backup))]), skipped: 0 }
+  }
 
-  var listing = Listing { files: [], skipped: 0 }
+  var listing = Listing { files: Map(), skipped: 0 }
   for entry in io.walk(backup, enter: _ => true) {
     match entry.stat.kind {
-      :file => listing.files.push(Source { path: entry.path, stat: entry.stat })
+      :file => listing.files[entry.name] = Source { path: entry.path, stat: entry.stat }
       :folder => {}
       :link | :pipe | :socket | :char_device | :block_device | :unknown => listing.skipped += 1
     }

@@ -1,5 +1,5 @@
 // Measures nights of backups.
-import ./large_files { Version }
+import ./large_files { Series, Version }
 import ./ledger { Totals }
 import ./rules { Settings }
 import ./shards { Nights, Table }
@@ -15,20 +15,22 @@ pub fn measure(backups: [Path], settings: Settings) -> Survey {
   // Measuring can take hours, so a mistyped name is reported before it starts.
   for backup in backups { sources.check_exists(backup) }
 
-  var table = shards.empty(), contents = List<Contents>()
-  with Table = edit table {
-    for night, backup in backups {
-      listing = sources.list(backup)
-      nights = Nights { first: u32(night), last: u32(night) }
-      versions = listing.files.map(file => Version { file: Frozen.of(file), nights })
-      large_files.measure(versions, settings)
-      contents.push(Contents {
-        file_count: listing.files.size,
-        size: listing.files.sum(file => file.size()),
-        skipped: listing.skipped,
-      })
+  var contents = List<Contents>(), files = Map<Text, Series>()
+  for night, backup in backups {
+    listing = sources.list(backup)
+    nights = Nights { first: u32(night), last: u32(night) }
+    var size = 0
+    for name, file in listing.files {
+      files.get_or_insert(name, []).push(Version { file: Frozen.of(file), nights })
+      size += file.size()
     }
 
+    contents.push(Contents { file_count: listing.files.size, size, skipped: listing.skipped })
+  }
+
+  var table = shards.empty()
+  with Table = edit table {
+    large_files.measure(files.values(), settings)
     Survey { contents, totals: shards.totals(backups.size) }
   }
 }
