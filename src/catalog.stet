@@ -5,7 +5,7 @@
 import xxh
 import ./rules { Settings }
 import ./shards { Key, Nights, Place }
-import ./sources { Window }
+import ./sources { Source, Window }
 
 // One thread's way into the table. A chunk can be larger than a thread should hold, so it's hashed
 // and compared a piece at a time.
@@ -18,6 +18,11 @@ pub type Recorder {
 
 pub fn Recorder.new(settings: Settings) -> Recorder {
   Recorder { fingerprinting: settings.fingerprinting, piece_size: settings.layout.read_size }
+}
+
+// Saves reading the file again, if its chunks are the next to be added.
+pub fn Recorder.hold(edit self, file: Frozen<Source>, take bytes: List<u8>) {
+  @own = Window.holding(file, bytes)
 }
 
 // Records that `nights` use the `size` bytes at `place`.

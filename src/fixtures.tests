@@ -24,7 +24,14 @@ pub fn settings(
 }
 
 // Generates layouts that divide a small file into many parts.
-pub data SmallLayout { read_size: u8, range_size: u8, probe_size: u8, open_files: u8 }
+pub data SmallLayout {
+  read_size: u8,
+  range_size: u8,
+  probe_size: u8,
+  open_files: u8,
+  group_size: u8,
+  large_backlog: u8,
+}
 
 pub fn SmallLayout.layout(self) -> rules.Layout {
   rules.Layout {
@@ -32,6 +39,8 @@ pub fn SmallLayout.layout(self) -> rules.Layout {
     range_size: 1 + 4 * Int(@range_size),
     probe_size: 1 + Int(@probe_size) % 32,
     open_files: @open_files % 6,
+    group_size: 1 + @group_size % 3,
+    large_backlog: 1 + @large_backlog % 8,
   }
 }
 

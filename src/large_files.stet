@@ -14,6 +14,10 @@ pub data Version { file: Frozen<Source>, nights: Nights }
 // The versions of one file, oldest first.
 pub type Series = List<Version>
 
+pub fn add_version(edit versions: Series, take file: Source, night: u32) {
+  versions.push(Version { file: Frozen.of(file), nights: Nights { first: night, last: night } })
+}
+
 // `series` is an index into the list that's being measured.
 data Range { series: Size, start: Size, end: Size }
 data Position { series: Size, offset: Size }

@@ -7,7 +7,7 @@ pub data CutRule { pattern: checksum.Pattern, sizes: stitch.Sizes }
 
 // How the work is divided, which affects only speed and memory.
 pub data Layout {
-  // What's been read has to stay in the core's cache.
+  // What's been read has to stay in the core's cache. A file that takes one read is small.
   read_size: WorkSize = 1 << 18,
 
   // The most that a thread takes at a time, from all of a file's versions together.
@@ -18,6 +18,12 @@ pub data Layout {
 
   // How many versions a thread keeps open. It opens any others again for each read.
   open_files: Size = 32,
+
+  // How many of a folder's files a thread follows through the nights together, holding each.
+  group_size: WorkSize = 16,
+
+  // The walk pauses to measure the large files once it has found this many versions of them.
+  large_backlog: WorkSize = 1 << 14,
 }
 
 pub type WorkSize = Int where 1 <= it <= 1 << 30

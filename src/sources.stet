@@ -2,6 +2,7 @@
 import file_details
 import io
 import system { Disk }
+import unix { FileInfo }
 
 // A regular file, as it was when it was listed.
 pub type Source { path: Path, stat: io.Stat }
@@ -38,7 +39,8 @@ pub fn Reader.read(self, offset: Size, edit into: [u8]) {
 // Keeps the last file that it read open, and the last bytes, since the next that are wanted are
 // often the same or just after them.
 pub type Window {
-  open: (Frozen<Source>, Reader)? = none,
+  file: Frozen<Source>? = none,
+  reader: Reader? = none,
   buffer: List<u8> = [],
   start: Size = 0,  // The buffer begins with the file's bytes from `start` to `end`.
   end: Size = 0,
@@ -49,49 +51,80 @@ const least_read = 1 << 13
 
 pub fn Window.new() -> Window { Window {} }
 
+// Starts from a whole file that has already been read.
+pub fn Window.holding(file: Frozen<Source>, take bytes: List<u8>) -> Window {
+  Window { file, end: bytes.size, buffer: bytes }
+}
+
 // After a failure, the window is of no further use.
 pub fn Window.read(edit self, file: Frozen<Source>, offset: Size, size: Size) -> edit [u8]
     fails io.Error {
   require offset + size <= file.size()
 
-  if not (@open is some((current, _)) and current.is_same(file)) {
-    @open = (file, file.open())
-    (@start, @end) = (0, 0)
+  if not (@file is some(current) and current.is_same(file)) {
+    (@file, @reader, @start, @end) = (file, none, 0, 0)
   }
 
   if offset < @start or offset + size > @end {
+    reader = @reader.take() else file.open()
     (@start, @end) = (offset, min(offset + max(size, least_read), file.size()))
     @buffer.grow_to(@end - @start, 0)
-    (_, reader) = @open else panic("it was opened above")
     reader.read(offset, edit @buffer[..@end - @start])
+    @reader = reader
   }
 
   @buffer[offset - @start..offset - @start + size]
 }
-
-// One night's files, by their paths within it. `skipped` counts its links, pipes, sockets and
-// devices.
-pub data Listing { files: Map<Text, Source>, skipped: Size }
 
 // Fails if there's no such backup, without taking the time to list it.
 pub fn check_exists(backup: Path) {
   if not io.exists(backup) { fail io.error(backup, :missing) }
 }
 
-// Lists a backup that's one file, or all that's below a folder.
-pub fn list(backup: Path) -> Listing {
-  if io.stat(backup)?.kind != :folder {
-    return Listing { files: Map.of_pairs([("", Source.of(backup))]), skipped: 0 }
+pub fn is_folder(backup: Path) -> Bool { io.stat(backup)?.kind == :folder }
+
+// An open folder of a backup.
+pub type Folder { path: Path, folder: io.Folder }
+
+// `other` is a link, a pipe, a socket or a device.
+pub type Kind = file | folder | other
+
+// `name` is a path within the backup, or is empty for its top.
+pub fn Folder.open(backup: Path, name: Str) -> Folder {
+  path = if name == "" { backup } else { listed_path(backup, name) }
+  Folder { path, folder: io.Folder.open_to_read(path) }
+}
+
+fn listed_path(folder: Path, name: Str) -> Path {
+  folder.inside(name) else panic("names from a listing make a path")
+}
+
+// Passes each entry's name and kind to `visit`, in no particular order. Most disks give the kinds
+// with the names, which saves looking each one up.
+pub fn Folder.each_entry(self, visit: fn(Str, Kind)) {
+  entries = match FileInfo.read_folder(@folder.handle) {
+    :ok(entries) => entries
+    :failed(reason) => fail io.error(@path, reason)
   }
 
-  var listing = Listing { files: Map(), skipped: 0 }
-  for entry in io.walk(backup, enter: _ => true) {
-    match entry.stat.kind {
-      :file => listing.files[entry.name] = Source { path: entry.path, stat: entry.stat }
-      :folder => {}
-      :link | :pipe | :socket | :char_device | :block_device | :unknown => listing.skipped += 1
-    }
+  for entry in entries {
+    name = entry.text()
+    kind = if entry.kind is :unknown { @stat(name).kind } else { entry.kind }
+    visit(name, match kind {
+      :file => :file
+      :folder => :folder
+      :link | :pipe | :socket | :char_device | :block_device | :unknown => :other
+    })
   }
+}
 
-  listing
+// Looks up an entry that was listed as a file.
+pub fn Folder.file(self, name: Str) -> Source {
+  stat = @stat(name)
+  if stat.kind != :file { fail @folder.error(name, :changed) }
+  Source { path: listed_path(@path, name), stat }
+}
+
+fn Folder.stat(self, name: Str) -> io.Stat {
+  @folder.stat(name) else fail @folder.error(name, :missing)
 }

@@ -1,12 +1,13 @@
-// Measures nights of backups.
-import ./large_files { Series, Version }
+// Measures nights of backups. Threads walk the folders and measure the small files, and then work
+// together on the large ones.
+import cores
+import tasks
+import ./folders { Contents, Entry, Job, Leftovers, Walker }
+import ./large_files { Series }
 import ./ledger { Totals }
 import ./rules { Settings }
 import ./shards { Nights, Table }
-import ./sources
-
-// What's in one night's backup. `skipped` counts its links, pipes, sockets and devices.
-pub data Contents { file_count: Size = 0, size: Int = 0, skipped: Size = 0 }
+import ./sources { Source }
 
 pub data Survey { contents: List<Contents>, totals: Totals }
 
@@ -15,22 +16,90 @@ pub fn measure(backups: [Path], settings: Settings) -> Survey {
   // Measuring can take hours, so a mistyped name is reported before it starts.
   for backup in backups { sources.check_exists(backup) }
 
-  var contents = List<Contents>(), files = Map<Text, Series>()
-  for night, backup in backups {
-    listing = sources.list(backup)
-    nights = Nights { first: u32(night), last: u32(night) }
-    var size = 0
-    for name, file in listing.files {
-      files.get_or_insert(name, []).push(Version { file: Frozen.of(file), nights })
-      size += file.size()
+  var table = shards.empty()
+  with Table = edit table, Agenda = Jobs.new(backups, settings.layout.large_backlog) {
+    while not Agenda.is_empty() {
+      cores.each(cores.count(), _ => walk(backups, settings))
+      large_files.measure(Agenda.take_large(), settings)
     }
 
-    contents.push(Contents { file_count: listing.files.size, size, skipped: listing.skipped })
-  }
-
-  var table = shards.empty()
-  with Table = edit table {
-    large_files.measure(files.values(), settings)
-    Survey { contents, totals: shards.totals(backups.size) }
+    Survey { contents: Agenda.contents(), totals: shards.totals(backups.size) }
   }
 }
+
+fn walk(backups: [Path], settings: Settings) {
+  var walker = Walker.new(backups.size, settings)
+
+  // The others are canceled when one thread fails.
+  while not tasks.is_canceled() and job_ended.wait_for_item(() => Agenda.next()) is :ok(:run(job)) {
+    Agenda.finish(walker.run(job, backups))
+  }
+
+  Agenda.add_contents(walker.contents)
+}
+
+const job_ended = tasks.Notify.new()
+
+type Turn = run(Job) | stop
+
+// The newest job goes first, so that few folders are listed and not yet measured.
+type Jobs {
+  waiting: List<Job>,
+  running: Size = 0,
+  large: List<Series>,
+  large_versions: Size = 0,
+  large_backlog: Size,
+  counted: List<Contents>,
+}
+
+locked port Agenda = Jobs { next, finish, take_large, add_contents, is_empty, contents }
+
+// The nights that are folders begin the walk, and those that are files are versions of one.
+fn Jobs.new(backups: [Path], large_backlog: Size) -> Jobs {
+  var runs = List<Nights>(), single: Series = [], counted = List.filled(backups.size, Contents {})
+  for night, backup in backups {
+    if sources.is_folder(backup) {
+      folders.add_night(edit runs, u32(night))
+    } else {
+      file = Source.of(backup)
+      counted[night] = Contents { file_count: 1, size: file.size() }
+      large_files.add_version(edit single, file, u32(night))
+    }
+  }
+
+  Jobs { waiting: [:list(Entry { name: "", runs })], large: [single], large_backlog, counted }
+}
+
+// Returns none if the thread has to wait for another's job, which may lead to more.
+fn Jobs.next(edit self) -> Turn? {
+  if @large_versions >= @large_backlog { return :stop }
+
+  job = @waiting.pop() else return if @running == 0 { :stop } else { none }
+  @running += 1
+  :run(job)
+}
+
+fn Jobs.finish(edit self, take leftovers: Leftovers) {
+  Leftovers { jobs, large } = take leftovers
+  @running -= 1
+  @large_versions += large.sum(series => series.size)
+  @large.append(large)
+  @waiting.append(jobs)
+  job_ended.wake_all()
+}
+
+fn Jobs.take_large(edit self) -> List<Series> {
+  @large_versions = 0
+  replace(edit @large, [])
+}
+
+fn Jobs.add_contents(edit self, contents: [Contents]) {
+  for night, more in contents {
+    @counted[night].file_count += more.file_count
+    @counted[night].size += more.size
+    @counted[night].skipped += more.skipped
+  }
+}
+
+fn Jobs.is_empty(self) -> Bool { @waiting.is_empty() }
+fn Jobs.contents(self) -> List<Contents> { @counted }

@@ -1,3 +1,4 @@
+import io
 import system { FakeDisk }
 import ./fixtures
 import ./plain
@@ -34,6 +35,56 @@ test "the totals are those of a set of every chunk's bytes" (
     == fixtures.plain_totals(nights, small.rule())
 }
 
+// A night is one file, or a tree whose names often come in other nights, perhaps as another kind.
+type Backup = single(plain.Parts) | tree(Leaves)
+type Backups = List<Backup> where 1 <= it.size <= 5
+type Leaves = List<(Leaf, plain.Part)> where it.size <= 5
+
+table Leaf | folder: Str | file: Str {
+  a        | ""          | "a"
+  b        | ""          | "b"
+  a_a      | "a/"        | "a"
+  a_b      | "a/"        | "b"
+  c_c_a    | "c/c/"      | "a"
+}
+
+// Saves a night, and returns its files' bytes.
+fn save_backup(backup: Backup, path: Path) -> List<List<u8>> {
+  match backup {
+    :single(parts) => {
+      io.save(path, plain.contents(parts), durable: false)
+      [plain.contents(parts)]
+    }
+    :tree(leaves) => {
+      top = io.Folder.open_or_create(path)
+      var files = Map.of(leaves, ((leaf, part)) => (leaf, plain.contents([part])))
+      if files.has(:a) { files.retain((leaf, _) => leaf.folder != "a/") }
+      for leaf, bytes in files {
+        if leaf.folder != "" { top.make_folders(leaf.folder.trim_suffix("/")) }
+        top.save(leaf.folder + leaf.file, bytes)
+      }
+
+      files.values()
+    }
+  }
+}
+
+test "every file of every night is counted once, whatever the nights' shapes" (
+  backups: Backups,
+  small: plain.SmallRule,
+  layout: fixtures.SmallLayout,
+) {
+  paths: List<Path> = List.filled_by(backups.size, night => "./night{night}")
+  nights = List.filled_by(backups.size, night => save_backup(backups[night], paths[night]))
+  expect measure(paths, fixtures.settings(small.rule(), layout.layout())) == Survey {
+    contents: nights.map(files => Contents {
+      file_count: files.size,
+      size: files.sum(f => f.size),
+    }),
+    totals: fixtures.plain_totals(nights, small.rule()),
+  }
+}
+
 test "when every fingerprint is the same, only equal bytes are duplicates" {
   nights = one_file_a_night(["aaaabbbbaaaaccccbbbb", "ccccdddd", "ddddbbbb"])
   layout = Layout { read_size: each(1, 3, 100), range_size: each(1, 100) }
@@ -57,9 +108,11 @@ test "an insertion costs only the chunks around it" {
 }
 
 test "whatever the disk does, and in any order of threads, the totals are right or there are none" {
-  nights = one_file_a_night(["aaaabbbbaaaacccc", "ccccdddd", "ddddbbbb"])
+  texts: List<List<Text>> = [["aaaabbbbaaaacccc", "cccc"], ["ccccdddd", "cccc"], ["ddddbbbb"]]
+  nights = texts.map(files => files.map(text => copy text.bytes))
   backups = save(nights)
-  settings = fixtures.settings(fixed_size, Layout { read_size: 3, range_size: 6 }, mask: 1)
+  layout = Layout { read_size: each(3, 8), range_size: 6, group_size: 1, large_backlog: 1 }
+  settings = fixtures.settings(fixed_size, layout, mask: 1)
   simulate(() => {
     measured = measure(backups, settings) catch _ { return }
     expect measured.totals == Totals { stored: [0, 12, 16, 16], freed: [0, 4, 8, 16] }
