@@ -15,7 +15,11 @@ pub data Version { file: Frozen<Source>, nights: Nights }
 pub type Series = List<Version>
 
 pub fn add_version(edit versions: Series, take file: Source, night: u32) {
-  versions.push(Version { file: Frozen.of(file), nights: Nights { first: night, last: night } })
+  if edit versions.last() is some(previous) and file.is_hard_link_to(previous.file) {
+    previous.nights.last = night
+  } else {
+    versions.push(Version { file: Frozen.of(file), nights: Nights { first: night, last: night } })
+  }
 }
 
 // `series` is an index into the list that's being measured.

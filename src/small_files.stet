@@ -18,11 +18,18 @@ pub fn Measurer.new(settings: Settings) -> Measurer {
 
 // Takes a later night's version of what's `held`. If its bytes differ, it's held in its place.
 pub fn Measurer.add(edit self, edit held: Held?, take file: Source, night: u32) {
+  if edit held is some(earlier) and file.is_hard_link_to(earlier.file) {
+    earlier.nights.last = night
+    return
+  }
+
   @buffer.grow_to(file.size(), 0)
   edit bytes = @buffer[..file.size()]
   file.open().read(0, edit bytes)
 
   if edit held is some(earlier) and earlier.bytes == bytes {
+    // The nights to come may have links to this copy.
+    earlier.file = file
     earlier.nights.last = night
   } else {
     next = Held { file, bytes: copy bytes, nights: Nights { first: night, last: night } }

@@ -1,14 +1,39 @@
 // The files that are being measured. This is the only module that touches the disk.
 import file_details
 import io
-import system { Disk }
-import unix { FileInfo }
+import system { Disk, FileTime }
+import unix { FileInfo, Metadata }
 
-// A regular file, as it was when it was listed.
-pub type Source { path: Path, stat: io.Stat }
+// A regular file, as it was when it was listed. If it has several names, `linked` is when its
+// contents or its details last changed.
+pub type Source { path: Path, stat: io.Stat, linked: FileTime? }
 
 pub fn Source.of(path: Path) -> Source {
-  Source { path, stat: file_details.open_regular_file(path).stat() }
+  Source.described(path, file_details.metadata_of(file_details.open_regular_file(path)))
+}
+
+fn Source.described(take path: Path, details: Metadata) -> Source {
+  Source {
+    path,
+    stat: stat_of(details),
+    linked: if details.links > 1 { details.changed } else { none },
+  }
+}
+
+fn stat_of(details: Metadata) -> io.Stat {
+  io.Stat {
+    kind: details.kind,
+    size: details.size,
+    modified: details.modified,
+    device: details.device,
+    inode: details.inode,
+  }
+}
+
+// Whether these are two names for one file, and so have the same bytes. Equal inodes aren't enough,
+// since some disks show a file's snapshots with the same one.
+pub fn Source.is_hard_link_to(self, other: Source) -> Bool {
+  @linked is not none and @linked == other.linked and @stat == other.stat
 }
 
 pub fn Source.size(self) -> Size { @stat.size }
@@ -109,7 +134,7 @@ pub fn Folder.each_entry(self, visit: fn(Str, Kind)) {
 
   for entry in entries {
     name = entry.text()
-    kind = if entry.kind is :unknown { @stat(name).kind } else { entry.kind }
+    kind = if entry.kind is :unknown { @details(name).kind } else { entry.kind }
     visit(name, match kind {
       :file => :file
       :folder => :folder
@@ -120,11 +145,11 @@ pub fn Folder.each_entry(self, visit: fn(Str, Kind)) {
 
 // Looks up an entry that was listed as a file.
 pub fn Folder.file(self, name: Str) -> Source {
-  stat = @stat(name)
-  if stat.kind != :file { fail @folder.error(name, :changed) }
-  Source { path: listed_path(@path, name), stat }
+  details = @details(name)
+  if details.kind != :file { fail @folder.error(name, :changed) }
+  Source.described(listed_path(@path, name), details)
 }
 
-fn Folder.stat(self, name: Str) -> io.Stat {
-  @folder.stat(name) else fail @folder.error(name, :missing)
+fn Folder.details(self, name: Str) -> Metadata {
+  file_details.metadata_in(@folder, name) else fail @folder.error(name, :missing)
 }

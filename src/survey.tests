@@ -1,3 +1,4 @@
+import file_details
 import io
 import system { FakeDisk }
 import ./fixtures
@@ -82,6 +83,21 @@ test "every file of every night is counted once, whatever the nights' shapes" (
       size: files.sum(f => f.size),
     }),
     totals: fixtures.plain_totals(nights, small.rule()),
+  }
+}
+
+test "hard links count as separate files with equal bytes" {
+  nights = one_file_a_night(["aaaabbbb", "aaaabbbb", "ccccbbbb", "ccccbbbb", "aaaabbbb"])
+  backups = save(nights)
+  for (from, to) in [(0, 1), (2, 3), (0, 4)] {
+    io.remove("./night{to}/0")
+    file_details.make_hard_link("./night{from}/0", "./night{to}/0")
+  }
+
+  settings = fixtures.settings(fixed_size, Layout { read_size: each(3, 100) })
+  expect measure(backups, settings) == Survey {
+    contents: List.filled(5, Contents { file_count: 1, size: 8 }),
+    totals: fixtures.plain_totals(nights, fixed_size),
   }
 }
 
