@@ -2,7 +2,7 @@
 import ./large_files { Series, Version }
 import ./rules { Settings }
 import ./shards { Nights }
-import ./small_files { Held, Measurer }
+import ./small_files { Held, Measurer, Wanted }
 import ./sources { Folder }
 
 // A file or a folder, and the runs of consecutive nights that have it.
@@ -34,6 +34,9 @@ pub fn Walker.run(edit self, job: Job, backups: [Path]) -> Leftovers {
     :measure(folder, files) => Leftovers { large: @measure(folder, files, backups) }
   }
 }
+
+// Whether the last files that it read had to come from the disk.
+pub fn Walker.is_cold(self) -> Bool { @measurer.is_cold }
 
 // Adds a night that's later than all of those in `runs`.
 pub fn add_night(edit runs: List<Nights>, night: u32) {
@@ -78,6 +81,7 @@ fn Walker.measure(edit self, folder_name: Str, files: [Entry], backups: [Path]) 
     if not files.any(entry => entry.is_in(night)) { continue }
 
     folder = Folder.open(backup, folder_name)
+    var wanted = List<Wanted>()
     for k, entry in files {
       if not entry.is_in(night) { continue }
 
@@ -86,10 +90,12 @@ fn Walker.measure(edit self, folder_name: Str, files: [Entry], backups: [Path]) 
       @contents[night].size += file.size()
       if file.size() > @settings.layout.read_size {
         large_files.add_version(edit large[k], file, night)
-      } else if file.size() > 0 {
-        @measurer.add(edit held[k], file, night)
+      } else if file.size() > 0 and not small_files.add_if_linked(edit held[k], file, night) {
+        wanted.push(Wanted { index: k, name: entry.name, file })
       }
     }
+
+    @measurer.add_night(edit held, folder, wanted, night)
   }
 
   for last in take held {

@@ -38,9 +38,12 @@ fn print_cuts(file: Path, rule: CutRule) {
   })
 }
 
-fn measure(backups: [cli.File], rule: CutRule) -> (List<report.Night>, ledger.Totals) {
+fn measure(backups: [cli.File], given: Options) -> (List<report.Night>, ledger.Totals) {
   fingerprinting = rules.Fingerprinting { seed: u64(Random.below(Int.max_value())) }
-  settings = rules.Settings { rule, layout: Layout {}, fingerprinting }
+
+  // More threads than were asked for could run on more cores.
+  layout = if given.jobs is none { Layout {} } else { Layout { cold_threads: 1 } }
+  settings = rules.Settings { rule: given.cut_rule(), layout, fingerprinting }
   measured = survey.measure(backups.map(backup => backup.path()), settings)
   nights = List.filled_by(backups.size, night => report.Night {
     name: backups[night].text(),
@@ -53,13 +56,13 @@ fn measure(backups: [cli.File], rule: CutRule) -> (List<report.Night>, ledger.To
 }
 
 // Returns false if there's a drive and the backups don't fit on it.
-fn print_estimate(backups: [cli.File], rule: CutRule, wanted: Estimate) -> Bool {
+fn print_estimate(backups: [cli.File], given: Options, wanted: Estimate) -> Bool {
   if wanted.plan is some(planned) {
     if backups.size < 2 { fail BadPlan.too_few_measured }
     if planned < backups.size { fail BadPlan.too_short }
   }
 
-  (nights, totals) = measure(backups, rule)
+  (nights, totals) = measure(backups, given)
   units: report.Units = if wanted.exact { :exact } else { :rounded }
   var text = report.sharing(nights, totals, units), fits = true
 
@@ -85,7 +88,7 @@ fn run(given: Options) -> u8 {
   match given.command {
     :cuts(file) => print_cuts(file.path(), given.cut_rule())
     :estimate(backups, wanted) => {
-      if not print_estimate(backups, given.cut_rule(), wanted) { return exit_too_large }
+      if not print_estimate(backups, given, wanted) { return exit_too_large }
     }
   }
 

@@ -22,10 +22,15 @@ pub data Layout {
   // How many of a folder's files a thread follows through the nights together, holding each.
   group_size: WorkSize = 16,
 
+  // A disk delivers small files faster if it's asked for many at once. So when they aren't in
+  // memory, the walk has at least this many threads, which spend most of their time waiting.
+  cold_threads: Threads = 16,
+
   // The walk pauses to measure the large files once it has found this many versions of them.
   large_backlog: WorkSize = 1 << 14,
 }
 
+pub type Threads = Int where 1 <= it <= 256
 pub type WorkSize = Int where 1 <= it <= 1 << 30
 
 // No result depends on these. A random seed keeps prepared files from slowing the run with

@@ -3,36 +3,68 @@ import ./catalog { Recorder }
 import ./checksum
 import ./rules { CutRule, Settings }
 import ./shards { Nights, Place }
-import ./sources { Source }
+import ./sources { Folder, Source }
 import ./stitch
 
 // A file whose bytes have stayed the same over `nights`, and have yet to be recorded.
 pub type Held { file: Source, bytes: List<u8>, nights: Nights }
 
-// One thread's tools.
-pub type Measurer { rule: CutRule, recorder: Recorder, buffer: List<u8> = [] }
+// One night's version of the file that's at `index` in a group.
+pub data Wanted { index: Size, name: Str, file: Source }
+
+// One thread's tools. `is_cold` is whether its last reads had to wait for the disk.
+pub type Measurer { rule: CutRule, recorder: Recorder, pub readonly is_cold: Bool = false }
+
+// Measuring files that the system has in memory takes well under this.
+fn cached_read_time(files: [Wanted]) -> Duration {
+  20us * files.size + 1us * (files.sum(wanted => wanted.file.size()) / 2048)
+}
 
 pub fn Measurer.new(settings: Settings) -> Measurer {
   Measurer { rule: settings.rule, recorder: Recorder.new(settings) }
 }
 
-// Takes a later night's version of what's `held`. If its bytes differ, it's held in its place.
-pub fn Measurer.add(edit self, edit held: Held?, take file: Source, night: u32) {
-  if edit held is some(earlier) and file.is_hard_link_to(earlier.file) {
-    earlier.nights.last = night
-    return
+// Takes a later night's versions of some of the files that are `held`.
+pub fn Measurer.add_night(
+  edit self,
+  edit held: [Held?],
+  folder: Folder,
+  files: [Wanted],
+  night: u32,
+) {
+  if files.is_empty() { return }
+
+  start = Clock.monotonic()
+  for wanted in files {
+    bytes = if @is_cold {
+      wanted.file.read_all()
+    } else {
+      folder.read_cached(wanted.name, wanted.file)
+    }
+
+    @add(edit held[wanted.index], wanted.file, bytes, night)
   }
 
-  @buffer.grow_to(file.size(), 0)
-  edit bytes = @buffer[..file.size()]
-  file.open().read(0, edit bytes)
+  @is_cold = Clock.monotonic() - start > cached_read_time(files)
+}
 
+// If `file` is another name for what's held, notes that `night` has it and returns true.
+pub fn add_if_linked(edit held: Held?, file: Source, night: u32) -> Bool {
+  if edit held is some(earlier) and file.is_hard_link_to(earlier.file) {
+    earlier.nights.last = night
+    return true
+  }
+
+  false
+}
+
+fn Measurer.add(edit self, edit held: Held?, take file: Source, take bytes: List<u8>, night: u32) {
   if edit held is some(earlier) and earlier.bytes == bytes {
     // The nights to come may have links to this copy.
     earlier.file = file
     earlier.nights.last = night
   } else {
-    next = Held { file, bytes: copy bytes, nights: Nights { first: night, last: night } }
+    next = Held { file, bytes, nights: Nights { first: night, last: night } }
     if replace(edit held, next) is some(earlier) { @record(earlier) }
   }
 }

@@ -61,6 +61,12 @@ pub fn Reader.read(self, offset: Size, edit into: [u8]) {
   if count < into.size or @file.stat() != @stat { fail @file.error(:changed) }
 }
 
+pub fn Source.read_all(self) -> List<u8> {
+  var bytes = List.filled(@size(), u8(0))
+  @open().read(0, edit bytes)
+  bytes
+}
+
 // Keeps the last file that it read open, and the last bytes, since the next that are wanted are
 // often the same or just after them.
 pub type Window {
@@ -148,6 +154,22 @@ pub fn Folder.file(self, name: Str) -> Source {
   details = @details(name)
   if details.kind != :file { fail @folder.error(name, :changed) }
   Source.described(listed_path(@path, name), details)
+}
+
+// Reads all of a file that `Folder.file` returned, and fails if it has changed since. This is
+// quicker than `Source.read_all` if the system has the file in memory, and otherwise it's slower.
+pub fn Folder.read_cached(self, name: Str, file: Source) -> List<u8> {
+  bytes = io.read(file.path, max_bytes: file.size()) catch e {
+    // That call gives up on a disk that's silent for 30 s, and a Reader doesn't.
+    if e.reason is :busy { return file.read_all() }
+    fail if e.reason is :too_large { @folder.error(name, :changed) } else { e }
+  }
+
+  if bytes.size != file.size() or @folder.stat(name) != file.stat {
+    fail @folder.error(name, :changed)
+  }
+
+  bytes
 }
 
 fn Folder.details(self, name: Str) -> Metadata {

@@ -23,3 +23,23 @@ test "snapshots that share an inode aren't hard links" {
   linked = Source { ..alone, linked: FileTime.from_seconds(1) }
   expect not linked.is_hard_link_to(Source { ..alone, linked: FileTime.from_seconds(2) })
 }
+
+test "a small file that has changed since it was looked up is an error" {
+  io.make_folders("night")
+  io.save("night/a", "text")
+  folder = Folder.open("night", "")
+  file = folder.file("a")
+  expect folder.read_cached("a", file) == "text".bytes
+
+  replacement: Str = each("tex", "next", "texts")
+  io.save("night/a", replacement)
+  expect folder.read_cached("a", file) fails io.Error { reason: :changed, .. }
+}
+
+test "a disk that's slow to answer is waited for" {
+  io.make_folders("night")
+  io.save("night/a", "text")
+  folder = Folder.open("night", "")
+  Fs.read.answer_next(:timed_out)
+  expect folder.read_cached("a", folder.file("a")) == "text".bytes
+}

@@ -19,7 +19,8 @@ pub fn measure(backups: [Path], settings: Settings) -> Survey {
   var table = shards.empty()
   with Table = edit table, Agenda = Jobs.new(backups, settings.layout.large_backlog) {
     while not Agenda.is_empty() {
-      cores.each(cores.count(), _ => walk(backups, settings))
+      least = if Agenda.begin_round() { settings.layout.cold_threads } else { 1 }
+      cores.each(max(cores.count(), least), _ => walk(backups, settings))
       large_files.measure(Agenda.take_large(), settings)
     }
 
@@ -32,13 +33,17 @@ fn walk(backups: [Path], settings: Settings) {
 
   // The others are canceled when one thread fails.
   while not tasks.is_canceled() and job_ended.wait_for_item(() => Agenda.next()) is :ok(:run(job)) {
-    Agenda.finish(walker.run(job, backups))
+    leftovers = walker.run(job, backups)
+    Agenda.finish(leftovers, walker.is_cold())
   }
 
   Agenda.add_contents(walker.contents)
 }
 
 const job_ended = tasks.Notify.new()
+
+// A busy machine can make a few jobs slow, but only the disk slows this many in a row.
+const cold_jobs_to_add_threads = 16
 
 type Turn = run(Job) | stop
 
@@ -49,10 +54,20 @@ type Jobs {
   large: List<Series>,
   large_versions: Size = 0,
   large_backlog: Size,
+  cold_jobs: Size = 0,
+  is_cold_round: Bool = false,
   counted: List<Contents>,
 }
 
-locked port Agenda = Jobs { next, finish, take_large, add_contents, is_empty, contents }
+locked port Agenda = Jobs {
+  begin_round,
+  next,
+  finish,
+  take_large,
+  add_contents,
+  is_empty,
+  contents,
+}
 
 // The nights that are folders begin the walk, and those that are files are versions of one.
 fn Jobs.new(backups: [Path], large_backlog: Size) -> Jobs {
@@ -70,18 +85,30 @@ fn Jobs.new(backups: [Path], large_backlog: Size) -> Jobs {
   Jobs { waiting: [:list(Entry { name: "", runs })], large: [single], large_backlog, counted }
 }
 
+// Returns whether the round is to have the threads for a cold disk.
+fn Jobs.begin_round(edit self) -> Bool {
+  @is_cold_round = @is_cold()
+  @is_cold_round
+}
+
+fn Jobs.is_cold(self) -> Bool { @cold_jobs >= cold_jobs_to_add_threads }
+
 // Returns none if the thread has to wait for another's job, which may lead to more.
 fn Jobs.next(edit self) -> Turn? {
-  if @large_versions >= @large_backlog { return :stop }
+  if @large_versions >= @large_backlog or (@is_cold() and not @is_cold_round) { return :stop }
 
   job = @waiting.pop() else return if @running == 0 { :stop } else { none }
   @running += 1
   :run(job)
 }
 
-fn Jobs.finish(edit self, take leftovers: Leftovers) {
+fn Jobs.finish(edit self, take leftovers: Leftovers, was_cold: Bool) {
   Leftovers { jobs, large } = take leftovers
   @running -= 1
+  if not @is_cold() {
+    @cold_jobs = if was_cold { @cold_jobs + 1 } else { 0 }
+  }
+
   @large_versions += large.sum(series => series.size)
   @large.append(large)
   @waiting.append(jobs)

@@ -134,3 +134,16 @@ test "whatever the disk does, and in any order of threads, the totals are right 
     expect measured.totals == Totals { stored: [0, 12, 16, 16], freed: [0, 4, 8, 16] }
   })
 }
+
+test "the walk starts again with more threads once the disk has slowed many jobs in a row" {
+  var jobs = Jobs.new([], large_backlog: 100)
+  expect not jobs.begin_round()
+  for was_cold in [true, true, false] + List.filled(cold_jobs_to_add_threads, true) {
+    some(:run(job)) = jobs.next() else panic("there's a job, and no reason to stop yet")
+    jobs.finish(Leftovers { jobs: [job] }, was_cold)
+  }
+
+  expect jobs.next() is some(:stop)
+  expect jobs.begin_round()
+  expect jobs.next() is some(:run(_))
+}

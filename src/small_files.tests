@@ -1,0 +1,29 @@
+import system { FakeDisk }
+import ./fixtures
+import ./plain
+import ./shards { Table }
+
+with Fs, Disk, FileInfo, FileControl = FakeDisk.new(), Table = shards.empty()
+
+test "the totals are the same whichever way the files are read" (
+  parts: plain.Nights,
+  small: plain.SmallRule,
+  is_cold: Bool,
+) {
+  nights = parts.map(files => files.map(file => plain.contents(file)))
+  var measurer = Measurer.new(fixtures.settings(small.rule(), rules.Layout {}))
+  var held = List<Held?>.filled(3, none)
+  names = ["0", "1", "2"]
+  for night, files in nights {
+    saved = fixtures.save("night{night}", files)
+    wanted = List.filled_by(saved.size, k => Wanted { index: k, name: names[k], file: saved[k] })
+    measurer.is_cold = is_cold
+    measurer.add_night(edit held, Folder.open("./night{night}", ""), wanted, u32(night))
+  }
+
+  for last in take held {
+    if last is some(file) { measurer.record(file) }
+  }
+
+  expect shards.totals(nights.size) == fixtures.plain_totals(nights, small.rule())
+}
