@@ -63,8 +63,11 @@ fn Walker.list(edit self, folder: Entry, backups: [Path]) -> List<Job> {
   var entries = files.map((name, runs) => Entry { name, runs })
   entries.sort_by(entry => entry.name[..])
 
-  prefix = if folder.name == "" { "" } else { "{folder.name}/" }
-  var jobs = subfolders.map((name, runs) => Job.list(Entry { name: prefix + name, runs }))
+  var jobs = subfolders.map((name, runs) => Job.list(Entry {
+    name: sources.joined(folder.name, name),
+    runs,
+  }))
+
   for group in entries.chunks(@settings.layout.group_size) {
     jobs.push(:measure(folder.name, copy group))
   }
@@ -85,13 +88,13 @@ fn Walker.measure(edit self, folder_name: Str, files: [Entry], backups: [Path]) 
     for k, entry in files {
       if not entry.is_in(night) { continue }
 
-      file = folder.file(entry.name)
+      stamp = folder.stamp(entry.name)
       @contents[night].file_count += 1
-      @contents[night].size += file.size()
-      if file.size() > @settings.layout.read_size {
-        large_files.add_version(edit large[k], file, night)
-      } else if file.size() > 0 and not small_files.add_if_linked(edit held[k], file, night) {
-        wanted.push(Wanted { index: k, name: entry.name, file })
+      @contents[night].size += stamp.size()
+      if stamp.size() > @settings.layout.read_size {
+        large_files.add_version(edit large[k], folder.file(entry.name, stamp), night)
+      } else if stamp.size() > 0 and not small_files.add_if_linked(edit held[k], stamp, night) {
+        wanted.push(Wanted { index: k, name: entry.name, file: folder.file(entry.name, stamp) })
       }
     }
 

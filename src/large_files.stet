@@ -15,7 +15,7 @@ pub data Version { file: Frozen<Source>, nights: Nights }
 pub type Series = List<Version>
 
 pub fn add_version(edit versions: Series, take file: Source, night: u32) {
-  if edit versions.last() is some(previous) and file.is_hard_link_to(previous.file) {
+  if edit versions.last() is some(previous) and file.stamp.is_hard_link_to(previous.file.stamp) {
     previous.nights.last = night
   } else {
     versions.push(Version { file: Frozen.of(file), nights: Nights { first: night, last: night } })

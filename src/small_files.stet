@@ -3,7 +3,7 @@ import ./catalog { Recorder }
 import ./checksum
 import ./rules { CutRule, Settings }
 import ./shards { Nights, Place }
-import ./sources { Folder, Source }
+import ./sources { Folder, Source, Stamp }
 import ./stitch
 
 // A file whose bytes have stayed the same over `nights`, and have yet to be recorded.
@@ -48,9 +48,9 @@ pub fn Measurer.add_night(
   @is_cold = Clock.monotonic() - start > cached_read_time(files)
 }
 
-// If `file` is another name for what's held, notes that `night` has it and returns true.
-pub fn add_if_linked(edit held: Held?, file: Source, night: u32) -> Bool {
-  if edit held is some(earlier) and file.is_hard_link_to(earlier.file) {
+// If `stamp` is of another name for what's held, notes that `night` has it and returns true.
+pub fn add_if_linked(edit held: Held?, stamp: Stamp, night: u32) -> Bool {
+  if edit held is some(earlier) and stamp.is_hard_link_to(earlier.file.stamp) {
     earlier.nights.last = night
     return true
   }

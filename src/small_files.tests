@@ -15,10 +15,15 @@ test "the totals are the same whichever way the files are read" (
   var held = List<Held?>.filled(3, none)
   names = ["0", "1", "2"]
   for night, files in nights {
-    saved = fixtures.save("night{night}", files)
-    wanted = List.filled_by(saved.size, k => Wanted { index: k, name: names[k], file: saved[k] })
+    _ = fixtures.save("night{night}", files)
+    folder = Folder.open("./night{night}", "")
+    wanted = List.filled_by(files.size, index => {
+      name = names[index]
+      Wanted { index, name, file: folder.file(name, folder.stamp(name)) }
+    })
+
     measurer.is_cold = is_cold
-    measurer.add_night(edit held, Folder.open("./night{night}", ""), wanted, u32(night))
+    measurer.add_night(edit held, folder, wanted, u32(night))
   }
 
   for last in take held {

@@ -4,48 +4,63 @@ import io
 import system { Disk, FileTime }
 import unix { FileInfo, Metadata }
 
-// A regular file, as it was when it was listed. If it has several names, `linked` is when its
-// contents or its details last changed.
-pub type Source { path: Path, stat: io.Stat, linked: FileTime? }
+// What tells a file from others, and from its own earlier states. If it has several names, `linked`
+// is when its contents or its details last changed.
+pub type Stamp { stat: io.Stat, linked: FileTime? }
 
-pub fn Source.of(path: Path) -> Source {
-  Source.described(path, file_details.metadata_of(file_details.open_regular_file(path)))
-}
-
-fn Source.described(take path: Path, details: Metadata) -> Source {
-  Source {
-    path,
-    stat: stat_of(details),
-    linked: if details.links > 1 { details.changed } else { none },
-  }
-}
-
-fn stat_of(details: Metadata) -> io.Stat {
-  io.Stat {
+fn Stamp.of(details: Metadata) -> Stamp {
+  stat = io.Stat {
     kind: details.kind,
     size: details.size,
     modified: details.modified,
     device: details.device,
     inode: details.inode,
   }
+
+  Stamp { stat, linked: if details.links > 1 { details.changed } else { none } }
 }
 
-// Whether these are two names for one file, and so have the same bytes. Equal inodes aren't enough,
-// since some disks show a file's snapshots with the same one.
-pub fn Source.is_hard_link_to(self, other: Source) -> Bool {
+pub fn Stamp.size(self) -> Size { @stat.size }
+
+// Whether these are of two names for one file, which so have the same bytes. Equal inodes aren't
+// enough, since some disks show a file's snapshots with the same one.
+pub fn Stamp.is_hard_link_to(self, other: Stamp) -> Bool {
   @linked is not none and @linked == other.linked and @stat == other.stat
 }
 
-pub fn Source.size(self) -> Size { @stat.size }
+// A regular file, as it was when it was listed. `name` is its path within the backup, and is empty
+// if it's the backup itself.
+pub type Source { backup: Frozen<Path>, name: Text, pub readonly stamp: Stamp }
+
+pub fn Source.of(path: Path) -> Source {
+  stamp = Stamp.of(file_details.metadata_of(file_details.open_regular_file(path)))
+  Source { backup: Frozen.of(path), name: "", stamp }
+}
+
+pub fn Source.size(self) -> Size { @stamp.size() }
 
 fn Source.is_same(self, other: Source) -> Bool {
-  @stat == other.stat and @path.encoded() == other.path.encoded()
+  @stamp.stat == other.stamp.stat
+    and @name == other.name
+    and @backup.encoded() == other.backup.encoded()
+}
+
+fn path_in(backup: Path, name: Str) -> Path {
+  if name == "" { return backup }
+  backup.inside(name) else panic("names from a listing make a path")
+}
+
+// Returns the path within a backup of an entry in one of its folders.
+pub fn joined(folder: Str, name: Str) -> Text {
+  if folder == "" { name } else { "{folder}/{name}" }
 }
 
 // An open Source.
 pub type Reader { file: io.File, stat: io.Stat }
 
-pub fn Source.open(self) -> Reader { Reader { file: io.open(@path), stat: @stat } }
+pub fn Source.open(self) -> Reader {
+  Reader { file: io.open(path_in(@backup, @name)), stat: @stamp.stat }
+}
 
 // Fills `into`. Fails if the file has changed since it was listed, because its parts are read at
 // different times and would no longer belong together.
@@ -115,19 +130,14 @@ pub fn check_exists(backup: Path) {
 pub fn is_folder(backup: Path) -> Bool { io.stat(backup)?.kind == :folder }
 
 // An open folder of a backup.
-pub type Folder { path: Path, folder: io.Folder }
+pub type Folder { backup: Frozen<Path>, name: Text, folder: io.Folder }
 
 // `other` is a link, a pipe, a socket or a device.
 pub type Kind = file | folder | other
 
 // `name` is a path within the backup, or is empty for its top.
 pub fn Folder.open(backup: Path, name: Str) -> Folder {
-  path = if name == "" { backup } else { listed_path(backup, name) }
-  Folder { path, folder: io.Folder.open_to_read(path) }
-}
-
-fn listed_path(folder: Path, name: Str) -> Path {
-  folder.inside(name) else panic("names from a listing make a path")
+  Folder { backup: Frozen.of(backup), name, folder: io.Folder.open_to_read(path_in(backup, name)) }
 }
 
 // Passes each entry's name and kind to `visit`, in no particular order. Most disks give the kinds
@@ -135,7 +145,7 @@ fn listed_path(folder: Path, name: Str) -> Path {
 pub fn Folder.each_entry(self, visit: fn(Str, Kind)) {
   entries = match FileInfo.read_folder(@folder.handle) {
     :ok(entries) => entries
-    :failed(reason) => fail io.error(@path, reason)
+    :failed(reason) => fail @folder.error("", reason)
   }
 
   for entry in entries {
@@ -150,22 +160,26 @@ pub fn Folder.each_entry(self, visit: fn(Str, Kind)) {
 }
 
 // Looks up an entry that was listed as a file.
-pub fn Folder.file(self, name: Str) -> Source {
+pub fn Folder.stamp(self, name: Str) -> Stamp {
   details = @details(name)
   if details.kind != :file { fail @folder.error(name, :changed) }
-  Source.described(listed_path(@path, name), details)
+  Stamp.of(details)
+}
+
+pub fn Folder.file(self, name: Str, stamp: Stamp) -> Source {
+  Source { backup: @backup, name: joined(@name, name), stamp }
 }
 
 // Reads all of a file that `Folder.file` returned, and fails if it has changed since. This is
 // quicker than `Source.read_all` if the system has the file in memory, and otherwise it's slower.
 pub fn Folder.read_cached(self, name: Str, file: Source) -> List<u8> {
-  bytes = io.read(file.path, max_bytes: file.size()) catch e {
+  bytes = io.read(path_in(@backup, file.name), max_bytes: file.size()) catch e {
     // That call gives up on a disk that's silent for 30 s, and a Reader doesn't.
     if e.reason is :busy { return file.read_all() }
     fail if e.reason is :too_large { @folder.error(name, :changed) } else { e }
   }
 
-  if bytes.size != file.size() or @folder.stat(name) != file.stat {
+  if bytes.size != file.size() or @folder.stat(name) != file.stamp.stat {
     fail @folder.error(name, :changed)
   }
 

@@ -7,28 +7,28 @@ test "only two names for one unchanged file are hard links" {
   io.save("copy", "text")
   file_details.make_hard_link("a", "link")
   file_details.make_hard_link("copy", "link to copy")
-  first = Source.of("a")
-  expect first.is_hard_link_to(Source.of("link"))
-  expect not first.is_hard_link_to(Source.of("copy"))
+  first = Source.of("a").stamp
+  expect first.is_hard_link_to(Source.of("link").stamp)
+  expect not first.is_hard_link_to(Source.of("copy").stamp)
 
   io.open_to_write("a").add(", and more")
-  expect not first.is_hard_link_to(Source.of("link"))
+  expect not first.is_hard_link_to(Source.of("link").stamp)
 }
 
 test "snapshots that share an inode aren't hard links" {
   io.save("a", "text")
-  alone = Source.of("a")
+  alone = Source.of("a").stamp
   expect not alone.is_hard_link_to(alone)
 
-  linked = Source { ..alone, linked: FileTime.from_seconds(1) }
-  expect not linked.is_hard_link_to(Source { ..alone, linked: FileTime.from_seconds(2) })
+  linked = Stamp { ..alone, linked: FileTime.from_seconds(1) }
+  expect not linked.is_hard_link_to(Stamp { ..alone, linked: FileTime.from_seconds(2) })
 }
 
 test "a small file that has changed since it was looked up is an error" {
   io.make_folders("night")
   io.save("night/a", "text")
   folder = Folder.open("night", "")
-  file = folder.file("a")
+  file = folder.file("a", folder.stamp("a"))
   expect folder.read_cached("a", file) == "text".bytes
 
   replacement: Str = each("tex", "next", "texts")
@@ -41,5 +41,5 @@ test "a disk that's slow to answer is waited for" {
   io.save("night/a", "text")
   folder = Folder.open("night", "")
   Fs.read.answer_next(:timed_out)
-  expect folder.read_cached("a", folder.file("a")) == "text".bytes
+  expect folder.read_cached("a", folder.file("a", folder.stamp("a"))) == "text".bytes
 }
