@@ -7,6 +7,11 @@ import ./rules { Settings }
 import ./shards { Key, Nights, Place }
 import ./sources { Source, Window }
 
+// The files that stored chunks were found in. Provide it wherever the table is provided.
+pub locked port Holders = sources.Packed { add, get }
+
+type Holder { id: Size, file: Frozen<Source> }
+
 // One thread's way into the table. A chunk can be larger than a thread should hold, so it's hashed
 // and compared a piece at a time.
 pub type Recorder {
@@ -14,6 +19,8 @@ pub type Recorder {
   piece_size: rules.WorkSize,
   own: Window = Window.new(),
   original: Window = Window.new(),
+  last_added: Holder? = none,
+  last_fetched: Holder? = none,
 }
 
 pub fn Recorder.new(settings: Settings) -> Recorder {
@@ -25,32 +32,55 @@ pub fn Recorder.hold(edit self, file: Frozen<Source>, take bytes: List<u8>) {
   @own = Window.holding(file, bytes)
 }
 
-// Records that `nights` use the `size` bytes at `place`.
-pub fn Recorder.add(edit self, place: Place, size: Size, nights: Nights) {
-  var key = Key { fingerprint: @fingerprint(place, size), size: u32(size), rank: 0 }
+pub data Chunk { file: Frozen<Source>, offset: Size, size: Size }
+
+// Records that `nights` use the chunk.
+pub fn Recorder.add(edit self, chunk: Chunk, nights: Nights) {
+  var key = Key { fingerprint: @fingerprint(chunk), size: u32(chunk.size), rank: 0 }
 
   // There's another round only if fingerprints collide.
-  while shards.match_or_store(key, place, nights) is some(stored) {
-    if @are_equal(place, stored.place, size) { return shards.confirm(stored, nights) }
+  while @match_or_store(key, chunk, nights) is some(stored) {
+    if @are_equal(chunk, stored.place) { return shards.confirm(stored, nights) }
     key.rank += 1
   }
 }
 
-fn Recorder.fingerprint(edit self, place: Place, size: Size) -> u64 {
+fn Recorder.match_or_store(edit self, key: Key, chunk: Chunk, nights: Nights) -> shards.Match? {
+  if @last_added is some(holder) and holder.file.is_same(chunk.file) {
+    return shards.match_or_store(key, Place { holder: holder.id, offset: chunk.offset }, nights)
+  }
+
+  // A file that has only duplicates mustn't take any memory.
+  if shards.find(key) is some(stored) { return stored }
+
+  @last_added = Holder { id: Holders.add(chunk.file), file: chunk.file }
+  @match_or_store(key, chunk, nights)
+}
+
+fn Recorder.fingerprint(edit self, chunk: Chunk) -> u64 {
   var hash = xxh.Xxh64.new(@fingerprinting.seed)
-  for at in 0..size by @piece_size {
-    hash.add(@own.read(place.file, place.offset + at, min(@piece_size, size - at)))
+  for at in 0..chunk.size by @piece_size {
+    hash.add(@own.read(chunk.file, chunk.offset + at, min(@piece_size, chunk.size - at)))
   }
 
   hash.digest() & @fingerprinting.mask
 }
 
-fn Recorder.are_equal(edit self, place: Place, original: Place, size: Size) -> Bool {
-  for at in 0..size by @piece_size {
-    length = min(@piece_size, size - at)
-    own = @own.read(place.file, place.offset + at, length)
-    if own != @original.read(original.file, original.offset + at, length) { return false }
+fn Recorder.are_equal(edit self, chunk: Chunk, original: Place) -> Bool {
+  holder = @fetch(original.holder)
+  for at in 0..chunk.size by @piece_size {
+    length = min(@piece_size, chunk.size - at)
+    own = @own.read(chunk.file, chunk.offset + at, length)
+    if own != @original.read(holder, original.offset + at, length) { return false }
   }
 
   true
+}
+
+fn Recorder.fetch(edit self, id: Size) -> Frozen<Source> {
+  if @last_fetched is some(holder) and holder.id == id { return holder.file }
+
+  file = Frozen.of(Holders.get(id))
+  @last_fetched = Holder { id, file }
+  file
 }

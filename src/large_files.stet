@@ -1,11 +1,11 @@
 // Measures files on all cores. Threads search their ranges, one pass stitches the candidates as
 // they arrive, and the chunks that it finds go back to the threads to be recorded.
 import cores
-import ./catalog { Recorder }
+import ./catalog { Chunk, Recorder }
 import ./ranges { Findings }
 import ./rules { Settings }
 import ./series { Lasting, Stitcher }
-import ./shards { Nights, Place }
+import ./shards { Nights }
 import ./sources { Source }
 
 // A file, and the nights that have it.
@@ -102,6 +102,6 @@ fn record(chunks: [Lasting], versions: Series, settings: Settings) {
   for chunk in chunks {
     oldest = versions[chunk.first]
     nights = Nights { first: oldest.nights.first, last: versions[chunk.last].nights.last }
-    recorder.add(Place { file: oldest.file, offset: chunk.offset }, chunk.size, nights)
+    recorder.add(Chunk { file: oldest.file, offset: chunk.offset, size: chunk.size }, nights)
   }
 }

@@ -1,11 +1,13 @@
 import io
 import system { FakeDisk }
+import ./catalog { Holders }
 import ./fixtures
 import ./plain
 import ./rules { Layout }
 import ./shards { Table }
 
-with Fs, Disk, FileInfo, FileControl = FakeDisk.new(), Table = shards.empty()
+with Fs, Disk, FileInfo, FileControl = FakeDisk.new()
+with Table = shards.empty(), Holders = sources.Packed.new()
 
 // Saves the files, as the versions of one.
 fn versions(files: [List<u8>]) -> List<Version> {

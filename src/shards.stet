@@ -1,7 +1,6 @@
 // The table of stored chunks. It's divided into shards by fingerprint, each with its own lock, so
 // threads seldom wait for each other.
 import ./ledger { Totals, Usage }
-import ./sources { Source }
 
 const shard_count = 64
 
@@ -9,8 +8,8 @@ const shard_count = 64
 // stored has 0, the next has 1, and so on.
 pub data Key { fingerprint: u64, size: u32, rank: u32 }
 
-// Where a chunk's bytes can be read again.
-pub data Place { file: Frozen<Source>, offset: Size }
+// Where a chunk's bytes can be read again. `holder` is the id of its file.
+pub data Place { holder: Size, offset: Size }
 
 // The first and last of some nights that use a chunk. No total depends on those in between.
 pub data Nights { first: u32, last: u32 }
@@ -20,6 +19,7 @@ pub type Match { pub readonly place: Place, shard: Size, slot: Size }
 
 // Provide this with `empty()`, around the threads that share it.
 pub port Table {
+  find(shard: Int, key: Key) -> Match?
   find_or_store(shard: Int, key: Key, place: Place, nights: Nights) -> Match?
   add_nights(shard: Int, slot: Size, nights: Nights)
   totals(shard: Int, night_count: Size) -> Totals
@@ -33,6 +33,11 @@ pub locked type Shard {
 }
 
 pub Shard is Table {
+  fn find(self, shard: Int, key: Key) -> Match? {
+    slot = try @slots.get(key)
+    Match { place: @places[slot], shard, slot }
+  }
+
   fn find_or_store(edit self, shard: Int, key: Key, place: Place, nights: Nights) -> Match? {
     slot = @slots.get_or_insert(key, @places.size)
     if slot < @places.size { return Match { place: @places[slot], shard, slot } }
@@ -54,9 +59,13 @@ pub Shard is Table {
 
 pub fn empty() -> List<Shard> { List.filled_by(shard_count, _ => Shard {}) }
 
+fn shard_of(key: Key) -> Int { Int(key.fingerprint % shard_count) }
+
+pub fn find(key: Key) -> Match? { Table.find(shard_of(key), key) }
+
 // Returns the stored chunk that has this key. If there's none, it stores the one at `place`.
 pub fn match_or_store(key: Key, place: Place, nights: Nights) -> Match? {
-  Table.find_or_store(Int(key.fingerprint % shard_count), key, place, nights)
+  Table.find_or_store(shard_of(key), key, place, nights)
 }
 
 // Records that `nights` use a stored chunk. Call it only once the bytes are known to be equal.

@@ -1,17 +1,14 @@
 import cores
-import system { FakeDisk }
-import ./fixtures
 
-with Fs, Disk, FileInfo, FileControl = FakeDisk.new(), Table = empty()
+with Table = empty()
 
 fn key(fingerprint: u64, size: u32 = 10, rank: u32 = 0) -> Key { Key { fingerprint, size, rank } }
 fn night(number: u32) -> Nights { Nights { first: number, last: number } }
-fn any_file() -> Frozen<Source> { Frozen.of(fixtures.save("night", [[]])[0]) }
 
 test "each query matches the first one that had its key" (fingerprints: List<u8>) {
-  file = any_file()
   for offset, fingerprint in fingerprints {
-    found = match_or_store(key(fingerprint), Place { file, offset }, night(0))
+    expect find(key(fingerprint))?.place.offset == fingerprints[..offset].find(fingerprint)
+    found = match_or_store(key(fingerprint), Place { holder: 0, offset }, night(0))
     expect found?.place.offset == fingerprints[..offset].find(fingerprint)
   }
 
@@ -19,17 +16,16 @@ test "each query matches the first one that had its key" (fingerprints: List<u8>
 }
 
 test "another size or rank is another chunk" {
-  file = any_file()
   var offsets = List<Size?>()
   for offset, asked in [key(7), key(7, size: 11), key(7, rank: 1), key(7, rank: 1)] {
-    offsets.push(match_or_store(asked, Place { file, offset }, night(0))?.place.offset)
+    offsets.push(match_or_store(asked, Place { holder: 0, offset }, night(0))?.place.offset)
   }
 
   expect offsets == [none, none, none, 2]
 }
 
 test "a night uses a matched chunk only once the match is confirmed" {
-  place = Place { file: any_file(), offset: 0 }
+  place = Place { holder: 0, offset: 0 }
   _ = match_or_store(key(7), place, night(0))
   found = match_or_store(key(7), place, night(1)) else panic("it was just stored")
   expect totals(2).freed == [0, 10, 10]
@@ -39,7 +35,7 @@ test "a night uses a matched chunk only once the match is confirmed" {
 }
 
 test "threads that bring the same chunk at once store it once, for all of their nights" {
-  place = Place { file: any_file(), offset: 0 }
+  place = Place { holder: 0, offset: 0 }
   visits = [night(2), Nights { first: 1, last: 2 }, Nights { first: 2, last: 3 }]
   simulate(only: [], () => {
     _ = cores.map(visits, nights => {

@@ -1,8 +1,8 @@
 // Measures files that one thread can hold whole.
-import ./catalog { Recorder }
+import ./catalog { Chunk, Recorder }
 import ./checksum
 import ./rules { CutRule, Settings }
-import ./shards { Nights, Place }
+import ./shards { Nights }
 import ./sources { Folder, Source, Stamp }
 import ./stitch
 
@@ -80,6 +80,6 @@ pub fn Measurer.record(edit self, take held: Held) {
   shared = Frozen.of(file)
   @recorder.hold(shared, bytes)
   for k in 1..cuts.size {
-    @recorder.add(Place { file: shared, offset: cuts[k - 1] }, cuts[k] - cuts[k - 1], nights)
+    @recorder.add(Chunk { file: shared, offset: cuts[k - 1], size: cuts[k] - cuts[k - 1] }, nights)
   }
 }

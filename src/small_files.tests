@@ -1,9 +1,11 @@
 import system { FakeDisk }
+import ./catalog { Holders }
 import ./fixtures
 import ./plain
 import ./shards { Table }
 
-with Fs, Disk, FileInfo, FileControl = FakeDisk.new(), Table = shards.empty()
+with Fs, Disk, FileInfo, FileControl = FakeDisk.new()
+with Table = shards.empty(), Holders = sources.Packed.new()
 
 test "the totals are the same whichever way the files are read" (
   parts: plain.Nights,

@@ -43,3 +43,14 @@ test "a disk that's slow to answer is waited for" {
   Fs.read.answer_next(:timed_out)
   expect folder.read_cached("a", folder.file("a", folder.stamp("a"))) == "text".bytes
 }
+
+test "packed sources come back as they were" (files: List<(u8, Text, Size, Int, Int, Int)>) {
+  given = files.map(((night, name, size, nanos, device, inode)) => {
+    stat = io.Stat { kind: :file, size, modified: FileTime.from_nanos(nanos), device, inode }
+    Source { backup: Frozen.of("./night{night % 3}"), name, stamp: Stamp { stat, linked: none } }
+  })
+
+  var packed = Packed.new(), ids = List<Size>()
+  for file in given { ids.push(packed.add(file)) }
+  for k, id in ids { expect packed.get(id).is_same(given[k]) }
+}

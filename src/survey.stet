@@ -2,6 +2,7 @@
 // together on the large ones.
 import cores
 import tasks
+import ./catalog { Holders }
 import ./folders { Contents, Entry, Job, Leftovers, Walker }
 import ./large_files { Series }
 import ./ledger { Totals }
@@ -17,7 +18,8 @@ pub fn measure(backups: [Path], settings: Settings) -> Survey {
   for backup in backups { sources.check_exists(backup) }
 
   var table = shards.empty()
-  with Table = edit table, Agenda = Jobs.new(backups, settings.layout.large_backlog) {
+  jobs = Jobs.new(backups, settings.layout.large_backlog)
+  with Table = edit table, Holders = sources.Packed.new(), Agenda = take jobs {
     while not Agenda.is_empty() {
       least = if Agenda.begin_round() { settings.layout.cold_threads } else { 1 }
       cores.each(max(cores.count(), least), _ => walk(backups, settings))
