@@ -3,7 +3,12 @@
 
 // Only the first and last of a chunk's nights are stored. `nights` is the whole history, which the
 // claims use to show that those two are enough.
-pub type Usage { size: u32, first_night: u32, last_night: u32, nights: ProofOnly<List<u32>> }
+pub type Usage {
+  pub readonly size: u32,
+  first_night: u32,
+  last_night: u32,
+  nights: ProofOnly<List<u32>>,
+}
   claim @nights.has(@first_night) and @nights.has(@last_night)
   claim every night in @nights { @first_night <= night <= @last_night }
 

@@ -5,7 +5,8 @@ import ./ledger { Totals, Usage }
 const shard_count = 64
 
 // Different chunks can have the same fingerprint and size. `rank` tells them apart: the first to be
-// stored has 0, the next has 1, and so on.
+// stored has 0, the next has 1, and so on, so ask for a rank only after those below it. A shard
+// doesn't keep every bit of a fingerprint, so similar ones may count as the same.
 pub data Key { fingerprint: u64, size: u32, rank: u32 }
 
 // Where a chunk's bytes can be read again. `holder` is the id of its file.
@@ -25,27 +26,65 @@ pub port Table {
   totals(shard: Int, night_count: Size) -> Totals
 }
 
-// A slot is an index into both lists.
+// A slot is an index into `tags`, `places` and `usages`. `buckets` is a hash table of slots, with
+// linear probing. It takes about half the memory of a Map, mostly by not storing whole keys.
 pub locked type Shard {
-  slots: Map<Key, Size> = Map(),
+  buckets: List<u32> = List.filled(8, vacant),
+  tags: List<u32> = [],
   places: List<Place> = [],
   usages: List<Usage> = [],
 }
 
-pub Shard is Table {
-  fn find(self, shard: Int, key: Key) -> Match? {
-    slot = try @slots.get(key)
-    Match { place: @places[slot], shard, slot }
+const vacant = u32.max_value()
+
+// The part of a fingerprint that's stored. The lowest bits choose the shard.
+fn tag_of(key: Key) -> u32 { u32(key.fingerprint >> 32) }
+
+// Returns the bucket that has `key`, or else the vacant one where it belongs. Slots that have the
+// same tag are met in the order that they were stored, which gives their ranks.
+fn Shard.bucket_of(self, key: Key) -> Size {
+  var bucket = Int(tag_of(key)) & (@buckets.size - 1), rank: u32 = 0
+  while @buckets[bucket] != vacant {
+    slot = @buckets[bucket]
+    if @tags[slot] == tag_of(key) and @usages[slot].size == key.size {
+      if rank == key.rank { break }
+      rank += 1
+    }
+
+    bucket = (bucket + 1) & (@buckets.size - 1)
   }
 
+  bucket
+}
+
+fn Shard.grow(edit self) {
+  @buckets = List.filled(2 * @buckets.size, vacant)
+  for slot, tag in @tags {
+    var bucket = Int(tag) & (@buckets.size - 1)
+    while @buckets[bucket] != vacant { bucket = (bucket + 1) & (@buckets.size - 1) }
+    @buckets[bucket] = u32(slot)
+  }
+}
+
+fn Shard.match_in(self, shard: Size, bucket: Size) -> Match? {
+  slot = @buckets[bucket]
+  if slot == vacant { none } else { Match { place: @places[slot], shard, slot } }
+}
+
+pub Shard is Table {
+  fn find(self, shard: Int, key: Key) -> Match? { @match_in(shard, @bucket_of(key)) }
+
   fn find_or_store(edit self, shard: Int, key: Key, place: Place, nights: Nights) -> Match? {
-    slot = @slots.get_or_insert(key, @places.size)
-    if slot < @places.size { return Match { place: @places[slot], shard, slot } }
+    bucket = @bucket_of(key)
+    if @match_in(shard, bucket) is some(stored) { return stored }
 
     var usage = Usage.new(key.size, nights.first)
     usage.add_night(nights.last)
+    @buckets[bucket] = u32(@tags.size)
+    @tags.push(tag_of(key))
     @places.push(place)
     @usages.push(usage)
+    if 4 * @tags.size > 3 * @buckets.size { @grow() }
     none
   }
 

@@ -2,7 +2,11 @@ import cores
 
 with Table = empty()
 
-fn key(fingerprint: u64, size: u32 = 10, rank: u32 = 0) -> Key { Key { fingerprint, size, rank } }
+// These fall in two shards, and crowd into few buckets.
+fn key(number: u8, size: u32 = 10, rank: u32 = 0) -> Key {
+  Key { fingerprint: (u64(number) << 34) | (number % 2), size, rank }
+}
+
 fn night(number: u32) -> Nights { Nights { first: number, last: number } }
 
 test "each query matches the first one that had its key" (fingerprints: List<u8>) {
@@ -22,6 +26,15 @@ test "another size or rank is another chunk" {
   }
 
   expect offsets == [none, none, none, 2]
+}
+
+test "ranks stay in order as a shard grows" {
+  first = each(0, 250)
+  for offset in 0..200 {
+    asked = key(u8(first + 2 * (offset % 2)), rank: u32(offset / 2))
+    expect match_or_store(asked, Place { holder: 0, offset }, night(0)) is none
+    expect find(Key { ..asked, rank: asked.rank / 2 })?.place.offset == offset / 4 * 2 + offset % 2
+  }
 }
 
 test "a night uses a matched chunk only once the match is confirmed" {

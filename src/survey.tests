@@ -22,7 +22,7 @@ fn one_file_a_night(texts: [Str]) -> List<List<List<u8>>> { texts.map(text => [c
 
 table Collisions | mask: u64 {
   rare           | 0xffff_ffff_ffff_ffff
-  common         | 0xf
+  common         | 0x3_0000_0003
 }
 
 test "the totals are those of a set of every chunk's bytes" (
