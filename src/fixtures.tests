@@ -28,7 +28,7 @@ pub data SmallLayout {
   read_size: u8,
   range_size: u8,
   probe_size: u8,
-  open_files: u8,
+  searched_versions: u8,
   group_size: u8,
   large_backlog: u8,
 }
@@ -38,7 +38,7 @@ pub fn SmallLayout.layout(self) -> rules.Layout {
     read_size: 1 + 2 * Int(@read_size),
     range_size: 1 + 4 * Int(@range_size),
     probe_size: 1 + Int(@probe_size) % 32,
-    open_files: @open_files % 6,
+    searched_versions: 6 - @searched_versions % 6,
     group_size: 1 + @group_size % 3,
     large_backlog: 1 + @large_backlog % 8,
   }

@@ -38,7 +38,8 @@ pub fn Waiting.add(edit self, take stitched: Stitched) { @stitched.push_back(sti
 pub fn Waiting.next(edit self) -> Stitched? { @stitched.pop_front() }
 
 // Adds all the files' chunks to the table.
-pub fn measure(all: [Series], settings: Settings) {
+pub fn measure(files: [Series], settings: Settings) {
+  all = files.flat_map(versions => versions.chunks(settings.layout.searched_versions).list())
   with Backlog = Waiting {} {
     _ = cores.fold_stream(
       Position { series: 0, offset: 0 },
@@ -67,7 +68,7 @@ pub fn measure(all: [Series], settings: Settings) {
   }
 }
 
-fn next_range(all: [Series], edit position: Position, settings: Settings) -> Range? {
+fn next_range(all: [[Version]], edit position: Position, settings: Settings) -> Range? {
   while all.get(position.series) is some(versions) {
     size = versions.map(version => version.file.size()).max() else 0
     start = position.offset
@@ -83,7 +84,7 @@ fn next_range(all: [Series], edit position: Position, settings: Settings) -> Ran
   none
 }
 
-fn run(job: Job, all: [Series], settings: Settings) -> Outcome {
+fn run(job: Job, all: [[Version]], settings: Settings) -> Outcome {
   match job {
     :search(range) => {
       files = all[range.series].map(version => version.file)
@@ -97,7 +98,7 @@ fn run(job: Job, all: [Series], settings: Settings) -> Outcome {
   }
 }
 
-fn record(chunks: [Lasting], versions: Series, settings: Settings) {
+fn record(chunks: [Lasting], versions: [Version], settings: Settings) {
   var recorder = Recorder.new(settings)
   for chunk in chunks {
     oldest = versions[chunk.first]

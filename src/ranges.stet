@@ -24,7 +24,7 @@ pub fn search(
   layout: Layout,
 ) -> List<Findings> {
   limits = overlaps.Limits { probe_size: layout.probe_size, reach: reach_for(versions, layout) }
-  readers = versions.first_items(layout.open_files).map(file => file.open())
+  readers = versions.map(file => file.open())
   var findings = versions.map(_ => Findings {}), part = Part {}, earlier = Part {}
 
   for at in start..end by layout.read_size {
@@ -43,13 +43,7 @@ pub fn search(
       if part.size == 0 { continue }
 
       part.buffer.grow_to(part.size, 0)
-      edit bytes = part.buffer[..part.size]
-      if readers.get(version) is some(reader) {
-        reader.read(first, edit bytes)
-      } else {
-        file.open().read(first, edit bytes)
-      }
-
+      readers[version].read(first, edit part.buffer[..part.size])
       likely_shift = findings[version].overlaps.last()?.shift else 0
       equal = overlaps.find(part.bytes(), earlier.bytes(), likely_shift, limits)
       from = if first == 0 { 0 } else { lead_in }

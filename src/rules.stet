@@ -16,8 +16,8 @@ pub data Layout {
   // Enough bytes that they seldom come twice in a text by chance.
   probe_size: WorkSize = 128,
 
-  // How many versions a thread keeps open. It opens any others again for each read.
-  open_files: Size = 32,
+  // How many versions of a large file are searched together. Each thread has them all open.
+  searched_versions: WorkSize = 32,
 
   // How many of a folder's files a thread follows through the nights together, holding each.
   group_size: WorkSize = 16,
@@ -41,7 +41,7 @@ pub data Settings { rule: CutRule, layout: Layout, fingerprinting: Fingerprintin
 
 // Candidates and chunks take far more memory to track than a byte, so where they'd be close
 // together, ranges are shorter.
-const cuts_per_range = 1 << 14
+const cuts_per_range = 1 << 18
 
 // Smaller files get shorter ranges too, so that all threads have work until the end.
 const ranges_per_file = 64
@@ -49,6 +49,6 @@ const ranges_per_file = 64
 // Returns how much of each of a file's versions one thread takes at a time.
 pub fn Layout.range_size_for(self, file_size: Size, versions: Size, rule: CutRule) -> Size {
   spacing = min(rule.sizes.min, 1 << rule.pattern.bits)
-  of_all_versions = min(@range_size, cuts_per_range * spacing)
-  min(of_all_versions.ceil_div(versions), file_size / ranges_per_file + 1).round_up(@read_size)
+  share = min(@range_size.ceil_div(versions), file_size / ranges_per_file + 1)
+  min(share.round_up(@read_size), (cuts_per_range * spacing).ceil_div(versions))
 }
