@@ -88,7 +88,11 @@ fn Walker.measure(edit self, folder_name: Str, files: [Entry], backups: [Path]) 
     for k, entry in files {
       if not entry.is_in(night) { continue }
 
-      stamp = folder.stamp(entry.name)
+      stamp = folder.stamp(entry.name) else {
+        @contents[night].skipped += 1
+        continue
+      }
+
       @contents[night].file_count += 1
       @contents[night].size += stamp.size()
       if stamp.size() > @settings.layout.read_size {

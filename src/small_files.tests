@@ -17,11 +17,11 @@ test "the totals are the same whichever way the files are read" (
   var held = List<Held?>.filled(3, none)
   names = ["0", "1", "2"]
   for night, files in nights {
-    _ = fixtures.save("night{night}", files)
+    saved = fixtures.save("night{night}", files)
     folder = Folder.open("./night{night}", "")
     wanted = List.filled_by(files.size, index => {
       name = names[index]
-      Wanted { index, name, file: folder.file(name, folder.stamp(name)) }
+      Wanted { index, name, file: folder.file(name, saved[index].stamp) }
     })
 
     measurer.is_cold = is_cold

@@ -202,11 +202,12 @@ pub fn Folder.each_entry(self, visit: fn(Str, Kind)) {
   }
 }
 
-// Looks up an entry that was listed as a file.
-pub fn Folder.stamp(self, name: Str) -> Stamp {
+// Looks up an entry that was listed as a file. Returns none if it turns out to be of the kind
+// `other`, as it does if a device is mounted over it.
+pub fn Folder.stamp(self, name: Str) -> Stamp? {
   details = @details(name)
-  if details.kind != :file { fail @folder.error(name, :changed) }
-  Stamp.of(details)
+  if details.kind is :folder { fail @folder.error(name, :changed) }
+  if details.kind is :file { Stamp.of(details) } else { none }
 }
 
 pub fn Folder.file(self, name: Str, stamp: Stamp) -> Source {

@@ -28,7 +28,7 @@ test "a small file that has changed since it was looked up is an error" {
   io.make_folders("night")
   io.save("night/a", "text")
   folder = Folder.open("night", "")
-  file = folder.file("a", folder.stamp("a"))
+  file = folder.file("a", Source.of("night/a").stamp)
   expect folder.read_cached("a", file) == "text".bytes
 
   replacement: Str = each("tex", "next", "texts")
@@ -41,7 +41,7 @@ test "a disk that's slow to answer is waited for" {
   io.save("night/a", "text")
   folder = Folder.open("night", "")
   Fs.read.answer_next(:timed_out)
-  expect folder.read_cached("a", folder.file("a", folder.stamp("a"))) == "text".bytes
+  expect folder.read_cached("a", folder.file("a", Source.of("night/a").stamp)) == "text".bytes
 }
 
 test "packed sources come back as they were" (files: List<(u8, Text, Size, Int, Int, Int)>) {
@@ -53,4 +53,13 @@ test "packed sources come back as they were" (files: List<(u8, Text, Size, Int, 
   var packed = Packed.new(), ids = List<Size>()
   for file in given { ids.push(packed.add(file)) }
   for k, id in ids { expect packed.get(id).is_same(given[k]) }
+}
+
+test "what was listed as a file is left out if it's a link, and is an error if it's gone" {
+  io.make_folders("night/folder")
+  file_details.make_symlink("folder", "night/link")
+  folder = Folder.open("night", "")
+  expect folder.stamp("link") is none
+  expect folder.stamp("folder") fails io.Error { reason: :changed, .. }
+  expect folder.stamp("gone") fails io.Error { reason: :missing, .. }
 }
