@@ -27,7 +27,7 @@ def check(data, flags, rule):
         assert subprocess.check_output(command, text=True) == expected, command
 
 
-# The zeros span many ranges, and the end of the first batch.
+# The zeros span many ranges.
 noise = random.Random(1).randbytes
 image = noise(21 * MIB + 77) + bytes(50 * MIB + 5) + noise(2 * MIB)
 with open("disk.img", "wb") as file:
