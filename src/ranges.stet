@@ -31,9 +31,9 @@ pub fn search(
     // A part has a margin on each side, for the bytes that have moved across its ends.
     part_end = min(at + layout.read_size, end)
     first = max(at - limits.reach - lead_in, 0)
-    part.size = 0
+    earlier.size = 0
     for version, file in versions {
-      swap(edit part, edit earlier)
+      if version > 0 { swap(edit part, edit earlier) }
       part.size = if at < file.size() {
         min(part_end + limits.reach, file.size()) - first
       } else {
