@@ -21,13 +21,16 @@
 ## Other rules
 - Each file is cut by itself, so no chunk spans two files, and an empty file has none.
 - Repeats within one night are shared too. Hard links count as separate files with equal bytes.
+- A hard link to the file that had the same path in an earlier night may be taken as equal without
+  being read. Both must have the same device, inode, size and times, and more than one name.
 - A link on the command line is followed. Inside a folder, links, pipes, sockets and devices are
   left out, and the report counts them. Other disks that are mounted inside it are included.
 - A pipe or a device can't be a night, since earlier chunks have to be read again.
 - Nights are taken in the order given, whatever their names and dates.
-- `--max` is at most 1 GiB, since a chunk and its suspected original are held in memory.
+- `--max` is at most 1 GiB.
 - `--plan` needs at least two nights, and can't be less than the number given. It supposes that no
   night is dropped, and rounds up.
 - Backups that take exactly the drive's size fit.
 - An edit that keeps a file's size and modification time isn't noticed as a change.
+- If several files can't be read, the error names one of them, which can differ from run to run.
 - If `cuts` fails partway, the lines that it has printed stand, and it exits with 2.

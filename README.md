@@ -48,14 +48,37 @@ The checksum starts at 0 in each file, and each byte makes it `(sum + byte) * 0x
 2^32, so it depends on at most the last 32 bytes. A chunk ends after the first byte where it has the
 minimum size and the checksum's top bits equal the pattern, or at the maximum size, or with its file.
 
-Threads search ranges of 1 MiB for candidate cuts (src/checksum.stet, src/batches.stet), and one
-pass selects the real ones (src/stitch.stet). Fingerprints in 64 shards suggest repeats
+Threads search separate ranges for candidate cuts (src/checksum.stet, src/ranges.stet), and one pass
+selects the real ones (src/stitch.stet). Fingerprints in 64 shards suggest repeats
 (src/shards.stet), and each is confirmed by reading the earlier chunk again and comparing the bytes
 (src/catalog.stet). So every night has to stay readable and unchanged until the command ends.
 
-On four cores it measured a month of 258 GB, held in the page cache, in 36 s. From a disk that `cat`
-read at 4 to 6.5 GB/s, it ran at 2.7 to 4.5 GB/s. It needs about 75 MB of memory, and about 1 GB
-more for each TB of distinct data at the default sizes, as well as a list of one night's files.
+Most of a night is the same as the night before, so the nights are walked side by side
+(src/survey.stet, src/folders.stet), and each file is compared with the one that had its path then:
+- A hard link to it isn't read at all.
+- A file of up to 256 KiB is cut only if its bytes differ (src/small_files.stet).
+- A larger one is read 256 KiB at a time, from each night in turn. Bytes that are the same, even up
+  to about 64 KiB away, aren't searched again (src/overlaps.stet), and a chunk that lies within them
+  isn't looked up again (src/series.stet, src/large_files.stet).
+
+Repeats in files that were renamed, or whose bytes moved further, are all still found, through the
+shards. That takes two or three times as long.
+
+## Speed and memory
+bench/load.py makes the loads. Each night has 1.8 GB: a disk image, a database dump and 20,000
+documents, with the unchanged documents kept as copies or as hard links. These times are on four
+cores, with a disk that `cat` read at 3 GB/s. It hasn't been timed on a spinning disk, where going
+from night to night will cost seeks.
+
+| Load | From the page cache | From a cold disk |
+|-|-|-|
+| `cuts`, 8 GiB | 0.38 s, 4 MB | 2.5 s, 4 MB |
+| `estimate`, copies | 10 nights: 1.1 s, 16 MB | 30 nights: 20 s, 48 MB |
+| `estimate`, hard links | 10 nights: 0.7 s, 15 MB | 30 nights: 13 s, 35 MB |
+
+A cold disk takes more memory, because small files are then read on at least 16 threads, unless you
+give `-j`. Memory also grows by about 0.6 GB for each TB of distinct data at the default sizes, by
+about 50 bytes for each file that has a new chunk, and with the number of names in one folder.
 
 ## What's proved and what's tested
 Proved:
@@ -67,11 +90,15 @@ Proved:
   can, and never the newest.
 
 Only tested, mostly against the plain single-pass versions in src/plain.tests:
-- Finding the candidates, and joining ranges and batches, including through runs of zeros.
-- That duplicates have equal bytes, even when every fingerprint collides.
-- Recording which nights use a chunk, adding up the shards, the prediction, and the printed report.
+- Finding the candidates, taking them over from the night before, and joining ranges, including
+  through runs of zeros.
+- That duplicates have equal bytes: those that are followed from night to night, hard links, and
+  those that the shards suggest, even when every fingerprint collides.
+- That the walk meets every file once, in any order of threads.
+- Recording which nights use a chunk (of a run of nights, just the first and last), adding up the
+  shards, the prediction, and the printed report.
 - That a missing, unreadable or changed file gives an error and no estimate.
-- The built program on real threads, on a month of backups and a file of over 4 GiB (test/).
+- The built program on real threads, on months of backups and a file of over 4 GiB (test/).
 
 Checked at run time: the program can only read what its command line names, and each read checks
 that the file's size, time and identity are unchanged.

@@ -2,7 +2,7 @@
 // before it fell, so this is the one step of cutting that runs in order.
 import ./checksum { Span }
 
-// A chunk is held in memory whole.
+// The limit on --max. A stored chunk's size is kept in 32 bits.
 pub const largest_chunk = 1 << 30
 
 pub type ChunkSize = Int where 1 <= it <= largest_chunk
