@@ -3,8 +3,9 @@
 // A fingerprint only suggests a duplicate. The earlier chunk is read again from its file, and the
 // two count as one only if their bytes are equal.
 import xxh
+import ./ledger { Nights }
 import ./rules { Settings }
-import ./shards { Key, Nights, Place }
+import ./shards { Key, Place }
 import ./sources { Source, Window }
 
 // The files that stored chunks were found in. Provide it wherever the table is provided.

@@ -12,7 +12,7 @@ fn record_file(folder: Str, night: u32) {
   rule = plain.Rule { min: 4, max: 4, bits: 1, pattern: 0 }
   var recorder = Recorder.new(fixtures.settings(rule, rules.Layout {}))
   file = Frozen.of(fixtures.save(folder, [copy "abcd".bytes])[0])
-  recorder.add(Chunk { file, offset: 0, size: 4 }, Nights { first: night, last: night })
+  recorder.add(Chunk { file, offset: 0, size: 4 }, Nights.of(night))
 }
 
 test "it's an error if an earlier night's file has changed when it's needed" {

@@ -1,12 +1,14 @@
 // Walks all the nights side by side, so that each file is met together with its other versions.
 import ./large_files { Series, Version }
 import ./rules { Settings }
-import ./shards { Nights }
 import ./small_files { Held, Measurer, Wanted }
 import ./sources { Folder }
 
-// A file or a folder, and the runs of consecutive nights that have it.
-pub data Entry { name: Text, runs: List<Nights> }
+// Every night from `first` to `last`.
+pub data Run { first: u32, last: u32 }
+
+// A file or a folder, and the nights that have it.
+pub data Entry { name: Text, runs: List<Run> }
 
 // A folder's name is its path within a backup, which is empty for the top.
 pub type Job = list(Entry) | measure(folder: Text, files: List<Entry>)
@@ -39,16 +41,16 @@ pub fn Walker.run(edit self, job: Job, backups: [Path]) -> Leftovers {
 pub fn Walker.is_cold(self) -> Bool { @measurer.is_cold }
 
 // Adds a night that's later than all of those in `runs`.
-pub fn add_night(edit runs: List<Nights>, night: u32) {
+pub fn add_night(edit runs: List<Run>, night: u32) {
   if edit runs.last() is some(run) and run.last + 1 == night {
     run.last = night
   } else {
-    runs.push(Nights { first: night, last: night })
+    runs.push(Run { first: night, last: night })
   }
 }
 
 fn Walker.list(edit self, folder: Entry, backups: [Path]) -> List<Job> {
-  var files = Map<Text, List<Nights>>(), subfolders = Map<Text, List<Nights>>()
+  var files = Map<Text, List<Run>>(), subfolders = Map<Text, List<Run>>()
   for run in folder.runs {
     for night in run.first..=run.last {
       Folder.open(backups[night], folder.name).each_entry((name, kind) => match kind {

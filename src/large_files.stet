@@ -2,10 +2,10 @@
 // they arrive, and the chunks that it finds go back to the threads to be recorded.
 import cores
 import ./catalog { Chunk, Recorder }
+import ./ledger { Nights }
 import ./ranges { Findings }
 import ./rules { Settings }
 import ./series { Lasting, Stitcher }
-import ./shards { Nights }
 import ./sources { Source }
 
 // A file, and the nights that have it.
@@ -15,10 +15,24 @@ pub data Version { file: Frozen<Source>, nights: Nights }
 pub type Series = List<Version>
 
 pub fn add_version(edit versions: Series, take file: Source, night: u32) {
-  if edit versions.last() is some(previous) and file.stamp.is_hard_link_to(previous.file.stamp) {
-    previous.nights.last = night
+  // The night joins the newest version if its file is a hard link to that, and else starts another.
+  spec count = old versions.size
+  claim if count > 0 and file.stamp.is_hard_link_to((old versions)[count - 1].file.stamp) {
+    versions.size == count
+      and versions[..count - 1] == (old versions)[..count - 1]
+      and versions[count - 1].file == (old versions)[count - 1].file
+      and versions[count - 1].nights.all == (old versions)[count - 1].nights.all + [night]
   } else {
-    versions.push(Version { file: Frozen.of(file), nights: Nights { first: night, last: night } })
+    versions.size == count + 1
+      and versions[..count] == old versions
+      and versions[count].file == file
+      and versions[count].nights.all == [night]
+  }
+
+  if edit versions.last() is some(previous) and file.stamp.is_hard_link_to(previous.file.stamp) {
+    previous.nights.add(Nights.of(night))
+  } else {
+    versions.push(Version { file: Frozen.of(file), nights: Nights.of(night) })
   }
 }
 
@@ -101,8 +115,22 @@ fn run(job: Job, all: [[Version]], settings: Settings) -> Outcome {
 fn record(chunks: [Lasting], versions: [Version], settings: Settings) {
   var recorder = Recorder.new(settings)
   for chunk in chunks {
-    oldest = versions[chunk.first]
-    nights = Nights { first: oldest.nights.first, last: versions[chunk.last].nights.last }
-    recorder.add(Chunk { file: oldest.file, offset: chunk.offset, size: chunk.size }, nights)
+    recorder.add(
+      Chunk { file: versions[chunk.first].file, offset: chunk.offset, size: chunk.size },
+      nights_of(versions[chunk.first..=chunk.last]),
+    )
   }
+}
+
+fn nights_of(versions: [Version]) -> Nights {
+  claim result.all == versions.flat_map(version => version.nights.all)
+
+  var nights = versions[0].nights
+  for k in 1..versions.size {
+    invariant nights.all == versions[..k].flat_map(version => version.nights.all)
+
+    nights.add(versions[k].nights)
+  }
+
+  nights
 }

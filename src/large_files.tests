@@ -12,10 +12,7 @@ with Table = shards.empty(), Holders = sources.Packed.new()
 // Saves the files, as the versions of one.
 fn versions(files: [List<u8>]) -> List<Version> {
   saved = fixtures.save("night", files)
-  List.filled_by(saved.size, k => Version {
-    file: Frozen.of(saved[k]),
-    nights: Nights { first: u32(k), last: u32(k) },
-  })
+  List.filled_by(saved.size, k => Version { file: Frozen.of(saved[k]), nights: Nights.of(u32(k)) })
 }
 
 fn expect_plain_totals(files: [List<u8>], rule: plain.Rule, layout: Layout) {

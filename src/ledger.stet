@@ -1,39 +1,37 @@
 // Records which nights use each stored chunk, and adds up what each night costs and frees. Nights
 // are numbered from 0, oldest first.
 
-// Only the first and last of a chunk's nights are stored. `nights` is the whole history, which the
-// claims use to show that those two are enough.
-pub type Usage {
-  pub readonly size: u32,
-  first_night: u32,
-  last_night: u32,
-  nights: ProofOnly<List<u32>>,
-}
-  claim @nights.has(@first_night) and @nights.has(@last_night)
-  claim every night in @nights { @first_night <= night <= @last_night }
+// The nights that have some bytes, such as a file's or a chunk's. Only the first and last are
+// stored. `all` is the whole history, which the claims use to show that those two are enough.
+pub type Nights { first: u32, last: u32, pub readonly all: ProofOnly<List<u32>> }
+  claim @all.has(@first) and @all.has(@last)
+  claim every night in @all { @first <= night <= @last }
 
-pub fn Usage.new(size: u32, night: u32) -> Usage {
-  claim result.size == size and result.nights == [night]
+pub fn Nights.of(night: u32) -> Nights {
+  claim result.all == [night]
 
-  Usage { size, first_night: night, last_night: night, nights: proof_only([night]) }
+  Nights { first: night, last: night, all: proof_only([night]) }
 }
 
-pub fn Usage.add_night(edit self, night: u32) {
-  claim @size == old @size and @nights == old @nights + [night]
+pub fn Nights.add(edit self, more: Nights) {
+  claim @all == old @all + more.all
 
-  @first_night = min(@first_night, night)
-  @last_night = max(@last_night, night)
-  @nights = proof_only(@nights + [night])
+  @first = min(@first, more.first)
+  @last = max(@last, more.last)
+  @all = proof_only(@all + more.all)
 }
+
+// A stored chunk, and the nights that use it.
+pub data Usage { size: u32, nights: Nights }
 
 // The chunk's size if any night before `end` uses it, and otherwise 0.
 spec fn Usage.stored_before(self, end: Int) -> Int {
-  if @nights.any(night => night < end) { @size } else { 0 }
+  if @nights.all.any(night => night < end) { @size } else { 0 }
 }
 
 // The chunk's size if no night from `first_kept` on uses it, and otherwise 0.
 spec fn Usage.freed_before(self, first_kept: Int) -> Int {
-  if @nights.any(night => night >= first_kept) { 0 } else { @size }
+  if @nights.all.any(night => night >= first_kept) { 0 } else { @size }
 }
 
 // Item k of each list is about the k oldest nights together: the bytes that it takes to store them,
@@ -46,8 +44,8 @@ pub fn totals(usages: [Usage], night_count: Size) -> Totals {
   claim every k in 0..night_count + 1 { result.freed[k] == usages.sum(u => u.freed_before(k)) }
 
   Totals {
-    stored: sizes_before(usages, night_count, usage => usage.first_night),
-    freed: sizes_before(usages, night_count, usage => usage.last_night),
+    stored: sizes_before(usages, night_count, usage => usage.nights.first),
+    freed: sizes_before(usages, night_count, usage => usage.nights.last),
   }
 }
 

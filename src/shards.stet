@@ -1,6 +1,6 @@
 // The table of stored chunks. It's divided into shards by fingerprint, each with its own lock, so
 // threads seldom wait for each other.
-import ./ledger { Totals, Usage }
+import ./ledger { Nights, Totals, Usage }
 
 const shard_count = 64
 
@@ -11,9 +11,6 @@ pub data Key { fingerprint: u64, size: u32, rank: u32 }
 
 // Where a chunk's bytes can be read again. `holder` is the id of its file.
 pub data Place { holder: Size, offset: Size }
-
-// The first and last of some nights that use a chunk. No total depends on those in between.
-pub data Nights { first: u32, last: u32 }
 
 // A stored chunk that has the key that was asked for. Its bytes have yet to be compared.
 pub type Match { pub readonly place: Place, shard: Size, slot: Size }
@@ -78,19 +75,16 @@ pub Shard is Table {
     bucket = @bucket_of(key)
     if @match_in(shard, bucket) is some(stored) { return stored }
 
-    var usage = Usage.new(key.size, nights.first)
-    usage.add_night(nights.last)
     @buckets[bucket] = u32(@tags.size)
     @tags.push(tag_of(key))
     @places.push(place)
-    @usages.push(usage)
+    @usages.push(Usage { size: key.size, nights })
     if 4 * @tags.size > 3 * @buckets.size { @grow() }
     none
   }
 
   fn add_nights(edit self, _shard: Int, slot: Size, nights: Nights) {
-    @usages[slot].add_night(nights.first)
-    @usages[slot].add_night(nights.last)
+    @usages[slot].nights.add(nights)
   }
 
   fn totals(self, _shard: Int, night_count: Size) -> Totals { ledger.totals(@usages, night_count) }

@@ -7,7 +7,13 @@ fn key(number: u8, size: u32 = 10, rank: u32 = 0) -> Key {
   Key { fingerprint: (u64(number) << 34) | (number % 2), size, rank }
 }
 
-fn night(number: u32) -> Nights { Nights { first: number, last: number } }
+fn night(number: u32) -> Nights { Nights.of(number) }
+
+fn two_nights(first: u32, last: u32) -> Nights {
+  var nights = night(first)
+  nights.add(night(last))
+  nights
+}
 
 test "each query matches the first one that had its key" (fingerprints: List<u8>) {
   for offset, fingerprint in fingerprints {
@@ -49,7 +55,7 @@ test "a night uses a matched chunk only once the match is confirmed" {
 
 test "threads that bring the same chunk at once store it once, for all of their nights" {
   place = Place { holder: 0, offset: 0 }
-  visits = [night(2), Nights { first: 1, last: 2 }, Nights { first: 2, last: 3 }]
+  visits = [night(2), two_nights(1, 2), two_nights(2, 3)]
   simulate(only: [], () => {
     _ = cores.map(visits, nights => {
       if match_or_store(key(7), place, nights) is some(found) { confirm(found, nights) }

@@ -1,8 +1,8 @@
 // Measures files that one thread can hold whole.
 import ./catalog { Chunk, Recorder }
 import ./checksum
+import ./ledger { Nights }
 import ./rules { CutRule, Settings }
-import ./shards { Nights }
 import ./sources { Folder, Source, Stamp }
 import ./stitch
 
@@ -48,10 +48,21 @@ pub fn Measurer.add_night(
   @is_cold = Clock.monotonic() - start > cached_read_time(files)
 }
 
+spec fn has(held: Held?, bytes: [u8], nights: [u32]) -> Bool {
+  held is some(file) and file.bytes == bytes and file.nights.all == nights
+}
+
 // If `stamp` is of another name for what's held, notes that `night` has it and returns true.
 pub fn add_if_linked(edit held: Held?, stamp: Stamp, night: u32) -> Bool {
+  claim result == (old held is some(earlier) and stamp.is_hard_link_to(earlier.file.stamp))
+  claim if result {
+    old held is some(earlier) and has(held, earlier.bytes, earlier.nights.all + [night])
+  } else {
+    held == old held
+  }
+
   if edit held is some(earlier) and stamp.is_hard_link_to(earlier.file.stamp) {
-    earlier.nights.last = night
+    earlier.nights.add(Nights.of(night))
     return true
   }
 
@@ -59,12 +70,20 @@ pub fn add_if_linked(edit held: Held?, stamp: Stamp, night: u32) -> Bool {
 }
 
 fn Measurer.add(edit self, edit held: Held?, take file: Source, take bytes: List<u8>, night: u32) {
+  // A night joins those that are held only if it has the same bytes. Otherwise they're recorded.
+  claim match old held {
+    some(earlier) if earlier.bytes == bytes => has(held, bytes, earlier.nights.all + [night])
+    some(earlier) => has(held, bytes, [night])
+      and (fails or any Measurer.record(_, recorded) returned _ { recorded == earlier })
+    none => has(held, bytes, [night])
+  }
+
   if edit held is some(earlier) and earlier.bytes == bytes {
     // The nights to come may have links to this copy.
     earlier.file = file
-    earlier.nights.last = night
+    earlier.nights.add(Nights.of(night))
   } else {
-    next = Held { file, bytes, nights: Nights { first: night, last: night } }
+    next = Held { file, bytes, nights: Nights.of(night) }
     if replace(edit held, next) is some(earlier) { @record(earlier) }
   }
 }

@@ -7,7 +7,7 @@ import ./folders { Contents, Entry, Job, Leftovers, Walker }
 import ./large_files { Series }
 import ./ledger { Totals }
 import ./rules { Settings }
-import ./shards { Nights, Table }
+import ./shards { Table }
 import ./sources { Source }
 
 pub data Survey { contents: List<Contents>, totals: Totals }
@@ -73,7 +73,9 @@ locked port Agenda = Jobs {
 
 // The nights that are folders begin the walk, and those that are files are versions of one.
 fn Jobs.new(backups: [Path], large_backlog: Size) -> Jobs {
-  var runs = List<Nights>(), single: Series = [], counted = List.filled(backups.size, Contents {})
+  var runs = List<folders.Run>()
+  var single: Series = []
+  var counted = List.filled(backups.size, Contents {})
   for night, backup in backups {
     if sources.is_folder(backup) {
       folders.add_night(edit runs, u32(night))
