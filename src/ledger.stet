@@ -38,14 +38,57 @@ spec fn Usage.freed_before(self, first_kept: Int) -> Int {
 // and the bytes that dropping them frees while the rest are kept.
 pub data Totals { stored: List<Int>, freed: List<Int> }
 
+// Whether these are the totals of just these chunks, over this many nights.
+pub spec fn Totals.describes(self, usages: [Usage], night_count: Int) -> Bool {
+  @stored.size == night_count + 1
+    and @freed.size == night_count + 1
+    and (every k in 0..night_count + 1 { @stored[k] == usages.sum(u => u.stored_before(k)) })
+    and (every k in 0..night_count + 1 { @freed[k] == usages.sum(u => u.freed_before(k)) })
+}
+
 pub fn totals(usages: [Usage], night_count: Size) -> Totals {
-  claim result.stored.size == night_count + 1 and result.freed.size == night_count + 1
-  claim every k in 0..night_count + 1 { result.stored[k] == usages.sum(u => u.stored_before(k)) }
-  claim every k in 0..night_count + 1 { result.freed[k] == usages.sum(u => u.freed_before(k)) }
+  claim result.describes(usages, night_count)
 
   Totals {
     stored: sizes_before(usages, night_count, usage => usage.nights.first),
     freed: sizes_before(usages, night_count, usage => usage.nights.last),
+  }
+}
+
+// Returns the totals of several groups of chunks together.
+pub fn combined(parts: [Totals], night_count: Size) -> Totals {
+  claim every groups: List<List<Usage>> {
+    if are_totals_of(parts, groups, night_count) {
+      result.describes(groups.flat_map(group => group), night_count)
+    }
+  } by {
+    prove every k in 0..night_count + 1 {
+      result.stored[k] == groups.flat_map(group => group).sum(u => u.stored_before(k))
+        and result.freed[k] == groups.flat_map(group => group).sum(u => u.freed_before(k))
+    } by {
+      parts_add_up(parts, groups, night_count, k)
+    }
+  }
+
+  Totals {
+    stored: List.filled_by(night_count + 1, k => parts.sum(part => part.stored[k])),
+    freed: List.filled_by(night_count + 1, k => parts.sum(part => part.freed[k])),
+  }
+}
+
+pub spec fn are_totals_of(parts: [Totals], groups: [List<Usage>], night_count: Int) -> Bool {
+  groups.size == parts.size and every i, part in parts { part.describes(groups[i], night_count) }
+}
+
+proof fn parts_add_up(parts: [Totals], groups: [List<Usage>], night_count: Int, k: Int) {
+  require 0 <= k <= night_count and are_totals_of(parts, groups, night_count)
+
+  spec usages = groups.flat_map(group => group)
+  claim parts.sum(part => part.stored[k]) == usages.sum(u => u.stored_before(k))
+  claim parts.sum(part => part.freed[k]) == usages.sum(u => u.freed_before(k))
+
+  if parts.size > 0 {
+    parts_add_up(parts[..parts.size - 1], groups[..parts.size - 1], night_count, k)
   }
 }
 

@@ -18,3 +18,11 @@ test "a chunk that comes back isn't freed by the nights that lacked it" {
 test "nights with no chunks take no space" {
   expect totals([], 2) == Totals { stored: [0, 0, 0], freed: [0, 0, 0] }
 }
+
+test "the totals of groups add up to those of all their chunks" (
+  groups: List<List<(u16, u8, u8)>>,
+) {
+  usages = groups.map(group => group.map(((size, a, b)) => used_on(size, [a % 4, b % 4])))
+  expect combined(usages.map(group => totals(group, 4)), 4)
+    == totals(usages.flat_map(group => group), 4)
+}

@@ -87,7 +87,11 @@ pub Shard is Table {
     @usages[slot].nights.add(nights)
   }
 
-  fn totals(self, _shard: Int, night_count: Size) -> Totals { ledger.totals(@usages, night_count) }
+  fn totals(self, _shard: Int, night_count: Size) -> Totals {
+    claim result.describes(@usages, night_count)
+
+    ledger.totals(@usages, night_count)
+  }
 }
 
 pub fn empty() -> List<Shard> { List.filled_by(shard_count, _ => Shard {}) }
@@ -107,9 +111,34 @@ pub fn confirm(stored: Match, nights: Nights) {
 }
 
 pub fn totals(night_count: Size) -> Totals {
-  parts = List.filled_by(shard_count, shard => Table.totals(shard, night_count))
-  Totals {
-    stored: List.filled_by(night_count + 1, k => parts.sum(part => part.stored[k])),
-    freed: List.filled_by(night_count + 1, k => parts.sum(part => part.freed[k])),
+  // Whatever chunks the shards hold, each shard's are counted, and only once.
+  claim every held: List<List<Usage>> {
+    if answered_for(held, night_count) {
+      result.describes(held.flat_map(group => group), night_count)
+    }
   }
+
+  var parts = List<Totals>()
+  for shard in 0..shard_count {
+    invariant parts.size == shard
+    invariant every held: List<List<Usage>> {
+      if answered_for(held, night_count) {
+        every i, part in parts { part.describes(held[i], night_count) }
+      }
+    }
+
+    parts.push(Table.totals(shard, night_count))
+  }
+
+  ledger.combined(parts, night_count)
+}
+
+// Whether each shard that has been asked gave the totals of what `held` has for it.
+spec fn answered_for(held: [List<Usage>], night_count: Int) -> Bool {
+  held.size == shard_count
+    and every Table.totals(shard, asked) returned part {
+      if 0 <= shard < shard_count and asked == night_count {
+        part.describes(held[shard], night_count)
+      }
+    }
 }
