@@ -1,5 +1,5 @@
 // Decides what fits on a drive.
-import ./ledger { Totals }
+import ./ledger { Totals, Usage, room_for }
 
 pub type Verdict =
   | all_fit
@@ -8,6 +8,13 @@ pub type Verdict =
 
 // The bytes that are still stored once the oldest `dropped` nights are gone.
 pub fn needed(totals: Totals, dropped: Size) -> Int {
+  // That's each chunk that a kept night uses, and no other.
+  claim every usages: List<Usage> {
+    if totals.describes(usages, totals.stored.size - 1) {
+      result == room_for(usages, dropped, totals.stored.size - 1)
+    }
+  }
+
   totals.stored[totals.stored.size - 1] - totals.freed[dropped]
 }
 
@@ -43,6 +50,17 @@ pub fn verdict(totals: Totals, capacity: Int) -> Verdict {
 // if the answer is too large for an Int.
 pub fn forecast(totals: Totals, planned: Int) -> Int? {
   require 2 <= totals.stored.size - 1 <= planned
+
+  // It's the exact average, rounded up, and is only refused if it's too large.
+  spec night_count = totals.stored.size - 1
+  spec first = totals.stored[1]
+  spec all = totals.stored[night_count]
+  spec exact = all + ((all - first) * (planned - night_count)).ceil_div(night_count - 1)
+  claim if result is some(bytes) { bytes == exact }
+  claim if 0 <= first <= all { (result is none) == (exact > Int.max_value()) }
+
+  // A plan never comes out smaller than the nights that are already there.
+  claim if first <= all and result is some(bytes) { bytes >= all }
 
   measured = totals.stored.size - 1
   growth = totals.stored[measured] - totals.stored[1]

@@ -34,13 +34,19 @@ spec fn Usage.freed_before(self, first_kept: Int) -> Int {
   if @nights.all.any(night => night >= first_kept) { 0 } else { @size }
 }
 
+// The room that the chunks need if just the nights from `first_kept` up to `end` are kept.
+pub spec fn room_for(usages: [Usage], first_kept: Int, end: Int) -> Int {
+  usages.sum(u => if u.nights.all.any(night => first_kept <= night < end) { u.size } else { 0 })
+}
+
 // Item k of each list is about the k oldest nights together: the bytes that it takes to store them,
 // and the bytes that dropping them frees while the rest are kept.
 pub data Totals { stored: List<Int>, freed: List<Int> }
 
 // Whether these are the totals of just these chunks, over this many nights.
 pub spec fn Totals.describes(self, usages: [Usage], night_count: Int) -> Bool {
-  @stored.size == night_count + 1
+  (every usage in usages { usage.nights.last < night_count })
+    and @stored.size == night_count + 1
     and @freed.size == night_count + 1
     and (every k in 0..night_count + 1 { @stored[k] == usages.sum(u => u.stored_before(k)) })
     and (every k in 0..night_count + 1 { @freed[k] == usages.sum(u => u.freed_before(k)) })
@@ -94,6 +100,7 @@ proof fn parts_add_up(parts: [Totals], groups: [List<Usage>], night_count: Int, 
 
 // Item k of the result is the total size of the chunks whose `night_of` is before k.
 fn sizes_before(usages: [Usage], night_count: Size, night_of: pure fn(Usage) -> u32) -> List<Int> {
+  claim every usage in usages { night_of(usage) < night_count }
   claim result.size == night_count + 1
   claim every k in 0..night_count + 1 {
     result[k] == usages.sum(u => if night_of(u) < k { u.size } else { 0 })
