@@ -68,6 +68,109 @@ pub fn forecast(totals: Totals, planned: Int) -> Int? {
   totals.stored[measured].checked_add(to_come)
 }
 
+// How some bytes compare with a drive's capacity.
+pub data Fit { capacity: Int, margin: Margin }
+pub type Margin = spare(Int) | over(Int)
+
+spec fn Fit.is_for(self, bytes: Int, capacity: Int) -> Bool {
+  @capacity == capacity and match @margin {
+    :spare(room) => room >= 0 and bytes + room == capacity
+    :over(excess) => excess > 0 and bytes - excess == capacity
+  }
+}
+
+fn Fit.of(bytes: Int, capacity: Int) -> Fit {
+  claim result.is_for(bytes, capacity)
+
+  margin: Margin = if bytes <= capacity {
+    :spare(capacity - bytes)
+  } else {
+    :over(bytes - capacity)
+  }
+
+  Fit { capacity, margin }
+}
+
+// How the measured nights fit. `kept` is what they take once the verdict's advice is followed, or
+// what the newest takes if none fit.
+pub data Measured { fit: Fit, verdict: Verdict, kept: Int }
+
+// `fit` is none if there's no drive.
+pub data Plan { nights: Int, needed: Int, fit: Fit? }
+
+// All that's decided about a drive and a plan. The report and the exit code both come from it.
+pub data Assessment { measured: Measured?, plan: Plan? }
+
+// Whether nothing is over the drive's capacity.
+pub fn Assessment.fits(self) -> Bool {
+  @measured?.fit.margin is not some(:over(_)) and @plan?.fit?.margin is not some(:over(_))
+}
+
+// Returns none if the plan is too large for an Int.
+pub fn assess(totals: Totals, capacity: Int?, planned: Int?) -> Assessment? {
+  spec night_count = totals.stored.size - 1
+  spec all = totals.stored[night_count]
+  claim (result is none) == (planned is some(nights) and forecast(totals, nights) is none)
+
+  // The margin and the advice are about the measured nights, and agree on whether they fit.
+  claim if result is some(found) {
+    match capacity {
+      none => found.measured is none
+      some(bytes) => found.measured is some(measured)
+        and measured.fit.is_for(all, bytes)
+        and measured.verdict == verdict(totals, bytes)
+        and (measured.verdict is :all_fit) == (measured.fit.margin is :spare(_))
+        and measured.kept == match measured.verdict {
+          :all_fit => all
+          :drop_oldest(count) => all - totals.freed[count]
+          :none_fit => all - totals.freed[night_count - 1]
+        }
+    }
+  }
+
+  // A plan's margin is about its forecast.
+  claim if result is some(found) {
+    match planned {
+      none => found.plan is none
+      some(nights) => found.plan is some(plan)
+        and plan.nights == nights
+        and plan.needed == forecast(totals, nights)
+        and match capacity {
+          none => plan.fit is none
+          some(bytes) => plan.fit is some(fit) and fit.is_for(plan.needed, bytes)
+        }
+    }
+  }
+
+  // It all fits exactly when neither the nights nor the plan need more than the drive holds.
+  claim if result is some(found) {
+    found.fits()
+      == if capacity is some(bytes) {
+        all <= bytes and if found.plan is some(plan) { plan.needed <= bytes }
+      }
+  }
+
+  var plan: Plan? = none
+  if planned is some(nights) {
+    bytes = try forecast(totals, nights)
+    plan = Plan { nights, needed: bytes, fit: capacity.map(limit => Fit.of(bytes, limit)) }
+  }
+
+  Assessment { measured: capacity.map(limit => Measured.of(totals, limit)), plan }
+}
+
+fn Measured.of(totals: Totals, capacity: Int) -> Measured {
+  all = totals.stored[totals.stored.size - 1]
+  found = verdict(totals, capacity)
+  kept = match found {
+    :all_fit => all
+    :drop_oldest(count) => needed(totals, count)
+    :none_fit => needed(totals, totals.stored.size - 2)
+  }
+
+  Measured { fit: Fit.of(all, capacity), verdict: found, kept }
+}
+
 const three_nights = Totals { stored: [0, 16, 20, 22], freed: [0, 8, 12, 22] }
 
 test verdict {
@@ -85,4 +188,17 @@ test forecast {
   three_nights, 30              => 103
   three_nights, Int.max_value() => none
   Totals { stored: [0, 9, 10, 10], freed: [0, 0, 0, 10] }, 4 => 11
+}
+
+test "it all fits only if both the nights and the plan do" {
+  (capacity, planned, fits): (Int?, Int?, Bool) = each(
+    (none, 30, true),
+    (22, none, true),
+    (21, none, false),
+    (21, 3, false),
+    (103, 30, true),
+    (102, 30, false),
+  )
+
+  expect assess(three_nights, capacity, planned)?.fits() == fits
 }

@@ -63,26 +63,24 @@ fn print_estimate(backups: [cli.File], given: Options, wanted: Estimate) -> Bool
   }
 
   (nights, totals) = measure(backups, given)
+  assessment = drive.assess(totals, wanted.drive?.bytes, wanted.plan) else fail BadPlan.too_long
   units: report.Units = if wanted.exact { :exact } else { :rounded }
-  var text = report.sharing(nights, totals, units), fits = true
-
-  if wanted.drive?.bytes is some(capacity) {
-    verdict = drive.verdict(totals, capacity)
-    text.add(report.fit(verdict, totals, capacity, units))
-    fits = verdict is :all_fit
-  }
-
-  if wanted.plan is some(planned) {
-    needed = drive.forecast(totals, planned) else fail BadPlan.too_long
-    text.add(report.forecast(planned, needed, wanted.drive?.bytes, units))
-    if wanted.drive?.bytes is some(capacity) and needed > capacity { fits = false }
-  }
-
-  print(text)
-  fits
+  print(report.sharing(nights, totals, units) + report.conclusion(assessment, units))
+  assessment.fits()
 }
 
 fn run(given: Options) -> u8 {
+  // An estimate for a drive only exits with 0 if the drive has room for every recorded chunk.
+  claim if succeeds and result == 0 and given.command is :estimate(backups, wanted) {
+    any survey.measure(_, _) returned measured {
+      every usages: List<ledger.Usage> {
+        if measured.totals.describes(usages, backups.size) and wanted.drive is some(capacity) {
+          usages.sum(usage => usage.size) <= capacity.bytes
+        }
+      }
+    }
+  }
+
   if given.jobs is some(jobs) { cores.at_most(jobs) }
 
   match given.command {

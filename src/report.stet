@@ -59,34 +59,41 @@ fn summary(night_count: Size, size: Int, stored: Int, units: Units) -> Text {
   "{opening} instead of {units.amount(size)}, since {tenths / 10}.{tenths % 10}% is shared.\n"
 }
 
-pub fn fit(verdict: drive.Verdict, totals: Totals, capacity: Int, units: Units) -> Text {
-  night_count = totals.stored.size - 1
-  advice = match verdict {
-    :all_fit => ""
-    :drop_oldest(count) => {
-      kept = units.amount(drive.needed(totals, count))
-      "Dropping {nights_text(count)}, oldest first, would leave {kept}, which fits.\n"
-    }
-    :none_fit => {
-      "Even the newest night alone takes {units.amount(drive.needed(totals, night_count - 1))}.\n"
-    }
+// Returns the lines about the drive and the plan.
+pub fn conclusion(assessment: drive.Assessment, units: Units) -> Text {
+  var text = ""
+  if assessment.measured is some(measured) {
+    text.add(margin(measured.fit, units) + advice(measured, units))
   }
 
-  margin(totals.stored[night_count], capacity, units) + advice
-}
+  if assessment.plan is some(plan) {
+    text.add("If they keep growing at that rate, {nights_text(plan.nights)} would take about ")
+    text.add("{units.amount(plan.needed)}.\n")
+    if plan.fit is some(fit) { text.add(margin(fit, units)) }
+  }
 
-pub fn forecast(planned: Int, needed: Int, capacity: Int?, units: Units) -> Text {
-  var text = "If they keep growing at that rate, {nights_text(planned)} would take about "
-  text.add("{units.amount(needed)}.\n")
-  if capacity is some(bytes) { text.add(margin(needed, bytes, units)) }
   text
 }
 
-fn margin(needed: Int, capacity: Int, units: Units) -> Text {
-  if needed <= capacity {
-    "That fits in {units.amount(capacity)}, with {units.amount(capacity - needed)} to spare.\n"
-  } else {
-    "That doesn't fit in {units.amount(capacity)}: it's {units.amount(needed - capacity)} over.\n"
+fn advice(measured: drive.Measured, units: Units) -> Text {
+  kept = units.amount(measured.kept)
+  match measured.verdict {
+    :all_fit => ""
+    :drop_oldest(count) => {
+      "Dropping {nights_text(count)}, oldest first, would leave {kept}, which fits.\n"
+    }
+    :none_fit => "Even the newest night alone takes {kept}.\n"
+  }
+}
+
+fn margin(fit: drive.Fit, units: Units) -> Text {
+  // The words agree with the decision.
+  claim result.starts_with("That fits") == (fit.margin is :spare(_))
+
+  capacity = units.amount(fit.capacity)
+  match fit.margin {
+    :spare(room) => "That fits in {capacity}, with {units.amount(room)} to spare.\n"
+    :over(excess) => "That doesn't fit in {capacity}: it's {units.amount(excess)} over.\n"
   }
 }
 
