@@ -1,5 +1,7 @@
 // The table of stored chunks. It's divided into shards by fingerprint, each with its own lock, so
 // threads seldom wait for each other.
+part proofs/shards
+
 import ./ledger { Nights, Totals, Usage }
 
 const shard_count = 64
@@ -26,64 +28,176 @@ pub port Table {
 // A slot is an index into `tags`, `places` and `usages`. `buckets` is a hash table of slots, with
 // linear probing. It takes about half the memory of a Map, mostly by not storing whole keys.
 pub locked type Shard {
-  buckets: List<u32> = List.filled(8, vacant),
+  buckets: Buckets = Buckets { slots: List.filled(8, vacant), positions: proof_only([]) },
   tags: List<u32> = [],
   places: List<Place> = [],
   usages: List<Usage> = [],
 }
+  claim @places.size == @tags.size and @usages.size == @tags.size
+  claim @buckets.slots.size >= 8 and 4 * @tags.size <= 3 * @buckets.slots.size
+  claim @buckets.are_for(@tags)
+
+// `positions` has the bucket that each slot is in.
+type Buckets { slots: List<u32>, positions: ProofOnly<List<Int>> }
 
 const vacant = u32.max_value()
 
 // The part of a fingerprint that's stored. The lowest bits choose the shard.
 fn tag_of(key: Key) -> u32 { u32(key.fingerprint >> 32) }
 
+spec fn Shard.is_like(self, slot: Int, key: Key) -> Bool {
+  0 <= slot < @tags.size and @tags.get(slot) == tag_of(key) and @usages.get(slot)?.size == key.size
+}
+
+// How many of the slots before `end` have the key's tag and size.
+spec fn Shard.count_like(self, key: Key, end: Int) -> Int {
+  range_list(0, end).count(slot => @is_like(slot, key))
+}
+
+// Whether this is the one slot that has the key, or none if no slot has it.
+spec fn Shard.answers(self, shard: Int, key: Key, answer: Match?) -> Bool {
+  match answer {
+    some(stored) => @is_like(stored.slot, key)
+      and @count_like(key, stored.slot) == key.rank
+      and stored.place == @places.get(stored.slot)
+      and stored.shard == shard
+    none => @count_like(key, @tags.size) <= key.rank
+  }
+}
+
+fn Buckets.home(self, tag: u32) -> Size {
+  claim result == home_of(tag, @slots.size)
+
+  Int(tag) & (@slots.size - 1)
+}
+
+fn Buckets.after(self, bucket: Size) -> Size {
+  if bucket + 1 < @slots.size { bucket + 1 } else { 0 }
+}
+
 // Returns the bucket that has `key`, or else the vacant one where it belongs. Slots that have the
 // same tag are met in the order that they were stored, which gives their ranks.
 fn Shard.bucket_of(self, key: Key) -> Size {
-  var bucket = Int(tag_of(key)) & (@buckets.size - 1), rank: u32 = 0
-  while @buckets[bucket] != vacant {
-    slot = @buckets[bucket]
-    if @tags[slot] == tag_of(key) and @usages[slot].size == key.size {
-      if rank == key.rank { break }
-      rank += 1
+  claim result < @buckets.slots.size and @buckets.are_full(tag_of(key), result)
+  claim if @buckets.slots[result] == vacant {
+    @count_like(key, @tags.size) <= key.rank
+  } else {
+    @is_like(@buckets.slots[result], key) and @count_like(key, @buckets.slots[result]) == key.rank
+  }
+
+  var bucket = @buckets.home(tag_of(key)), rank: u32 = 0
+  spec var passed = 0
+  spec home = bucket
+  spec size = @buckets.slots.size
+  spec gap = @buckets.slots.find(vacant) else 0
+  prove @buckets.slots[gap] == vacant
+  while @buckets.slots[bucket] != vacant {
+    invariant bucket < size and @buckets.are_full(tag_of(key), bucket)
+    invariant 0 <= passed <= @tags.size and rank == @count_like(key, passed) and rank <= key.rank
+    invariant every slot in 0..@tags.size {
+      if @is_like(slot, key) {
+        (slot < passed) == is_between(home, @buckets.positions[slot], bucket)
+      }
     }
 
-    bucket = (bucket + 1) & (@buckets.size - 1)
+    slot = @buckets.slots[bucket]
+    if @tags[slot] == tag_of(key) and @usages[slot].size == key.size {
+      prove passed <= slot and every other in passed..slot { not @is_like(other, key) }
+      prove @count_like(key, slot) == rank
+      if rank == key.rank { break }
+      rank += 1
+      spec passed = Int(slot) + 1
+    }
+
+    bucket = @buckets.after(bucket)
+  }
+
+  prove if @buckets.slots[bucket] == vacant {
+    every other in passed..@tags.size { not @is_like(other, key) }
   }
 
   bucket
 }
 
-fn Shard.grow(edit self) {
-  @buckets = List.filled(2 * @buckets.size, vacant)
-  for slot, tag in @tags {
-    var bucket = Int(tag) & (@buckets.size - 1)
-    while @buckets[bucket] != vacant { bucket = (bucket + 1) & (@buckets.size - 1) }
-    @buckets[bucket] = u32(slot)
+// Puts the last of the tags in `bucket`, which is the first vacant one from its home on.
+fn Buckets.put(edit self, tags: [u32], bucket: Size) {
+  proved require tags.size > 0 and @are_for(tags[..tags.size - 1])
+  proved require bucket < @slots.size and @slots[bucket] == vacant
+  proved require @are_full(tags[tags.size - 1], bucket)
+  require tags.size <= vacant
+  claim @slots.size == old @slots.size and @are_for(tags)
+
+  @slots[bucket] = u32(tags.size - 1)
+  @positions = proof_only(@positions + [bucket])
+}
+
+fn Buckets.of(tags: [u32], count: Size) -> Buckets {
+  proved require tags.size < count
+  claim result.slots.size == count and result.are_for(tags)
+
+  var buckets = Buckets { slots: List.filled(count, vacant), positions: proof_only([]) }
+  for slot, tag in tags {
+    invariant buckets.slots.size == count and buckets.are_for(tags[..slot])
+
+    var bucket = buckets.home(tag)
+    while buckets.slots[bucket] != vacant {
+      invariant bucket < count and buckets.are_full(tag, bucket)
+
+      bucket = buckets.after(bucket)
+    }
+
+    buckets.put(tags[..=slot], bucket)
   }
+
+  buckets
 }
 
 fn Shard.match_in(self, shard: Size, bucket: Size) -> Match? {
-  slot = @buckets[bucket]
+  slot = @buckets.slots[bucket]
   if slot == vacant { none } else { Match { place: @places[slot], shard, slot } }
 }
 
 pub Shard is Table {
-  fn find(self, shard: Int, key: Key) -> Match? { @match_in(shard, @bucket_of(key)) }
+  fn find(self, shard: Int, key: Key) -> Match? {
+    claim @answers(shard, key, result)
+
+    @match_in(shard, @bucket_of(key))
+  }
 
   fn find_or_store(edit self, shard: Int, key: Key, place: Place, nights: Nights) -> Match? {
+    // A slot is added only if none has the key, and those that were there stay as they were.
+    claim (old self).answers(shard, key, result)
+    claim if result is none {
+      @tags == old @tags + [tag_of(key)]
+        and @places == old @places + [place]
+        and @usages == old @usages + [Usage { size: key.size, nights }]
+    } else {
+      identical(self, old self)
+    }
+
     bucket = @bucket_of(key)
     if @match_in(shard, bucket) is some(stored) { return stored }
 
-    @buckets[bucket] = u32(@tags.size)
     @tags.push(tag_of(key))
     @places.push(place)
     @usages.push(Usage { size: key.size, nights })
-    if 4 * @tags.size > 3 * @buckets.size { @grow() }
+    @buckets.put(@tags, bucket)
+    if 4 * @tags.size > 3 * @buckets.slots.size {
+      @buckets = Buckets.of(@tags, 2 * @buckets.slots.size)
+    }
+
     none
   }
 
   fn add_nights(edit self, _shard: Int, slot: Size, nights: Nights) {
+    // The chunk gains just these nights, and nothing else changes.
+    claim @tags == old @tags and @places == old @places
+    claim every other, usage in old @usages {
+      @usages[other].size == usage.size
+        and @usages[other].nights.all
+          == usage.nights.all + if other == slot { nights.all } else { [] }
+    }
+
     @usages[slot].nights.add(nights)
   }
 
