@@ -1,4 +1,6 @@
 // The rolling checksum, and the search for the places where it shows the chosen pattern.
+part proofs/checksum
+
 import cpu/simd512
 
 // The checksum after a byte depends only on the `window` bytes that end there. That's what lets a
@@ -28,6 +30,38 @@ fn Pattern.slack(self) -> u32 { (u32(1) << (32 - @bits)) - 1 }
 // Every offset from `first` to `last` is a candidate cut. If zeros show the pattern, a gigabyte of
 // them is a billion candidates, but only one span.
 pub data Span { first: Int, last: Int } where first <= last
+
+// The checksum of a pass that starts at `from`, once it has reached `to`.
+spec fn sum_over(bytes: [u8], from: Int, to: Int) -> u32 {
+  decreases max(to - from, 0)
+
+  if to <= from { return 0 }
+  (sum_over(bytes, from, to - 1) +% u32(bytes.get(to - 1) else 0)) *% 0x9e37_79b2
+}
+
+// Whether a single pass through `bytes` shows the pattern on reaching `at`.
+pub spec fn Pattern.shows(self, bytes: [u8], at: Int) -> Bool {
+  opaque
+
+  sum_over(bytes, 0, at) >> (32 - @bits) == @value
+}
+
+pub spec fn covers(spans: [Span], at: Int) -> Bool {
+  any span in spans { span.first <= at <= span.last }
+}
+
+// Whether the spans rise, and have only offsets that are over `after` and not over `end`.
+pub spec fn rise_within(spans: [Span], after: Int, end: Int) -> Bool {
+  (every span in spans { after < span.first and span.last <= end }) and every j in 0..spans.size {
+    every i in 0..j { spans[i].last < spans[j].first }
+  }
+}
+
+// Whether `spans` are all of the candidates that are over `after` and not over `end`, and no more.
+pub spec fn Pattern.has_candidates(self, bytes: [u8], after: Int, end: Int, spans: [Span]) -> Bool {
+  rise_within(spans, after, end)
+    and every at in after + 1..=end { covers(spans, at) == @shows(bytes, at) }
+}
 
 inline fn roll(sum: u32, byte: u32) -> u32 { (sum +% byte) *% multiplier }
 
@@ -85,14 +119,34 @@ fn search_in_lanes(bytes: [u8], from: Size, pattern: Pattern, edit found: List<S
 
 // Adds the candidates in `bytes[from..to]` to `found`, a byte at a time.
 fn search(bytes: [u8], from: Size, to: Size, pattern: Pattern, edit found: List<Span>) {
+  claim every after: Size {
+    if after <= from <= to and pattern.has_candidates(bytes, after, from, old found) {
+      pattern.has_candidates(bytes, after, to, found)
+    }
+  }
+
   lowest = pattern.lowest()
   slack = pattern.slack()
+  warm_from = max(from - window, 0)
   var sum: u32 = 0
-  for byte in bytes[max(from - window, 0)..from] { sum = roll(sum, byte) }
+  for k, byte in bytes[warm_from..from] {
+    invariant sum == sum_over(bytes, warm_from, warm_from + k)
+
+    sum = roll(sum, byte)
+  }
 
   var first = from + 1  // Every offset from here to the current one is a candidate.
   for at in from..to {
+    invariant sum == sum_over(bytes, warm_from, at)
+    invariant from < first <= at + 1 and every offset in first..=at { pattern.shows(bytes, offset) }
+    invariant every after: Size {
+      if after <= from and pattern.has_candidates(bytes, after, from, old found) {
+        pattern.has_candidates(bytes, after, first - 1, found)
+      }
+    }
+
     sum = roll(sum, bytes[at])
+    proof warm_sum_decides(pattern, bytes, warm_from, at + 1)
     if sum -% lowest > slack {
       if first <= at { add_span(edit found, Span { first, last: at }) }
       first = at + 2
@@ -103,6 +157,16 @@ fn search(bytes: [u8], from: Size, to: Size, pattern: Pattern, edit found: List<
 }
 
 fn add_span(edit spans: List<Span>, span: Span) {
+  claim every at: Int {
+    covers(spans, at) == (covers(old spans, at) or span.first <= at <= span.last)
+  }
+
+  claim every after: Int {
+    if after < span.first and rise_within(old spans, after, span.first - 1) {
+      rise_within(spans, after, span.last)
+    }
+  }
+
   if spans.last() is some(previous) and previous.last + 1 == span.first {
     spans[spans.size - 1] = Span { first: previous.first, last: span.last }
   } else {
