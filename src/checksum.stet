@@ -31,12 +31,14 @@ fn Pattern.slack(self) -> u32 { (u32(1) << (32 - @bits)) - 1 }
 // them is a billion candidates, but only one span.
 pub data Span { first: Int, last: Int } where first <= last
 
+spec fn byte_at(bytes: [u8], at: Int) -> u32 { u32(bytes.get(at) else 0) }
+
 // The checksum of a pass that starts at `from`, once it has reached `to`.
 spec fn sum_over(bytes: [u8], from: Int, to: Int) -> u32 {
   decreases max(to - from, 0)
 
   if to <= from { return 0 }
-  (sum_over(bytes, from, to - 1) +% u32(bytes.get(to - 1) else 0)) *% 0x9e37_79b2
+  (sum_over(bytes, from, to - 1) +% byte_at(bytes, to - 1)) *% 0x9e37_79b2
 }
 
 // Whether a single pass through `bytes` shows the pattern on reaching `at`.
@@ -70,6 +72,7 @@ inline fn roll(sum: u32, byte: u32) -> u32 { (sum +% byte) *% multiplier }
 // bytes before `from`.
 pub fn find_candidates(bytes: [u8], from: Size, pattern: Pattern) -> List<Span> {
   require from <= bytes.size
+  claim pattern.has_candidates(bytes, from, bytes.size, result)
 
   var found = List<Span>()
   head_end = max(from, block_size)
@@ -81,7 +84,14 @@ pub fn find_candidates(bytes: [u8], from: Size, pattern: Pattern) -> List<Span> 
   search(bytes, from, head_end, pattern, edit found)
   if is_one_byte_repeated(bytes[head_end - window..]) {
     // Every window is the same, so one of them answers for all.
+    prove every at in head_end + 1..=bytes.size {
+      pattern.shows(bytes, at) == pattern.shows(bytes, head_end + 1)
+    } by {
+      same_window(pattern, bytes, at, bytes, head_end + 1)
+    }
+
     search(bytes, head_end, head_end + 1, pattern, edit found)
+    prove (found.last()?.last == head_end + 1) == covers(found, head_end + 1)
     if found.last()?.last == head_end + 1 {
       add_span(edit found, Span { first: head_end + 2, last: bytes.size })
     }
@@ -91,30 +101,70 @@ pub fn find_candidates(bytes: [u8], from: Size, pattern: Pattern) -> List<Span> 
 
   // The lanes take whole steps, so they go over some bytes again to reach the last ones.
   tail_start = bytes.size - (bytes.size - head_end) % step_size
+  proof same_prefix(pattern, bytes, tail_start)
+  prove pattern.has_candidates(bytes[..tail_start], from, head_end, found)
   search_in_lanes(bytes[..tail_start], head_end, pattern, edit found)
+  prove pattern.has_candidates(bytes, from, tail_start, found)
   if tail_start < bytes.size { search_in_lanes(bytes, tail_start, pattern, edit found) }
   found
 }
 
 fn is_one_byte_repeated(bytes: [u8]) -> Bool {
   require bytes.size >= block_size
+  claim if result {
+    every at in 0..bytes.size { bytes[at] == bytes[0] }
+  }
 
   // Bytes that are a block apart are the quickest to compare.
-  bytes[1..block_size] == bytes[..block_size - 1]
+  is_repeated = bytes[1..block_size] == bytes[..block_size - 1]
     and bytes[block_size..] == bytes[..bytes.size - block_size]
+  proof repeats_by_blocks(bytes, bytes.size)
+  is_repeated
 }
 
 // Adds the candidates in `bytes[from..]` to `found`. There has to be room before `from` to round
 // that up to whole steps, and for one block more.
 fn search_in_lanes(bytes: [u8], from: Size, pattern: Pattern, edit found: List<Span>) {
-  steps = (bytes.size - from).ceil_div(step_size)
-  first = bytes.size - steps * step_size - block_size
-  for start in blocks_with_candidates(bytes[first..], steps, pattern) {
-    end = first + start + block_size
-    if end > from {
-      search(bytes, max(first + start, from), end, pattern, edit found)
+  claim every after: Size {
+    if after <= from <= bytes.size and pattern.has_candidates(bytes, after, from, old found) {
+      pattern.has_candidates(bytes, after, bytes.size, found)
     }
   }
+
+  steps = (bytes.size - from).ceil_div(step_size)
+  first = bytes.size - steps * step_size - block_size
+  starts = blocks_with_candidates(bytes[first..], steps, pattern)
+  prove every at in from + 1..=bytes.size {
+    if pattern.shows(bytes, at) { is_in_a_block(starts, at - first) }
+  } by {
+    same_window(pattern, bytes, at, bytes[first..], at - first)
+  }
+
+  var done = from
+  for k, start in starts {
+    invariant from <= done and (done == from or done <= bytes.size)
+    invariant every i in 0..k { first + starts[i] + block_size <= done }
+    invariant every after: Size {
+      if after <= from and pattern.has_candidates(bytes, after, from, old found) {
+        pattern.has_candidates(bytes, after, done, found)
+      }
+    }
+
+    end = first + start + block_size
+    if end > done {
+      prove every at in done + 1..=first + start { not pattern.shows(bytes, at) }
+      prove every after: Size {
+        if after <= from and pattern.has_candidates(bytes, after, from, old found) {
+          pattern.has_candidates(bytes, after, max(first + start, done), found)
+        }
+      }
+
+      search(bytes, max(first + start, done), end, pattern, edit found)
+      done = end
+    }
+  }
+
+  prove every at in done + 1..=bytes.size { not pattern.shows(bytes, at) }
 }
 
 // Adds the candidates in `bytes[from..to]` to `found`, a byte at a time.
@@ -178,6 +228,14 @@ fn add_span(edit spans: List<Span>, span: Span) {
 // `bytes` is divided into one stretch for each lane, and the lanes roll through them side by side.
 simd fn blocks_with_candidates(bytes: [u8], blocks_per_lane: Size, pattern: Pattern) -> List<Int> {
   require bytes.size == (1 + lanes * blocks_per_lane) * block_size
+  claim every at in block_size + 1..=bytes.size {
+    if pattern.shows(bytes, at) { is_in_a_block(result, at) }
+  }
+
+  claim every start in result { start + block_size <= bytes.size }
+  claim every j in 0..result.size {
+    every i in 0..j { result[i] <= result[j] }
+  }
 
   simd512.enable()
   lowest = pattern.lowest()
@@ -187,7 +245,22 @@ simd fn blocks_with_candidates(bytes: [u8], blocks_per_lane: Size, pattern: Patt
 
   // Step 0 is the warm-up, on the block before each lane's stretch.
   for step in 0..blocks_per_lane + 1 {
+    invariant are_lane_sums(sums, bytes, stride, step * block_size)
+    invariant every start in starts { start + block_size <= bytes.size }
+    invariant every lane in 0..lanes {
+      every past in 1..step {
+        starts.has(lane * stride + past * block_size)
+          or pattern.is_absent(bytes, lane * stride + past * block_size, block_size)
+      }
+    }
+
     for lane in 0..lanes {
+      invariant every done in 0..lane {
+        every word in 0..block_size / 4 {
+          is_word_at(words[word][done], bytes, done * stride + step * block_size + 4 * word)
+        }
+      }
+
       start = lane * stride + step * block_size
       block = bytes[start..start + block_size]
       for word in 0..block_size / 4 { words[word][lane] = block.load_le32(4 * word) }
@@ -195,8 +268,52 @@ simd fn blocks_with_candidates(bytes: [u8], blocks_per_lane: Size, pattern: Patt
 
     var nearest = [u32(0xffff_ffff); lanes]
     for word in 0..block_size / 4 {
+      invariant every lane in 0..lanes {
+        pattern.has_rolled(
+          bytes,
+          lane * stride,
+          step * block_size,
+          4 * word,
+          sums[lane],
+          nearest[lane],
+        )
+      }
+
       for byte in 0..4 {
+        invariant every lane in 0..lanes {
+          pattern.has_rolled(
+            bytes,
+            lane * stride,
+            step * block_size,
+            4 * word + byte,
+            sums[lane],
+            nearest[lane],
+          )
+        }
+
         for lane in 0..lanes {
+          invariant every other in 0..lanes {
+            pattern.has_rolled(
+              bytes,
+              other * stride,
+              step * block_size,
+              4 * word + byte + if other < lane { 1 } else { 0 },
+              sums[other],
+              nearest[other],
+            )
+          }
+
+          proof rolls_on(
+            pattern,
+            bytes,
+            lane * stride,
+            step * block_size,
+            4 * word + byte,
+            sums[lane],
+            nearest[lane],
+          )
+          prove (words[word][lane] >> (8 * byte)) & 0xff
+            == byte_at(bytes, lane * stride + step * block_size + 4 * word + byte)
           sums[lane] = roll(sums[lane], (words[word][lane] >> (8 * byte)) & 0xff)
           nearest[lane] = min(nearest[lane], sums[lane] -% lowest)
         }
@@ -205,13 +322,31 @@ simd fn blocks_with_candidates(bytes: [u8], blocks_per_lane: Size, pattern: Patt
 
     var hits: u64 = 0
     for lane in 0..lanes {
+      invariant every done in 0..lane { has_bit(hits, done) or nearest[done] > slack }
+
       hits |= if nearest[lane] <= slack { u64(1) << lane } else { 0 }
     }
 
+    spec earlier = starts
     while step > 0 and hits != 0 {
+      invariant every start in earlier { starts.has(start) }
+      invariant every start in starts { start + block_size <= bytes.size }
+      invariant every lane in 0..lanes {
+        has_bit(hits, lane)
+          or nearest[lane] > slack
+          or starts.has(lane * stride + step * block_size)
+      }
+
+      proof clears_lowest_bit(hits)
       starts.push(hits.trailing_zeros() * stride + step * block_size)
       hits &= hits - 1
     }
+  }
+
+  prove every at in block_size + 1..=bytes.size {
+    if pattern.shows(bytes, at) { is_in_a_block(starts, at) }
+  } by {
+    lanes_cover(pattern, bytes, blocks_per_lane, starts, at)
   }
 
   starts.sort()

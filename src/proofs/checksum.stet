@@ -25,7 +25,7 @@ proof fn sums_agree(a: [u8], a_from: Int, a_to: Int, b: [u8], b_from: Int, b_to:
 
   if count > 0 {
     sums_agree(a, a_from, a_to - 1, b, b_from, b_to - 1, count - 1)
-    byte = u32(a.get(a_to - 1) else 0)
+    byte = byte_at(a, a_to - 1)
     one_more_bit(sum_over(a, a_from, a_to - 1), sum_over(b, b_from, b_to - 1), byte, count - 1)
   }
 }
@@ -44,4 +44,143 @@ proof fn warm_sum_decides(pattern: Pattern, bytes: [u8], from: Int, at: Int) {
 
   if from > 0 { sums_agree(bytes, from, at, bytes, 0, at, window) }
   is_in_slack(pattern, sum_over(bytes, 0, at))
+}
+
+// Two places that follow the same bytes both show the pattern, or neither does.
+pub proof fn same_window(pattern: Pattern, a: [u8], a_at: Int, b: [u8], b_at: Int) {
+  require window <= a_at and window <= b_at
+  require every at in a_at - window..a_at { a.get(at) == b.get(at - a_at + b_at) }
+
+  claim pattern.shows(a, a_at) == pattern.shows(b, b_at)
+
+  sums_agree(a, 0, a_at, b, 0, b_at, window)
+}
+
+// Later bytes make no difference.
+pub proof fn same_prefix(pattern: Pattern, bytes: [u8], end: Int) {
+  require 0 <= end <= bytes.size
+
+  claim every at in 0..=end { pattern.shows(bytes[..end], at) == pattern.shows(bytes, at) }
+
+  prove every at in 0..=end { sum_over(bytes[..end], 0, at) == sum_over(bytes, 0, at) }
+}
+
+proof fn repeats_by_blocks(bytes: [u8], end: Int) {
+  require block_size <= bytes.size and 0 <= end <= bytes.size
+  decreases end
+
+  claim if bytes[1..block_size] == bytes[..block_size - 1]
+      and bytes[block_size..] == bytes[..bytes.size - block_size] {
+    every at in 0..end { bytes[at] == bytes[0] }
+  }
+
+  if end > 0 {
+    repeats_by_blocks(bytes, end - 1)
+    at = end - 1
+    prove if at >= block_size {
+      bytes[block_size..][at - block_size] == bytes[at]
+        and bytes[..bytes.size - block_size][at - block_size] == bytes[at - block_size]
+    }
+
+    prove if 0 < at < block_size {
+      bytes[1..block_size][at - 1] == bytes[at] and bytes[..block_size - 1][at - 1] == bytes[at - 1]
+    }
+  }
+}
+
+spec fn is_in_a_block(starts: [Int], at: Int) -> Bool {
+  any start in starts { start < at <= start + block_size }
+}
+
+// Whether none of the `count` bytes from `start` on ends a candidate.
+spec fn Pattern.is_absent(self, bytes: [u8], start: Int, count: Int) -> Bool {
+  every at in start + 1..=start + count { not @shows(bytes, at) }
+}
+
+spec fn are_lane_sums(sums: [u32], bytes: [u8], stride: Int, done: Int) -> Bool {
+  every lane, sum in sums { sum == sum_over(bytes, lane * stride, lane * stride + done) }
+}
+
+spec fn is_word_at(word: u32, bytes: [u8], at: Int) -> Bool {
+  word & 0xff == byte_at(bytes, at)
+    and (word >> 8) & 0xff == byte_at(bytes, at + 1)
+    and (word >> 16) & 0xff == byte_at(bytes, at + 2)
+    and (word >> 24) & 0xff == byte_at(bytes, at + 3)
+}
+
+// What's true of a lane that began at `origin`, after `count` bytes of the block that's `offset`
+// further on. Once it's warm, `nearest` is within the slack if the block has had a candidate.
+spec fn Pattern.has_rolled(
+  self,
+  bytes: [u8],
+  origin: Int,
+  offset: Int,
+  count: Int,
+  sum: u32,
+  nearest: u32,
+) -> Bool {
+  sum == sum_over(bytes, origin, origin + offset + count)
+    and (offset < window or nearest <= @slack() or @is_absent(bytes, origin + offset, count))
+}
+
+proof fn rolls_on(
+  pattern: Pattern,
+  bytes: [u8],
+  origin: Int,
+  offset: Int,
+  count: Int,
+  sum: u32,
+  nearest: u32,
+) {
+  require 0 <= origin and 0 <= offset and 0 <= count
+  require pattern.has_rolled(bytes, origin, offset, count, sum, nearest)
+
+  spec next = roll(sum, byte_at(bytes, origin + offset + count))
+  claim pattern.has_rolled(
+    bytes,
+    origin,
+    offset,
+    count + 1,
+    next,
+    min(nearest, next -% pattern.lowest()),
+  )
+
+  if offset >= window {
+    warm_sum_decides(pattern, bytes, origin, origin + offset + count + 1)
+  }
+}
+
+spec fn has_bit(bits: u64, index: Int) -> Bool { 0 <= index < 64 and (bits >> index) & 1 == 1 }
+
+proof fn clears_lowest_bit(bits: u64) {
+  require bits != 0
+
+  claim every index in 0..64 {
+    has_bit(bits & (bits - 1), index) == (has_bit(bits, index) and index != bits.trailing_zeros())
+  }
+}
+
+// Every offset after the first block is in some lane's stretch.
+proof fn lanes_cover(pattern: Pattern, bytes: [u8], blocks_per_lane: Int, starts: [Int], at: Int) {
+  require block_size < at <= (1 + lanes * blocks_per_lane) * block_size
+  require every lane in 0..lanes {
+    every step in 1..blocks_per_lane + 1 {
+      starts.has(lane * (blocks_per_lane * block_size) + step * block_size)
+        or pattern.is_absent(
+          bytes,
+          lane * (blocks_per_lane * block_size) + step * block_size,
+          block_size,
+        )
+    }
+  }
+
+  claim if pattern.shows(bytes, at) { is_in_a_block(starts, at) }
+
+  block = (at - 1) / block_size - 1
+  lane = block / blocks_per_lane
+  step = block % blocks_per_lane + 1
+  prove 0 <= lane < lanes and 1 <= step <= blocks_per_lane
+  start = lane * (blocks_per_lane * block_size) + step * block_size
+  prove start < at <= start + block_size
+  prove starts.has(start) or pattern.is_absent(bytes, start, block_size)
 }
