@@ -52,11 +52,15 @@ pub spec fn covers(spans: [Span], at: Int) -> Bool {
   any span in spans { span.first <= at <= span.last }
 }
 
-// Whether the spans rise, and have only offsets that are over `after` and not over `end`.
-pub spec fn rise_within(spans: [Span], after: Int, end: Int) -> Bool {
-  (every span in spans { after < span.first and span.last <= end }) and every j in 0..spans.size {
+pub spec fn are_rising(spans: [Span]) -> Bool {
+  every j in 0..spans.size {
     every i in 0..j { spans[i].last < spans[j].first }
   }
+}
+
+// Whether the spans rise, and have only offsets that are over `after` and not over `end`.
+pub spec fn rise_within(spans: [Span], after: Int, end: Int) -> Bool {
+  are_rising(spans) and every span in spans { after < span.first and span.last <= end }
 }
 
 // Whether `spans` are all of the candidates that are over `after` and not over `end`, and no more.

@@ -3,8 +3,8 @@
 // It takes the same range of several versions of a file, and reads a part of each in turn. Where a
 // version's bytes equal those of the one before, which are still in the cache, so do its
 // candidates, and only the rest has to be searched.
-import ./checksum { Pattern, Span, lead_in }
-import ./overlaps { Overlap }
+import ./checksum { Pattern, Span, are_rising, covers, lead_in, rise_within }
+import ./overlaps { Overlap, all_between }
 import ./rules { Layout }
 import ./sources { Source }
 
@@ -31,8 +31,11 @@ pub fn search(
     // A part has a margin on each side, for the bytes that have moved across its ends.
     part_end = min(at + layout.read_size, end)
     first = max(at - limits.reach - lead_in, 0)
+    from = if first == 0 { 0 } else { lead_in }
     earlier.size = 0
     for version, file in versions {
+      invariant if version == 0 { earlier.size == 0 } else { part.is_searched(from, pattern) }
+
       if version > 0 { swap(edit part, edit earlier) }
       part.size = if at < file.size() {
         min(part_end + limits.reach, file.size()) - first
@@ -46,8 +49,7 @@ pub fn search(
       readers[version].read(first, edit part.buffer[..part.size])
       likely_shift = findings[version].overlaps.last()?.shift else 0
       equal = overlaps.find(part.bytes(), earlier.bytes(), likely_shift, limits)
-      from = if first == 0 { 0 } else { lead_in }
-      part.candidates = candidates_of(part.bytes(), from, equal, earlier.candidates, pattern)
+      part.candidates = candidates_of(part.bytes(), from, equal, earlier, pattern)
       findings[version].add(part.candidates, equal, first, at, part_end)
     }
   }
@@ -56,6 +58,12 @@ pub fn search(
 }
 
 fn Part.bytes(self) -> [u8] { @buffer[..@size] }
+
+// Whether it's empty, or its candidates are all of those after `from`.
+spec fn Part.is_searched(self, from: Int, pattern: Pattern) -> Bool {
+  @size <= @buffer.size
+    and (@size == 0 or pattern.has_candidates(@buffer[..@size], from, @size, @candidates))
+}
 
 // Guesses from the versions' sizes how far bytes move from one to the next. The margins are read
 // twice, so it doesn't try to follow a long move.
@@ -69,33 +77,78 @@ fn reach_for(versions: [Frozen<Source>], layout: Layout) -> Size {
   reach.round_up(lead_in)
 }
 
-// Returns what `checksum.find_candidates` would. `earlier` are the candidates of the bytes that
-// `equal` are overlaps with, and only have to be right after the first `lead_in` of those.
+// Returns what `checksum.find_candidates` would. `equal` are overlaps with `earlier`.
 fn candidates_of(
   bytes: [u8],
   from: Size,
   equal: [Overlap],
-  earlier: [Span],
+  earlier: Part,
   pattern: Pattern,
 ) -> List<Span> {
+  proved require from <= lead_in and earlier.is_searched(from, pattern)
+  proved require all_between(equal, bytes, earlier.buffer[..earlier.size])
+  claim pattern.has_candidates(bytes, from, bytes.size, result)
+
   var found = List<Span>(), done = from
   for overlap in equal {
+    invariant from <= done and pattern.has_candidates(bytes, from, done, found)
+
     // The checksums near an overlap's start depend on bytes that aren't in it.
     after = overlap.start + lead_in
     if after >= overlap.end { continue }
 
-    found.append(checksum.find_candidates(bytes[..after], done, pattern))
-    copy_spans(earlier, overlap.shift, after, overlap.end, edit found)
+    proof checksum.same_prefix(pattern, bytes, after)
+    searched = checksum.find_candidates(bytes[..after], done, pattern)
+    proof checksum.candidates_join(pattern, bytes, from, done, after, found, searched)
+    found.append(searched)
+    prove every at in after + 1..=overlap.end {
+      pattern.shows(bytes, at) == pattern.shows(earlier.buffer[..earlier.size], at - overlap.shift)
+    } by {
+      checksum.same_window(pattern, bytes, at, earlier.buffer[..earlier.size], at - overlap.shift)
+    }
+
+    copy_spans(earlier.candidates, overlap.shift, after, overlap.end, edit found)
     done = overlap.end
   }
 
-  found.append(checksum.find_candidates(bytes, done, pattern))
+  rest = checksum.find_candidates(bytes, done, pattern)
+  proof checksum.candidates_join(pattern, bytes, from, done, bytes.size, found, rest)
+  found.append(rest)
   found
 }
 
 // Moves `spans` by `distance`, and adds what's then over `after` and not over `end` to `into`.
 fn copy_spans(spans: [Span], distance: Int, after: Int, end: Int, edit into: List<Span>) {
-  for span in spans[spans.partition_point(span => span.last + distance <= after)..] {
+  proved require are_rising(spans)
+  claim every at: Int {
+    covers(into, at)
+      == (covers(old into, at) or (after < at <= end and covers(spans, at - distance)))
+  }
+
+  claim every start: Int {
+    if start <= after <= end and rise_within(old into, start, after) {
+      rise_within(into, start, end)
+    }
+  }
+
+  skipped = spans.partition_point(span => span.last + distance <= after)
+  for k in skipped..spans.size {
+    invariant every at: Int {
+      covers(into, at)
+        == (covers(old into, at) or (after < at <= end and covers(spans[..k], at - distance)))
+    }
+
+    invariant every start: Int {
+      if start <= after <= end and rise_within(old into, start, after) {
+        rise_within(
+          into,
+          start,
+          if k == skipped { after } else { min(spans[k - 1].last + distance, end) },
+        )
+      }
+    }
+
+    span = spans[k]
     if span.first + distance > end { break }
     into.push(Span {
       first: max(span.first + distance, after + 1),
@@ -113,6 +166,8 @@ fn Findings.add(
   start: Size,
   end: Size,
 ) {
+  proved require are_rising(candidates)
+
   copy_spans(candidates, first, start, end, edit @candidates)
   for overlap in equal {
     inside = Overlap {

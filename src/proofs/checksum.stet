@@ -184,3 +184,21 @@ proof fn lanes_cover(pattern: Pattern, bytes: [u8], blocks_per_lane: Int, starts
   prove start < at <= start + block_size
   prove starts.has(start) or pattern.is_absent(bytes, start, block_size)
 }
+
+pub proof fn candidates_join(
+  pattern: Pattern,
+  bytes: [u8],
+  after: Int,
+  middle: Int,
+  end: Int,
+  a: [Span],
+  b: [Span],
+) {
+  require after <= middle <= end
+  require pattern.has_candidates(bytes, after, middle, a),
+    pattern.has_candidates(bytes, middle, end, b)
+
+  claim pattern.has_candidates(bytes, after, end, a + b)
+
+  prove every at in after + 1..=end { covers(a + b, at) == (covers(a, at) or covers(b, at)) }
+}
