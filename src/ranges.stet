@@ -3,13 +3,33 @@
 // It takes the same range of several versions of a file, and reads a part of each in turn. Where a
 // version's bytes equal those of the one before, which are still in the cache, so do its
 // candidates, and only the rest has to be searched.
+part proofs/ranges
+
 import ./checksum { Pattern, Span, are_rising, covers, lead_in, rise_within }
 import ./overlaps { Overlap, all_between }
 import ./rules { Layout }
-import ./sources { Source }
+import ./sources { Reader, Source }
 
 // What's in one version's range, by offsets in the file. The overlaps are with the version before.
 pub data Findings { candidates: List<Span> = [], overlaps: List<Overlap> = [] }
+
+// Whether these are right for the range from `start` to `end` of one of the `contents`.
+pub spec fn Findings.are_right(
+  self,
+  contents: [List<u8>],
+  version: Int,
+  start: Int,
+  end: Int,
+  pattern: Pattern,
+) -> Bool {
+  bytes = contents.get(version) else []
+  pattern.has_candidates(bytes, start, min(end, bytes.size), @candidates)
+    and all_between(@overlaps, bytes, contents.get(version - 1) else [])
+}
+
+pub spec fn hold(versions: [Frozen<Source>], contents: [List<u8>]) -> Bool {
+  contents.size == versions.size and every k, file in versions { file.holds(contents[k]) }
+}
 
 // The part of a version that's in memory, which is the first `size` bytes of `buffer`. Its
 // candidates are by offsets in the buffer.
@@ -23,18 +43,49 @@ pub fn search(
   pattern: Pattern,
   layout: Layout,
 ) -> List<Findings> {
+  // Whatever the files hold, the candidates are a single pass's, and the overlaps have equal bytes.
+  claim if succeeds { result.size == versions.size }
+  claim every contents: List<List<u8>> {
+    if succeeds and start <= end and hold(versions, contents) {
+      every k, found in result { found.are_right(contents, k, start, end, pattern) }
+    }
+  }
+
   limits = overlaps.Limits { probe_size: layout.probe_size, reach: reach_for(versions, layout) }
-  readers = versions.map(file => file.open())
+  var readers = List<Reader>()
+  for k, file in versions {
+    invariant readers.size == k and every i in 0..k { identical(readers[i].source, versions[i]) }
+
+    readers.push(file.open())
+  }
+
   var findings = versions.map(_ => Findings {}), part = Part {}, earlier = Part {}
 
-  for at in start..end by layout.read_size {
+  var at = start
+  while at < end {
+    invariant findings.size == versions.size and start <= at and (at <= end or at == start)
+    invariant every contents: List<List<u8>> {
+      if hold(versions, contents) {
+        every k, found in findings { found.are_right(contents, k, start, at, pattern) }
+      }
+    }
+
     // A part has a margin on each side, for the bytes that have moved across its ends.
     part_end = min(at + layout.read_size, end)
     first = max(at - limits.reach - lead_in, 0)
     from = if first == 0 { 0 } else { lead_in }
     earlier.size = 0
     for version, file in versions {
+      invariant findings.size == versions.size
       invariant if version == 0 { earlier.size == 0 } else { part.is_searched(from, pattern) }
+      invariant every contents: List<List<u8>> {
+        if hold(versions, contents) {
+          (version == 0 or part.is_at(contents[version - 1], first))
+            and every k, found in findings {
+              found.are_right(contents, k, start, if k < version { part_end } else { at }, pattern)
+            }
+        }
+      }
 
       if version > 0 { swap(edit part, edit earlier) }
       part.size = if at < file.size() {
@@ -51,7 +102,22 @@ pub fn search(
       equal = overlaps.find(part.bytes(), earlier.bytes(), likely_shift, limits)
       part.candidates = candidates_of(part.bytes(), from, equal, earlier, pattern)
       findings[version].add(part.candidates, equal, first, at, part_end)
+      prove every contents: List<List<u8>> {
+        if hold(versions, contents) {
+          part.is_at(contents[version], first)
+            and findings[version].are_right(contents, version, start, part_end, pattern)
+        }
+      } by {
+        spec bytes = contents[version]
+        part_agrees(part, bytes, first, at, part_end, pattern)
+        overlaps_agree(part, earlier, equal, bytes, contents.get(version - 1) else [], first)
+        prove every span in findings[version].candidates { span.last <= bytes.size } by {
+          prove covers(findings[version].candidates, span.last)
+        }
+      }
     }
+
+    at = part_end
   }
 
   findings
@@ -166,10 +232,38 @@ fn Findings.add(
   start: Size,
   end: Size,
 ) {
-  proved require are_rising(candidates)
+  proved require are_rising(candidates) and start <= end
+  claim every at: Int {
+    covers(@candidates, at)
+      == (covers(old @candidates, at) or (start < at <= end and covers(candidates, at - first)))
+  }
+
+  claim every after: Int {
+    if after <= start and rise_within(old @candidates, after, start) {
+      rise_within(@candidates, after, end)
+    }
+  }
+
+  claim every bytes: List<u8> {
+    every earlier: List<u8> {
+      if all_between(old @overlaps, bytes, earlier)
+          and all_between_at(equal, first, bytes, earlier) {
+        all_between(@overlaps, bytes, earlier)
+      }
+    }
+  }
 
   copy_spans(candidates, first, start, end, edit @candidates)
   for overlap in equal {
+    invariant every bytes: List<u8> {
+      every earlier: List<u8> {
+        if all_between(old @overlaps, bytes, earlier)
+            and all_between_at(equal, first, bytes, earlier) {
+          all_between(@overlaps, bytes, earlier)
+        }
+      }
+    }
+
     inside = Overlap {
       start: max(first + overlap.start, start),
       end: min(first + overlap.end, end),

@@ -99,10 +99,21 @@ pub fn Packed.get(self, id: Size) -> Source {
 }
 
 // An open Source.
-pub type Reader { file: io.File, stat: io.Stat }
+pub type Reader { file: io.File, stat: io.Stat, pub readonly source: ProofOnly<Source> }
 
 pub fn Source.open(self) -> Reader {
-  Reader { file: io.open(path_in(@backup, @name)), stat: @stamp.stat }
+  claim if succeeds { identical(result.source, self) }
+
+  Reader { file: io.open(path_in(@backup, @name)), stat: @stamp.stat, source: proof_only(self) }
+}
+
+// Whether `contents` has the file's size, and agrees with every read of it so far. A proof can't
+// know that a file stays the same, so claims about its bytes have this as their condition.
+pub spec fn Source.holds(self, contents: [u8]) -> Bool {
+  contents.size == @size()
+    and every Reader.read(reader, offset, bytes) returned _ {
+      if identical(reader.source, self) { appears_at(contents, bytes, offset) }
+    }
 }
 
 // Fills `into`. Fails if the file has changed since it was listed, because its parts are read at
