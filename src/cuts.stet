@@ -5,9 +5,9 @@ import ./checksum { Span }
 import ./ranges
 import ./rules { CutRule, Layout }
 import ./sources { Source }
-import ./stitch
+import ./stitch { Cutter }
 
-data SearchedRange { end: Size, candidates: List<Span> }
+data SearchedRange { start: Size, end: Size, candidates: List<Span> }
 
 // Passes `visit` the boundaries of the file's chunks, in order, some at a time. Each list begins
 // where the one before it ended.
@@ -19,7 +19,7 @@ pub fn each_stretch<E: Copy>(
 ) {
   versions = [Frozen.of(file)]
   range_size = layout.range_size_for(file.size(), 1, rule)
-  _ = cores.fold_stream(
+  (cutter, _) = cores.fold_stream(
     Size(0),
     (edit next) => {
       if next >= file.size() { return none }
@@ -28,16 +28,14 @@ pub fn each_stretch<E: Copy>(
       (start, next)
     },
     :in_order,
-    Size(0),
+    Cutter.new(rule.sizes, file.size()),
     (take range) => SearchedRange {
+      start: range.0,
       end: range.1,
       candidates: ranges.search(versions, range.0, range.1, rule.pattern, layout)[0].candidates,
     },
-    (edit last_cut, take range) => {
-      // An earlier range's candidates are too close to the last cut, or they'd have been taken.
-      cuts = stitch.boundaries(range.candidates, rule.sizes, last_cut, range.end, file.size())
-      last_cut = cuts[cuts.size - 1]
-      visit(cuts)
-    },
+    (edit so_far, take range) => visit(so_far.advance(range.candidates, range.start, range.end)),
   )
+
+  if not cutter.is_finished() { panic("the ranges reach the file's end") }
 }

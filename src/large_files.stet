@@ -55,7 +55,7 @@ pub fn Waiting.next(edit self) -> Stitched? { @stitched.pop_front() }
 pub fn measure(files: [Series], settings: Settings) {
   all = files.flat_map(versions => versions.chunks(settings.layout.searched_versions).list())
   with Backlog = Waiting {} {
-    _ = cores.fold_stream(
+    (last, _) = cores.fold_stream(
       Position { series: 0, offset: 0 },
       // The backlog goes first, while the system still has its bytes in memory.
       (edit position) => {
@@ -68,18 +68,24 @@ pub fn measure(files: [Series], settings: Settings) {
       (edit stitcher, take outcome) => {
         :searched(range, findings) = outcome else return
         if range.start == 0 {
+          check_finished(stitcher)
           stitcher = Stitcher.new(settings.rule.sizes, all[range.series].map(v => v.file.size()))
         }
 
-        chunks = stitcher.add_range(findings, range.end)
+        chunks = stitcher.add_range(findings, range.start, range.end)
         Backlog.add(Stitched { series: range.series, chunks })
       },
     )
 
+    check_finished(last)
     var rest = List<Stitched>()
     while Backlog.next() is some(stitched) { rest.push(stitched) }
     _ = cores.map(rest, stitched => record(stitched.chunks, all[stitched.series], settings))
   }
+}
+
+fn check_finished(stitcher: Stitcher) {
+  if not stitcher.is_finished() { panic("a file's ranges reach its end") }
 }
 
 fn next_range(all: [[Version]], edit position: Position, settings: Settings) -> Range? {

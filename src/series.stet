@@ -2,32 +2,38 @@
 // chunk that lasts a month is then recorded once, and not thirty times.
 import ./overlaps { Overlap }
 import ./ranges { Findings }
-import ./stitch
+import ./stitch { Cutter }
 
 // A chunk at `offset` in the version `first`. Each version from there to `last` has a chunk with
 // the same bytes.
 pub data Lasting { offset: Size, size: Size, first: Size, last: Size }
 
 // How far one version has been stitched. Its unfinished chunk may have begun in the last overlap.
-type Progress { file_size: Size, last_cut: Size = 0, last_overlap: Overlap? = none }
+type Progress { cutter: Cutter, last_overlap: Overlap? = none }
 
-pub type Stitcher { sizes: stitch.Sizes, versions: List<Progress> }
+pub type Stitcher { versions: List<Progress> }
 
 pub fn Stitcher.new(sizes: stitch.Sizes, file_sizes: [Size]) -> Stitcher {
-  Stitcher { sizes, versions: file_sizes.map(file_size => Progress { file_size }) }
+  Stitcher { versions: file_sizes.map(size => Progress { cutter: Cutter.new(sizes, size) }) }
+}
+
+pub fn Stitcher.is_finished(self) -> Bool {
+  @versions.all(progress => progress.cutter.is_finished())
 }
 
 // Takes each version's findings for the next range, and returns the chunks that are complete at its
 // `end`. Each chunk of each version is in exactly one of those that are ever returned.
-pub fn Stitcher.add_range(edit self, findings: [Findings], end: Size) -> List<Lasting> {
+pub fn Stitcher.add_range(
+  edit self,
+  findings: [Findings],
+  start: Size,
+  end: Size,
+) -> List<Lasting> {
   // `earlier` has the offset of each of the previous version's chunks, and its index in `lasting`.
   var lasting = List<Lasting>(), earlier = List<(Int, Size)>()
   for version, found in findings {
     edit progress = @versions[version]
-    size = progress.file_size
-
-    // An earlier range's candidates are too close to the last cut, or they'd have been taken.
-    cuts = stitch.boundaries(found.candidates, @sizes, progress.last_cut, min(end, size), size)
+    cuts = progress.cutter.advance(found.candidates, start, end)
     var equal = List<Overlap>(), chunks = List<(Int, Size)>()
     if progress.last_overlap is some(overlap) { equal.push(overlap) }
     for overlap in found.overlaps { overlaps.add(edit equal, overlap) }
@@ -44,7 +50,6 @@ pub fn Stitcher.add_range(edit self, findings: [Findings], end: Size) -> List<La
       }
     }
 
-    progress.last_cut = cuts[cuts.size - 1]
     progress.last_overlap = equal.last()
     earlier = chunks
   }

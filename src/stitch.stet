@@ -1,6 +1,6 @@
 // Selects the real cuts from the candidates. Whether a candidate is real depends on where the cut
 // before it fell, so this is the one step of cutting that runs in order.
-import ./checksum { Span }
+import ./checksum { Pattern, Span, covers }
 
 // The limit on --max. A stored chunk's size is kept in 32 bits.
 pub const largest_chunk = 1 << 30
@@ -8,11 +8,25 @@ pub const largest_chunk = 1 << 30
 pub type ChunkSize = Int where 1 <= it <= largest_chunk
 pub data Sizes { min: ChunkSize, max: ChunkSize } where min <= max
 
-spec fn is_candidate(candidates: [Span], at: Int) -> Bool {
-  any span in candidates { span.first <= at <= span.last }
+// Whether a single pass through `bytes`, in a chunk that began at `start`, cuts on reaching `at`.
+spec fn cuts_at(bytes: [u8], pattern: Pattern, sizes: Sizes, start: Int, at: Int) -> Bool {
+  at == bytes.size
+    or at - start == sizes.max
+    or (at - start >= sizes.min and pattern.shows(bytes, at))
 }
 
-// Whether a single pass, in a chunk that began at `start`, would cut on reaching `at`.
+// Whether each of the `cuts` after the first is the next one that a single pass would make.
+pub spec fn follow_single_pass(cuts: [Int], bytes: [u8], pattern: Pattern, sizes: Sizes) -> Bool {
+  every k in 1..cuts.size {
+    cuts[k - 1] < cuts[k]
+      and cuts_at(bytes, pattern, sizes, cuts[k - 1], cuts[k])
+      and every at in cuts[k - 1] + 1..cuts[k] {
+        not cuts_at(bytes, pattern, sizes, cuts[k - 1], at)
+      }
+  }
+}
+
+// Like `cuts_at`, but it goes by a list of candidates.
 spec fn calls_for_cut(
   candidates: [Span],
   sizes: Sizes,
@@ -20,9 +34,7 @@ spec fn calls_for_cut(
   start: Int,
   at: Int,
 ) -> Bool {
-  at == file_size
-    or at - start == sizes.max
-    or (at - start >= sizes.min and is_candidate(candidates, at))
+  at == file_size or at - start == sizes.max or (at - start >= sizes.min and covers(candidates, at))
 }
 
 // Whether that pass would go from `start` to `end` without cutting before `end`.
@@ -67,6 +79,17 @@ pub fn boundaries(
   claim if to == file_size { result[result.size - 1] == file_size }
   claim to - result[result.size - 1] < sizes.max
 
+  // Those are a single pass's cuts in any file that has these candidates, where they could matter.
+  claim every bytes: List<u8> {
+    every pattern: Pattern {
+      if bytes.size == file_size and every at in from + sizes.min..=to {
+        covers(candidates, at) == pattern.shows(bytes, at)
+      } {
+        follow_single_pass(result, bytes, pattern, sizes)
+      }
+    }
+  }
+
   var cuts: List<Int> = [from], start: Size = from, next: Size = 0
   while start < to {
     invariant cuts.size >= 1 and cuts[0] == from and cuts[cuts.size - 1] == start and start <= to
@@ -93,5 +116,69 @@ pub fn boundaries(
     start = cut
   }
 
+  cuts
+}
+
+// Cuts a file a range at a time. It has taken the candidates up to `reached`, and has made `cuts`.
+pub type Cutter {
+  pub readonly sizes: Sizes,
+  pub readonly file_size: Size,
+  pub readonly reached: Size = 0,
+  last_cut: Size = 0,
+  pub readonly cuts: ProofOnly<List<Int>> = proof_only([0]),
+}
+  claim @cuts.size >= 1 and @cuts[0] == 0 and @cuts[@cuts.size - 1] == @last_cut
+  claim @last_cut <= @reached <= @file_size and @reached - @last_cut < @sizes.max
+  claim if @reached == @file_size { @last_cut == @file_size }
+
+// Whether its cuts are a single pass's. Any candidate that it has passed since the last one is too
+// close to that to be a cut, which is why it needn't keep them.
+pub spec fn Cutter.is_right(self, bytes: [u8], pattern: Pattern) -> Bool {
+  bytes.size == @file_size
+    and follow_single_pass(@cuts, bytes, pattern, @sizes)
+    and every at in @last_cut + @sizes.min..=@reached { not pattern.shows(bytes, at) }
+}
+
+pub fn Cutter.new(sizes: Sizes, file_size: Size) -> Cutter {
+  claim result.sizes == sizes and result.reached == 0 and result.cuts == [0]
+  claim every bytes: List<u8> {
+    every pattern: Pattern { result.is_right(bytes, pattern) == (bytes.size == file_size) }
+  }
+
+  Cutter { sizes, file_size }
+}
+
+pub fn Cutter.is_finished(self) -> Bool {
+  claim if result { @cuts[@cuts.size - 1] == @file_size }
+
+  @reached == @file_size
+}
+
+// Takes the candidates of the next range, which may go past the file's end. Returns the boundaries
+// of the chunks that are now complete, beginning with the last cut before them.
+pub fn Cutter.advance(edit self, candidates: [Span], start: Size, end: Size) -> List<Int> {
+  require min(start, @file_size) == @reached and start <= end
+
+  claim @sizes == old @sizes and @file_size == old @file_size and @reached == min(end, @file_size)
+  claim result.size >= 1
+    and @cuts == old @cuts + result[1..]
+    and result == @cuts[old @cuts.size - 1..]
+  claim every k in 1..result.size { 0 <= result[k - 1] < result[k] <= @file_size }
+
+  // However the file is divided into ranges, its cuts stay those of a single pass.
+  claim every bytes: List<u8> {
+    every pattern: Pattern {
+      if (old self).is_right(bytes, pattern)
+          and pattern.has_candidates(bytes, start, @reached, candidates) {
+        @is_right(bytes, pattern)
+      }
+    }
+  }
+
+  to = min(end, @file_size)
+  cuts = boundaries(candidates, @sizes, @last_cut, to, @file_size)
+  @reached = to
+  @last_cut = cuts[cuts.size - 1]
+  @cuts = proof_only(@cuts + cuts[1..])
   cuts
 }

@@ -1,3 +1,6 @@
+import sim
+import tasks
+
 const sizes = Sizes { min: 4, max: 10 }
 
 fn singles(offsets: [Int]) -> List<Span> { offsets.map(at => Span { first: at, last: at }) }
@@ -24,3 +27,24 @@ test "the end of a stretch isn't a cut unless the file ends there" {
 }
 
 test "an empty file has no chunks" { expect boundaries([], sizes, 0, 0, 0) == [0] }
+
+test "a candidate that an earlier range passed over is never wanted again" {
+  var cutter = Cutter.new(sizes, 20)
+  expect cutter.advance(singles([5, 7]), 0, 8) == [0, 5]
+  expect cutter.advance(singles([9]), 8, 12) == [5, 9]
+  expect not cutter.is_finished()
+
+  expect cutter.advance([], 12, 25) == [9, 19, 20]
+  expect cutter.advance([], 25, 30) == [20]
+  expect cutter.is_finished()
+}
+
+test "a range that's skipped or repeated is a bug" {
+  start = each(0, 7, 9)
+  sim.allow_panics(1)
+  expect tasks.isolated(() => {
+    var cutter = Cutter.new(sizes, 20)
+    _ = cutter.advance([], 0, 8)
+    cutter.advance([], start, 12)
+  }) fails tasks.StopReport { .. }
+}
