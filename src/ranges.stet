@@ -27,6 +27,16 @@ pub spec fn Findings.are_right(
     and all_between(@overlaps, bytes, contents.get(version - 1) else [])
 }
 
+pub spec fn are_right(
+  findings: [Findings],
+  contents: [List<u8>],
+  start: Int,
+  end: Int,
+  pattern: Pattern,
+) -> Bool {
+  every version, found in findings { found.are_right(contents, version, start, end, pattern) }
+}
+
 pub spec fn hold(versions: [Frozen<Source>], contents: [List<u8>]) -> Bool {
   contents.size == versions.size and every k, file in versions { file.holds(contents[k]) }
 }
@@ -47,7 +57,7 @@ pub fn search(
   claim if succeeds { result.size == versions.size }
   claim every contents: List<List<u8>> {
     if succeeds and start <= end and hold(versions, contents) {
-      every k, found in result { found.are_right(contents, k, start, end, pattern) }
+      are_right(result, contents, start, end, pattern)
     }
   }
 
@@ -65,9 +75,7 @@ pub fn search(
   while at < end {
     invariant findings.size == versions.size and start <= at and (at <= end or at == start)
     invariant every contents: List<List<u8>> {
-      if hold(versions, contents) {
-        every k, found in findings { found.are_right(contents, k, start, at, pattern) }
-      }
+      if hold(versions, contents) { are_right(findings, contents, start, at, pattern) }
     }
 
     // A part has a margin on each side, for the bytes that have moved across its ends.
