@@ -37,25 +37,55 @@ pub data Chunk { file: Frozen<Source>, offset: Size, size: Size }
 
 // Records that `nights` use the chunk.
 pub fn Recorder.add(edit self, chunk: Chunk, nights: Nights) {
+  // It counts as a duplicate only of a stored chunk that it has just been found equal to.
+  claim before shards.confirm(stored, confirmed) {
+    confirmed == nights
+      and (last Recorder.stored_chunk(_, place, size) returned original
+        and place == stored.place
+        and size == chunk.size
+        and last Recorder.are_equal(_, chunk, original) returned true)
+  }
+
+  // It's only stored once it has been found to differ from each chunk of a lower rank.
+  claim before shards.match_or_store(key, place, recorded) {
+    key.size == chunk.size
+      and place.offset == chunk.offset
+      and recorded == nights
+      and key.rank == Recorder.are_equal.calls.size
+      and every Recorder.are_equal returned equal { not equal }
+  }
+
+  // It's never left out.
+  claim if succeeds {
+    shards.confirm called or last shards.match_or_store returned none
+  }
+
   var key = Key { fingerprint: @fingerprint(chunk), size: u32(chunk.size), rank: 0 }
 
   // There's another round only if fingerprints collide.
   while @match_or_store(key, chunk, nights) is some(stored) {
-    if @are_equal(chunk, stored.place) { return shards.confirm(stored, nights) }
+    invariant key.size == chunk.size and key.rank == Recorder.are_equal.calls.size
+    invariant every Recorder.are_equal returned equal { not equal }
+
+    original = @stored_chunk(stored.place, chunk.size)
+    if @are_equal(chunk, original) { return shards.confirm(stored, nights) }
     key.rank += 1
   }
 }
 
 fn Recorder.match_or_store(edit self, key: Key, chunk: Chunk, nights: Nights) -> shards.Match? {
-  if @last_added is some(holder) and holder.file.is_same(chunk.file) {
-    return shards.match_or_store(key, Place { holder: holder.id, offset: chunk.offset }, nights)
+  holder = if @last_added is some(last) and last.file.is_same(chunk.file) {
+    last.id
+  } else {
+    // A file that has only duplicates mustn't take any memory.
+    if shards.find(key) is some(stored) { return stored }
+
+    id = Holders.add(chunk.file)
+    @last_added = Holder { id, file: chunk.file }
+    id
   }
 
-  // A file that has only duplicates mustn't take any memory.
-  if shards.find(key) is some(stored) { return stored }
-
-  @last_added = Holder { id: Holders.add(chunk.file), file: chunk.file }
-  @match_or_store(key, chunk, nights)
+  shards.match_or_store(key, Place { holder, offset: chunk.offset }, nights)
 }
 
 fn Recorder.fingerprint(edit self, chunk: Chunk) -> u64 {
@@ -67,15 +97,63 @@ fn Recorder.fingerprint(edit self, chunk: Chunk) -> u64 {
   hash.digest() & @fingerprinting.mask
 }
 
-fn Recorder.are_equal(edit self, chunk: Chunk, original: Place) -> Bool {
-  holder = @fetch(original.holder)
-  for at in 0..chunk.size by @piece_size {
+fn Recorder.are_equal(edit self, chunk: Chunk, original: Chunk) -> Bool {
+  require chunk.size == original.size
+
+  // Every byte is compared, however many pieces that takes.
+  claim every own: List<u8> {
+    every other: List<u8> {
+      if succeeds and (old self).is_ready(chunk, own, original, other) {
+        result == have_same_bytes(chunk, own, original, other, chunk.size)
+      }
+    }
+  }
+
+  var at = 0
+  while at < chunk.size {
+    invariant 0 <= at <= chunk.size
+    invariant every own: List<u8> {
+      every other: List<u8> {
+        if (old self).is_ready(chunk, own, original, other) {
+          @is_ready(chunk, own, original, other)
+            and have_same_bytes(chunk, own, original, other, at)
+        }
+      }
+    }
+
     length = min(@piece_size, chunk.size - at)
-    own = @own.read(chunk.file, chunk.offset + at, length)
-    if own != @original.read(holder, original.offset + at, length) { return false }
+    piece = @own.read(chunk.file, chunk.offset + at, length)
+    if piece != @original.read(original.file, original.offset + at, length) { return false }
+    at += length
   }
 
   true
+}
+
+// Whether the chunks' files hold these contents, and its windows have nothing that says otherwise.
+spec fn Recorder.is_ready(self, chunk: Chunk, own: [u8], original: Chunk, other: [u8]) -> Bool {
+  chunk.file.holds(own)
+    and @own.agrees(chunk.file, own)
+    and original.file.holds(other)
+    and @original.agrees(original.file, other)
+}
+
+spec fn have_same_bytes(
+  a: Chunk,
+  a_contents: [u8],
+  b: Chunk,
+  b_contents: [u8],
+  count: Int,
+) -> Bool {
+  every at in a.offset..a.offset + count {
+    a_contents.get(at) == b_contents.get(at - a.offset + b.offset)
+  }
+}
+
+fn Recorder.stored_chunk(edit self, place: Place, size: Size) -> Chunk {
+  claim result.offset == place.offset and result.size == size
+
+  Chunk { file: @fetch(place.holder), offset: place.offset, size }
 }
 
 fn Recorder.fetch(edit self, id: Size) -> Frozen<Source> {

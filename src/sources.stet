@@ -112,7 +112,7 @@ pub fn Source.open(self) -> Reader {
 pub spec fn Source.holds(self, contents: [u8]) -> Bool {
   contents.size == @size()
     and every Reader.read(reader, offset, bytes) returned _ {
-      if identical(reader.source, self) { appears_at(contents, bytes, offset) }
+      if reader.source.is_same(self) { appears_at(contents, bytes, offset) }
     }
 }
 
@@ -120,6 +120,14 @@ pub spec fn Source.holds(self, contents: [u8]) -> Bool {
 // different times and would no longer belong together.
 pub fn Reader.read(self, offset: Size, edit into: [u8]) {
   require offset + into.size <= @stat.size
+
+  // It only succeeds with a full read, and a look at the file that finds it as it was listed.
+  claim if succeeds {
+    (any Disk.read_at(_, at, _) returned :ok(count) { at == offset and count == into.size })
+      and (last io.File.stat returned stat and stat == @stat)
+  }
+
+  claim before io.File.stat(_) { Disk.read_at returned _ }
 
   // `File.read_at` would hand each read from a cold disk to another thread.
   count = match Disk.read_at(@file.handle, offset, edit into) {
@@ -146,20 +154,56 @@ pub type Window {
   end: Size = 0,
 }
 
+// Whether any bytes of `file` that it has are those of `contents`.
+pub spec fn Window.agrees(self, file: Source, contents: [u8]) -> Bool {
+  if @file is some(current) and current.is_same(file) {
+    @start <= @end
+      and @end - @start <= @buffer.size
+      and appears_at(contents, @buffer[..@end - @start], @start)
+      and if @reader is some(reader) { reader.source.is_same(file) }
+  }
+}
+
 // A shorter read would take about as long.
 const least_read = 1 << 13
 
-pub fn Window.new() -> Window { Window {} }
+pub fn Window.new() -> Window {
+  claim every file: Source {
+    every contents: List<u8> { result.agrees(file, contents) }
+  }
+
+  Window {}
+}
 
 // Starts from a whole file that has already been read.
 pub fn Window.holding(file: Frozen<Source>, take bytes: List<u8>) -> Window {
+  claim result.agrees(file, bytes)
+
   Window { file, end: bytes.size, buffer: bytes }
 }
 
 // After a failure, the window is of no further use.
 pub fn Window.read(edit self, file: Frozen<Source>, offset: Size, size: Size) -> edit [u8]
     fails io.Error {
+  @load(file, offset, size)
+  @buffer[offset - @start..offset - @start + size]
+}
+
+fn Window.load(edit self, file: Frozen<Source>, offset: Size, size: Size) {
   require offset + size <= file.size()
+
+  claim if succeeds {
+    @file is some(current) and current.is_same(file) and @start <= offset and offset + size <= @end
+  }
+
+  // What it keeps is never stale, nor taken for another file's.
+  claim every other: Source {
+    every contents: List<u8> {
+      if succeeds and other.holds(contents) and (old self).agrees(other, contents) {
+        @agrees(other, contents)
+      }
+    }
+  }
 
   if not (@file is some(current) and current.is_same(file)) {
     (@file, @reader, @start, @end) = (file, none, 0, 0)
@@ -172,8 +216,6 @@ pub fn Window.read(edit self, file: Frozen<Source>, offset: Size, size: Size) ->
     reader.read(offset, edit @buffer[..@end - @start])
     @reader = reader
   }
-
-  @buffer[offset - @start..offset - @start + size]
 }
 
 // Fails if there's no such backup, without taking the time to list it.
