@@ -7,6 +7,16 @@ import ./sources { Folder }
 // Every night from `first` to `last`.
 pub data Run { first: u32, last: u32 }
 
+spec fn include(runs: [Run], night: Int) -> Bool {
+  any run in runs { run.first <= night <= run.last }
+}
+
+spec fn are_in_order(runs: [Run]) -> Bool {
+  every j, run in runs {
+    run.first <= run.last and every i in 0..j { runs[i].last < run.first }
+  }
+}
+
 // A file or a folder, and the nights that have it.
 pub data Entry { name: Text, runs: List<Run> }
 
@@ -42,6 +52,12 @@ pub fn Walker.is_cold(self) -> Bool { @measurer.is_cold }
 
 // Adds a night that's later than all of those in `runs`.
 pub fn add_night(edit runs: List<Run>, night: u32) {
+  claim if are_in_order(old runs) and every run in old runs { run.last < night } {
+    are_in_order(runs) and every other: u32 {
+      include(runs, other) == (include(old runs, other) or other == night)
+    }
+  }
+
   if edit runs.last() is some(run) and run.last + 1 == night {
     run.last = night
   } else {
@@ -116,5 +132,7 @@ fn Walker.measure(edit self, folder_name: Str, files: [Entry], backups: [Path]) 
 }
 
 fn Entry.is_in(self, night: u32) -> Bool {
+  claim if are_in_order(@runs) { result == include(@runs, night) }
+
   @runs.get(@runs.partition_point(run => run.last < night)) is some(run) and run.first <= night
 }

@@ -89,6 +89,19 @@ fn check_finished(stitcher: Stitcher) {
 }
 
 fn next_range(all: [[Version]], edit position: Position, settings: Settings) -> Range? {
+  // A range begins where the last one ended, and a file is only left once all of it is taken.
+  claim every series in (old position).series..(result?.series else all.size) {
+    every version in all[series] {
+      version.file.size() <= if series == (old position).series { (old position).offset } else { 0 }
+    }
+  }
+
+  claim if result is some(range) {
+    range.start == (if range.series == (old position).series { (old position).offset } else { 0 })
+      and range.start < range.end
+      and position == Position { series: range.series, offset: range.end }
+  }
+
   while all.get(position.series) is some(versions) {
     size = versions.map(version => version.file.size()).max() else 0
     start = position.offset
@@ -119,6 +132,18 @@ fn run(job: Job, all: [[Version]], settings: Settings) -> Outcome {
 }
 
 fn record(chunks: [Lasting], versions: [Version], settings: Settings) {
+  // Every chunk is added, for all the nights of the versions that it lasted through, and no others.
+  claim before Recorder.add(_, added, nights) {
+    chunks.get(Recorder.add.calls.size) is some(chunk)
+      and chunk.first <= chunk.last < versions.size
+      and added.file == versions[chunk.first].file
+      and added.offset == chunk.offset
+      and added.size == chunk.size
+      and nights.all == versions[chunk.first..=chunk.last].flat_map(version => version.nights.all)
+  }
+
+  claim if succeeds { Recorder.add.calls.size == chunks.size }
+
   var recorder = Recorder.new(settings)
   for chunk in chunks {
     recorder.add(

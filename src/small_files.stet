@@ -90,15 +90,36 @@ fn Measurer.add(edit self, edit held: Held?, take file: Source, take bytes: List
 
 // Adds the file's chunks to the table.
 pub fn Measurer.record(edit self, take held: Held) {
-  Held { file, bytes, nights } = take held
-  size = bytes.size
+  // Each of its chunks is added, for the nights that had these bytes.
+  claim before Recorder.add(_, chunk, nights) {
+    k = Recorder.add.calls.size
+    last cuts_of(bytes, rule) returned cuts
+      and bytes == held.bytes
+      and rule == old @rule
+      and chunk.file == held.file
+      and chunk.offset == cuts.get(k)
+      and chunk.offset + chunk.size == cuts.get(k + 1)
+      and nights == held.nights
+  }
 
-  // No cut comes before the minimum size, and most files end sooner.
-  candidates = checksum.find_candidates(bytes, min(@rule.sizes.min - 1, size), @rule.pattern)
-  cuts = stitch.boundaries(candidates, @rule.sizes, 0, size, size)
+  claim if succeeds {
+    last cuts_of returned cuts and Recorder.add.calls.size == cuts.size - 1
+  }
+
+  Held { file, bytes, nights } = take held
+  cuts = cuts_of(bytes, @rule)
   shared = Frozen.of(file)
   @recorder.hold(shared, bytes)
   for k in 1..cuts.size {
     @recorder.add(Chunk { file: shared, offset: cuts[k - 1], size: cuts[k] - cuts[k - 1] }, nights)
   }
+}
+
+fn cuts_of(bytes: [u8], rule: CutRule) -> List<Int> {
+  claim result.first() == 0 and result.last() == bytes.size
+  claim stitch.follow_single_pass(result, bytes, rule.pattern, rule.sizes)
+
+  // No cut comes before the minimum size, and most files end sooner.
+  candidates = checksum.find_candidates(bytes, min(rule.sizes.min - 1, bytes.size), rule.pattern)
+  stitch.boundaries(candidates, rule.sizes, 0, bytes.size, bytes.size)
 }
