@@ -55,6 +55,8 @@ pub fn Recorder.add(edit self, chunk: Chunk, nights: Nights) {
       and every Recorder.are_equal returned equal { not equal }
   }
 
+  claim if succeeds { sources.nothing_failed() }
+
   // It's never left out.
   claim if succeeds {
     shards.confirm called or last shards.match_or_store returned none

@@ -41,6 +41,8 @@ pub fn Walker.new(night_count: Size, settings: Settings) -> Walker {
 }
 
 pub fn Walker.run(edit self, job: Job, backups: [Path]) -> Leftovers {
+  claim if succeeds { sources.nothing_failed() }
+
   match job {
     :list(folder) => Leftovers { jobs: @list(folder, backups) }
     :measure(folder, files) => Leftovers { large: @measure(folder, files, backups) }

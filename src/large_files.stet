@@ -53,6 +53,9 @@ pub fn Waiting.next(edit self) -> Stitched? { @stitched.pop_front() }
 
 // Adds all the files' chunks to the table.
 pub fn measure(files: [Series], settings: Settings) {
+  // No failure is swallowed.
+  claim if succeeds { sources.nothing_failed() }
+
   all = files.flat_map(versions => versions.chunks(settings.layout.searched_versions).list())
   with Backlog = Waiting {} {
     (last, _) = cores.fold_stream(
@@ -118,6 +121,8 @@ fn next_range(all: [[Version]], edit position: Position, settings: Settings) -> 
 }
 
 fn run(job: Job, all: [[Version]], settings: Settings) -> Outcome {
+  claim if succeeds { sources.nothing_failed() }
+
   match job {
     :search(range) => {
       files = all[range.series].map(version => version.file)

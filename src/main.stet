@@ -11,6 +11,9 @@ import ./rules { CutRule, Layout }
 import ./sources { Source }
 import ./survey
 
+// Backups are only read.
+claim never uses files except [files.read]
+
 const exit_too_large = 1
 const exit_bad_input = 2
 const exit_output_lost = 3
@@ -57,6 +60,9 @@ fn measure(backups: [cli.File], given: Options) -> (List<report.Night>, ledger.T
 
 // Returns false if there's a drive and the backups don't fit on it.
 fn print_estimate(backups: [cli.File], given: Options, wanted: Estimate) -> Bool {
+  // Nothing is printed until all of the backups have been measured.
+  claim before print(_) { survey.measure returned _ }
+
   if wanted.plan is some(planned) {
     if backups.size < 2 { fail BadPlan.too_few_measured }
     if planned < backups.size { fail BadPlan.too_short }

@@ -53,6 +53,8 @@ pub fn search(
   pattern: Pattern,
   layout: Layout,
 ) -> List<Findings> {
+  claim if succeeds { sources.nothing_failed() }
+
   // Whatever the files hold, the candidates are a single pass's, and the overlaps have equal bytes.
   claim if succeeds { result.size == versions.size }
   claim every contents: List<List<u8>> {

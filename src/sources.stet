@@ -286,3 +286,14 @@ pub fn Folder.read_cached(self, name: Str, file: Source) -> List<u8> {
 fn Folder.details(self, name: Str) -> Metadata {
   file_details.metadata_in(@folder, name) else fail @folder.error(name, :missing)
 }
+
+// Whether every file and folder so far could be opened and read, and was as it had been listed.
+pub spec fn nothing_failed() -> Bool {
+  Folder.open never failed
+    and Folder.each_entry never failed
+    and Folder.stamp never failed
+    and Folder.read_cached never failed
+    and Source.of never failed
+    and Source.open never failed
+    and Reader.read never failed
+}

@@ -31,6 +31,9 @@ pub fn measure(backups: [Path], settings: Settings) -> Survey {
 }
 
 fn walk(backups: [Path], settings: Settings) {
+  // No failure is swallowed. `cores.each` passes it on from here, which is only tested.
+  claim if succeeds { sources.nothing_failed() }
+
   var walker = Walker.new(backups.size, settings)
 
   // The others are canceled when one thread fails.
@@ -73,6 +76,8 @@ locked port Agenda = Jobs {
 
 // The nights that are folders begin the walk, and those that are files are versions of one.
 fn Jobs.new(backups: [Path], large_backlog: Size) -> Jobs {
+  claim if succeeds { sources.nothing_failed() }
+
   var runs = List<folders.Run>()
   var single: Series = []
   var counted = List.filled(backups.size, Contents {})
