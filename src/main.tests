@@ -104,19 +104,24 @@ test "estimate reports each night's new bytes, and what dropping old nights free
   })
 }
 
+// Saves the nights as folders, and returns the command that measures them.
+fn write_nights(nights: [List<List<u8>>], rule: plain.Rule) -> Text {
+  var command = "estimate --exact {flags(rule)}"
+  for night, files in nights {
+    command.add(" n{night}")
+    main_host().run_function(() => io.make_folders("./n{night}"))
+    for index, bytes in files { write_file("n{night}/{index}", bytes) }
+  }
+
+  command
+}
+
 test "each row agrees with a plain model" (parts: plain.Nights, small: plain.SmallRule)
     with scenarios {
   nights = parts.map(files => files.map(file => plain.contents(file)))
   rule = small.rule()
   with_tool(() => {
-    var command = "estimate --exact {flags(rule)}"
-    for night, files in nights {
-      command.add(" n{night}")
-      main_host().run_function(() => io.make_folders("./n{night}"))
-      for index, bytes in files { write_file("n{night}/{index}", bytes) }
-    }
-
-    outcome = run_command(command)
+    outcome = run_command(write_nights(nights, rule))
     expect outcome.exit_code == 0
     for night, files in nights {
       size = files.sum(bytes => bytes.size)
@@ -180,6 +185,48 @@ test "--drive says whether the nights fit, and what to drop if they don't" with 
         1,
         ["That doesn't fit in 9 B: it's 13 B over.", "Even the newest night alone takes 10 B."],
       )
+  })
+}
+
+// The drive has just the room for the nights from `kept` on, or a byte less.
+test "whether they fit, and what to drop, agree with a plain model" (
+  parts: plain.Nights,
+  small: plain.SmallRule,
+  kept: u8,
+  is_short: Bool,
+) with scenarios {
+  nights = parts.map(files => files.map(file => plain.contents(file)))
+  needs = List.filled_by(nights.size, first => plain.stored_size(nights[first..], small.rule()))
+  capacity = max(needs[kept % nights.size] - if is_short { 1 } else { 0 }, 0)
+  dropped = needs.find_where(bytes => bytes <= capacity)
+  ending = match dropped {
+    some(0) => "That fits in {capacity.with_commas()} byte"
+    some(count) => {
+      oldest = count.with_noun("night", "nights")
+      "Dropping {oldest}, oldest first, would leave {needs[count].with_commas()} byte"
+    }
+    none => "Even the newest night alone takes {needs[nights.size - 1].with_commas()} byte"
+  }
+
+  with_tool(() => {
+    outcome = run_command("{write_nights(nights, small.rule())} --drive {capacity} -j 2")
+    expect outcome.exit_code == if dropped == 0 { 0 } else { 1 }
+    expect outcome.stdout.lines().last() is some(line) and line.starts_with(ending)
+  })
+}
+
+test "a drive's size is never taken for more than its box says" with scenarios {
+  (size, bytes): (Text, Text) = each(
+    ("4TB", "4,000,000,000,000"),
+    ("4T", "4,000,000,000,000"),
+    ("4tb", "4,000,000,000,000"),
+    ("1.5TB", "1,500,000,000,000"),
+    ("4TiB", "4,398,046,511,104"),
+  )
+
+  with_tool(() => {
+    write_three_nights()
+    expect conclusion("--exact --drive {size}").1[0].starts_with("That fits in {bytes} bytes")
   })
 }
 

@@ -1,6 +1,7 @@
 import file_details
 import io
 import system { FakeDisk }
+import unix
 import ./fixtures
 import ./plain
 import ./rules { Layout }
@@ -146,4 +147,31 @@ test "the walk starts again with more threads once the disk has slowed many jobs
   expect jobs.next() is some(:stop)
   expect jobs.begin_round()
   expect jobs.next() is some(:run(_))
+}
+
+test "no file is lost or counted twice when the walk starts again for a cold disk" {
+  files = List.filled_by(2 * cold_jobs_to_add_threads + 8, k => plain.noise(u64(k % 20), 8))
+  nights = [files, files[..30].reversed()]
+  backups = save(nights)
+
+  // Each file is timed by two looks at the clock, and seems to take a second.
+  start = Clock.monotonic()
+  for k in 0..2 * (files.size + 30) { Clock.monotonic.answer_next(start + 1s * k) }
+
+  measured = measure(backups, fixtures.settings(fixed_size, Layout { group_size: 1 }))
+  expect Agenda.begin_round returned true
+  expect measured.contents.map(night => night.file_count) == [files.size, 30]
+  expect measured.totals == fixtures.plain_totals(nights, fixed_size)
+}
+
+test "an entry is looked up if the listing gives no kind, and a link is never read as a file" {
+  backups = save(one_file_a_night(["aaaabbbb"]))
+  file_details.make_symlink("0", "./night0/link")
+  FileInfo.read_folder.answer_next(:ok([
+    unix.Entry { name: copy "0".bytes, kind: :unknown },
+    unix.Entry { name: copy "link".bytes, kind: each(:unknown, :file) },
+  ]))
+
+  expect measure(backups, fixtures.settings(fixed_size, Layout {})).contents
+    == [Contents { file_count: 1, size: 8, skipped: 1 }]
 }

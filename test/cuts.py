@@ -35,3 +35,9 @@ with open("disk.img", "wb") as file:
 
 check(image, "", (16 << 10, 256 << 10, 16, 1))
 check(image, "--min 5000 --max 3MB --bits 20 --pattern 0", (5000, 3_000_000, 20, 0))
+
+# A list of cuts that couldn't all be written mustn't pass for a whole one.
+with open("/dev/full", "w") as full:
+    command = [os.environ["PROGRAM"], "cuts", "disk.img"]
+    lost = subprocess.run(command, stdout=full, stderr=subprocess.PIPE)
+assert lost.returncode == 3 and lost.stderr.startswith(b"backup-chunks: "), lost
