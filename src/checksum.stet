@@ -95,7 +95,6 @@ pub fn find_candidates(bytes: [u8], from: Size, pattern: Pattern) -> List<Span> 
     }
 
     search(bytes, head_end, head_end + 1, pattern, edit found)
-    prove (found.last()?.last == head_end + 1) == covers(found, head_end + 1)
     if found.last()?.last == head_end + 1 {
       add_span(edit found, Span { first: head_end + 2, last: bytes.size })
     }
@@ -106,9 +105,7 @@ pub fn find_candidates(bytes: [u8], from: Size, pattern: Pattern) -> List<Span> 
   // The lanes take whole steps, so they go over some bytes again to reach the last ones.
   tail_start = bytes.size - (bytes.size - head_end) % step_size
   proof same_prefix(pattern, bytes, tail_start)
-  prove pattern.has_candidates(bytes[..tail_start], from, head_end, found)
   search_in_lanes(bytes[..tail_start], head_end, pattern, edit found)
-  prove pattern.has_candidates(bytes, from, tail_start, found)
   if tail_start < bytes.size { search_in_lanes(bytes, tail_start, pattern, edit found) }
   found
 }
@@ -120,10 +117,8 @@ fn is_one_byte_repeated(bytes: [u8]) -> Bool {
   }
 
   // Bytes that are a block apart are the quickest to compare.
-  is_repeated = bytes[1..block_size] == bytes[..block_size - 1]
+  bytes[1..block_size] == bytes[..block_size - 1]
     and bytes[block_size..] == bytes[..bytes.size - block_size]
-  proof repeats_by_blocks(bytes, bytes.size)
-  is_repeated
 }
 
 // Adds the candidates in `bytes[from..]` to `found`. There has to be room before `from` to round
@@ -156,19 +151,10 @@ fn search_in_lanes(bytes: [u8], from: Size, pattern: Pattern, edit found: List<S
 
     end = first + start + block_size
     if end > done {
-      prove every at in done + 1..=first + start { not pattern.shows(bytes, at) }
-      prove every after: Size {
-        if after <= from and pattern.has_candidates(bytes, after, from, old found) {
-          pattern.has_candidates(bytes, after, max(first + start, done), found)
-        }
-      }
-
       search(bytes, max(first + start, done), end, pattern, edit found)
       done = end
     }
   }
-
-  prove every at in done + 1..=bytes.size { not pattern.shows(bytes, at) }
 }
 
 // Adds the candidates in `bytes[from..to]` to `found`, a byte at a time.
@@ -316,8 +302,6 @@ simd fn blocks_with_candidates(bytes: [u8], blocks_per_lane: Size, pattern: Patt
             sums[lane],
             nearest[lane],
           )
-          prove (words[word][lane] >> (8 * byte)) & 0xff
-            == byte_at(bytes, lane * stride + step * block_size + 4 * word + byte)
           sums[lane] = roll(sums[lane], (words[word][lane] >> (8 * byte)) & 0xff)
           nearest[lane] = min(nearest[lane], sums[lane] -% lowest)
         }
@@ -331,10 +315,7 @@ simd fn blocks_with_candidates(bytes: [u8], blocks_per_lane: Size, pattern: Patt
       hits |= if nearest[lane] <= slack { u64(1) << lane } else { 0 }
     }
 
-    spec earlier = starts
     while step > 0 and hits != 0 {
-      invariant every start in earlier { starts.has(start) }
-      invariant every start in starts { start + block_size <= bytes.size }
       invariant every lane in 0..lanes {
         has_bit(hits, lane)
           or nearest[lane] > slack

@@ -162,11 +162,7 @@ fn nights_of(versions: [Version]) -> Nights {
   claim result.all == versions.flat_map(version => version.nights.all)
 
   var nights = versions[0].nights
-  for k in 1..versions.size {
-    invariant nights.all == versions[..k].flat_map(version => version.nights.all)
-
-    nights.add(versions[k].nights)
-  }
+  for k in 1..versions.size { nights.add(versions[k].nights) }
 
   nights
 }

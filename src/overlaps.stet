@@ -29,8 +29,6 @@ pub fn find(bytes: [u8], earlier: [u8], likely_shift: Int, limits: Limits) -> Li
 
   var found = List<Overlap>(), at = 0, step = limits.probe_size
   while at + limits.probe_size <= bytes.size {
-    invariant all_between(found, bytes, earlier) and are_in_order(found)
-
     previous = found.last() else Overlap { start: 0, end: 0, shift: likely_shift }
     probe = bytes[at..at + limits.probe_size]
     if locate(probe, earlier, at, previous.shift, limits.reach) is some(source) {

@@ -72,10 +72,11 @@ pub fn search(
   }
 
   var findings = versions.map(_ => Findings {}), part = Part {}, earlier = Part {}
-
   var at = start
   while at < end {
     invariant findings.size == versions.size and start <= at and (at <= end or at == start)
+
+    // Every version's findings are right as far as `at`.
     invariant every contents: List<List<u8>> {
       if hold(versions, contents) { are_right(findings, contents, start, at, pattern) }
     }
@@ -174,9 +175,7 @@ fn candidates_of(
     if after >= overlap.end { continue }
 
     proof checksum.same_prefix(pattern, bytes, after)
-    searched = checksum.find_candidates(bytes[..after], done, pattern)
-    proof checksum.candidates_join(pattern, bytes, from, done, after, found, searched)
-    found.append(searched)
+    found.append(checksum.find_candidates(bytes[..after], done, pattern))
     prove every at in after + 1..=overlap.end {
       pattern.shows(bytes, at) == pattern.shows(earlier.buffer[..earlier.size], at - overlap.shift)
     } by {
@@ -187,9 +186,7 @@ fn candidates_of(
     done = overlap.end
   }
 
-  rest = checksum.find_candidates(bytes, done, pattern)
-  proof checksum.candidates_join(pattern, bytes, from, done, bytes.size, found, rest)
-  found.append(rest)
+  found.append(checksum.find_candidates(bytes, done, pattern))
   found
 }
 
@@ -212,16 +209,6 @@ fn copy_spans(spans: [Span], distance: Int, after: Int, end: Int, edit into: Lis
     invariant every at: Int {
       covers(into, at)
         == (covers(old into, at) or (after < at <= end and covers(spans[..k], at - distance)))
-    }
-
-    invariant every start: Int {
-      if start <= after <= end and rise_within(old into, start, after) {
-        rise_within(
-          into,
-          start,
-          if k == skipped { after } else { min(spans[k - 1].last + distance, end) },
-        )
-      }
     }
 
     span = spans[k]
@@ -265,15 +252,6 @@ fn Findings.add(
 
   copy_spans(candidates, first, start, end, edit @candidates)
   for overlap in equal {
-    invariant every bytes: List<u8> {
-      every earlier: List<u8> {
-        if all_between(old @overlaps, bytes, earlier)
-            and all_between_at(equal, first, bytes, earlier) {
-          all_between(@overlaps, bytes, earlier)
-        }
-      }
-    }
-
     inside = Overlap {
       start: max(first + overlap.start, start),
       end: min(first + overlap.end, end),

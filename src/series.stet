@@ -13,8 +13,7 @@ pub data Lasting { offset: Size, size: Size, first: Size, last: Size }
 
 spec fn version_of(contents: [List<u8>], version: Int) -> [u8] { contents.get(version) else [] }
 
-// Whether it's said to be in `version`, and has the very bytes that are there from `start` to
-// `end`.
+// Whether it's said to be in `version`, and has the bytes that are there from `start` to `end`.
 spec fn Lasting.stands_for(self, contents: [List<u8>], version: Int, start: Int, end: Int) -> Bool {
   original = version_of(contents, @first)
   bytes = version_of(contents, version)
@@ -116,11 +115,7 @@ pub fn Stitcher.add_range(
 
   var lasting = List<Lasting>(), earlier = List<Pointer>()
   for version, found in findings {
-    invariant @versions.size == findings.size
-    invariant every k in 0..version { @versions[k].carries_on((old @versions)[k], end) }
     invariant every k in version..findings.size { identical(@versions[k], (old @versions)[k]) }
-    invariant every chunk in lasting { chunk.first <= chunk.last < version }
-    invariant point_into(earlier, lasting, version - 1)
     invariant every contents: List<List<u8>> {
       every pattern: Pattern {
         if (old self).is_right(contents, pattern)
@@ -168,19 +163,7 @@ fn Progress.advance(
   cuts = @cutter.advance(found.candidates, start, end)
   var equal = List<Overlap>()
   if @last_overlap is some(overlap) { equal.push(overlap) }
-  spec carried = equal
-  for overlap in found.overlaps {
-    invariant every bytes: List<u8> {
-      every earlier: List<u8> {
-        if all_between(carried, bytes, earlier) and all_between(found.overlaps, bytes, earlier) {
-          all_between(equal, bytes, earlier)
-        }
-      }
-    }
-
-    overlaps.add(edit equal, overlap)
-  }
-
+  for overlap in found.overlaps { overlaps.add(edit equal, overlap) }
   @last_overlap = equal.last()
   (cuts, equal)
 }
@@ -208,14 +191,9 @@ fn follow(
 
   var pointers = List<Pointer>()
   for k in 1..cuts.size {
+    // Earlier versions' chunks are left as they were, and this one's so far each have a pointer.
     invariant extends(lasting, old lasting, version)
       and list_chunks(pointers, lasting, version, cuts[..k])
-    invariant every contents: List<List<u8>> {
-      if can_follow(contents, version, cuts, equal)
-          and point_to_bytes(earlier, old lasting, contents, version - 1) {
-        point_to_bytes(pointers, lasting, contents, version)
-      }
-    }
 
     (offset, size) = (cuts[k - 1], cuts[k] - cuts[k - 1])
     if continued(offset, size, equal, earlier) is some(index) and lasting[index].size == size {

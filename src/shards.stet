@@ -86,9 +86,11 @@ fn Shard.bucket_of(self, key: Key) -> Size {
   }
 
   var bucket = @buckets.home(tag_of(key)), rank: u32 = 0
-  spec var passed = 0
+  spec var passed = 0  // The probe has met just those of the like slots that are below this.
   spec home = bucket
   spec size = @buckets.slots.size
+
+  // The probe can't go all the way round.
   spec gap = @buckets.slots.find(vacant) else 0
   prove @buckets.slots[gap] == vacant
   while @buckets.slots[bucket] != vacant {
@@ -137,15 +139,8 @@ fn Buckets.of(tags: [u32], count: Size) -> Buckets {
 
   var buckets = Buckets { slots: List.filled(count, vacant), positions: proof_only([]) }
   for slot, tag in tags {
-    invariant buckets.slots.size == count and buckets.are_for(tags[..slot])
-
     var bucket = buckets.home(tag)
-    while buckets.slots[bucket] != vacant {
-      invariant bucket < count and buckets.are_full(tag, bucket)
-
-      bucket = buckets.after(bucket)
-    }
-
+    while buckets.slots[bucket] != vacant { bucket = buckets.after(bucket) }
     buckets.put(tags[..=slot], bucket)
   }
 

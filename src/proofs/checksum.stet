@@ -30,11 +30,6 @@ proof fn sums_agree(a: [u8], a_from: Int, a_to: Int, b: [u8], b_from: Int, b_to:
   }
 }
 
-proof fn is_in_slack(pattern: Pattern, sum: u32) {
-  claim (sum -% pattern.lowest() <= pattern.slack())
-    == (sum >> (32 - pattern.bits) == pattern.value)
-}
-
 // A sum that began a window back, or at the start, says whether the pattern shows.
 proof fn warm_sum_decides(pattern: Pattern, bytes: [u8], from: Int, at: Int) {
   require from == 0 or 0 <= from <= at - window
@@ -43,7 +38,6 @@ proof fn warm_sum_decides(pattern: Pattern, bytes: [u8], from: Int, at: Int) {
     == pattern.shows(bytes, at)
 
   if from > 0 { sums_agree(bytes, from, at, bytes, 0, at, window) }
-  is_in_slack(pattern, sum_over(bytes, 0, at))
 }
 
 // Two places that follow the same bytes both show the pattern, or neither does.
@@ -61,31 +55,6 @@ pub proof fn same_prefix(pattern: Pattern, bytes: [u8], end: Int) {
   require 0 <= end <= bytes.size
 
   claim every at in 0..=end { pattern.shows(bytes[..end], at) == pattern.shows(bytes, at) }
-
-  prove every at in 0..=end { sum_over(bytes[..end], 0, at) == sum_over(bytes, 0, at) }
-}
-
-proof fn repeats_by_blocks(bytes: [u8], end: Int) {
-  require block_size <= bytes.size and 0 <= end <= bytes.size
-  decreases end
-
-  claim if bytes[1..block_size] == bytes[..block_size - 1]
-      and bytes[block_size..] == bytes[..bytes.size - block_size] {
-    every at in 0..end { bytes[at] == bytes[0] }
-  }
-
-  if end > 0 {
-    repeats_by_blocks(bytes, end - 1)
-    at = end - 1
-    prove if at >= block_size {
-      bytes[block_size..][at - block_size] == bytes[at]
-        and bytes[..bytes.size - block_size][at - block_size] == bytes[at - block_size]
-    }
-
-    prove if 0 < at < block_size {
-      bytes[1..block_size][at - 1] == bytes[at] and bytes[..block_size - 1][at - 1] == bytes[at - 1]
-    }
-  }
 }
 
 spec fn is_in_a_block(starts: [Int], at: Int) -> Bool {
@@ -181,24 +150,5 @@ proof fn lanes_cover(pattern: Pattern, bytes: [u8], blocks_per_lane: Int, starts
   step = block % blocks_per_lane + 1
   prove 0 <= lane < lanes and 1 <= step <= blocks_per_lane
   start = lane * (blocks_per_lane * block_size) + step * block_size
-  prove start < at <= start + block_size
   prove starts.has(start) or pattern.is_absent(bytes, start, block_size)
-}
-
-pub proof fn candidates_join(
-  pattern: Pattern,
-  bytes: [u8],
-  after: Int,
-  middle: Int,
-  end: Int,
-  a: [Span],
-  b: [Span],
-) {
-  require after <= middle <= end
-  require pattern.has_candidates(bytes, after, middle, a),
-    pattern.has_candidates(bytes, middle, end, b)
-
-  claim pattern.has_candidates(bytes, after, end, a + b)
-
-  prove every at in after + 1..=end { covers(a + b, at) == (covers(a, at) or covers(b, at)) }
 }

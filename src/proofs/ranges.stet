@@ -34,10 +34,7 @@ proof fn part_agrees(
   }
 
   bytes = part.buffer[..part.size]
-  if first == 0 {
-    prove bytes == contents[..part.size]
-    checksum.same_prefix(pattern, contents, part.size)
-  } else {
+  if first > 0 {
     prove every at in start + 1..=min(end, first + part.size) {
       pattern.shows(contents, at) == pattern.shows(bytes, at - first)
     } by {
