@@ -256,52 +256,18 @@ simd fn blocks_with_candidates(bytes: [u8], blocks_per_lane: Size, pattern: Patt
       for word in 0..block_size / 4 { words[word][lane] = block.load_le32(4 * word) }
     }
 
+    spec blocks = Blocks { pattern, bytes, stride, offset: step * block_size }
     var nearest = [u32(0xffff_ffff); lanes]
     for word in 0..block_size / 4 {
-      invariant every lane in 0..lanes {
-        pattern.has_rolled(
-          bytes,
-          lane * stride,
-          step * block_size,
-          4 * word,
-          sums[lane],
-          nearest[lane],
-        )
-      }
+      invariant blocks.have_rolled(4 * word, 0, sums, nearest)
 
       for byte in 0..4 {
-        invariant every lane in 0..lanes {
-          pattern.has_rolled(
-            bytes,
-            lane * stride,
-            step * block_size,
-            4 * word + byte,
-            sums[lane],
-            nearest[lane],
-          )
-        }
+        invariant blocks.have_rolled(4 * word + byte, 0, sums, nearest)
 
         for lane in 0..lanes {
-          invariant every other in 0..lanes {
-            pattern.has_rolled(
-              bytes,
-              other * stride,
-              step * block_size,
-              4 * word + byte + if other < lane { 1 } else { 0 },
-              sums[other],
-              nearest[other],
-            )
-          }
+          invariant blocks.have_rolled(4 * word + byte, lane, sums, nearest)
 
-          proof rolls_on(
-            pattern,
-            bytes,
-            lane * stride,
-            step * block_size,
-            4 * word + byte,
-            sums[lane],
-            nearest[lane],
-          )
+          proof rolls_on(blocks, lane, 4 * word + byte, sums[lane], nearest[lane])
           sums[lane] = roll(sums[lane], (words[word][lane] >> (8 * byte)) & 0xff)
           nearest[lane] = min(nearest[lane], sums[lane] -% lowest)
         }

@@ -77,45 +77,36 @@ spec fn is_word_at(word: u32, bytes: [u8], at: Int) -> Bool {
     and (word >> 24) & 0xff == byte_at(bytes, at + 3)
 }
 
-// What's true of a lane that began at `origin`, after `count` bytes of the block that's `offset`
-// further on. Once it's warm, `nearest` is within the slack if the block has had a candidate.
-spec fn Pattern.has_rolled(
-  self,
-  bytes: [u8],
-  origin: Int,
-  offset: Int,
-  count: Int,
-  sum: u32,
-  nearest: u32,
-) -> Bool {
-  sum == sum_over(bytes, origin, origin + offset + count)
-    and (offset < window or nearest <= @slack() or @is_absent(bytes, origin + offset, count))
+// The blocks of one step, each `offset` into its lane's stretch.
+spec data Blocks { pattern: Pattern, bytes: List<u8>, stride: Int, offset: Int }
+
+// What's true of a lane after `count` bytes of its block. Once it's warm, `nearest` is within the
+// slack if the block has had a candidate.
+spec fn Blocks.has_rolled(self, lane: Int, count: Int, sum: u32, nearest: u32) -> Bool {
+  start = lane * @stride + @offset
+  sum == sum_over(@bytes, lane * @stride, start + count)
+    and (@offset < window
+      or nearest <= @pattern.slack()
+      or @pattern.is_absent(@bytes, start, count))
 }
 
-proof fn rolls_on(
-  pattern: Pattern,
-  bytes: [u8],
-  origin: Int,
-  offset: Int,
-  count: Int,
-  sum: u32,
-  nearest: u32,
-) {
-  require 0 <= origin and 0 <= offset and 0 <= count
-  require pattern.has_rolled(bytes, origin, offset, count, sum, nearest)
+// Whether each lane has rolled through `count` bytes, and the first `ahead` through one more.
+spec fn Blocks.have_rolled(self, count: Int, ahead: Int, sums: [u32], nearest: [u32]) -> Bool {
+  sums.size == lanes and nearest.size == lanes and every lane in 0..lanes {
+    @has_rolled(lane, if lane < ahead { count + 1 } else { count }, sums[lane], nearest[lane])
+  }
+}
 
-  spec next = roll(sum, byte_at(bytes, origin + offset + count))
-  claim pattern.has_rolled(
-    bytes,
-    origin,
-    offset,
-    count + 1,
-    next,
-    min(nearest, next -% pattern.lowest()),
-  )
+proof fn rolls_on(blocks: Blocks, lane: Int, count: Int, sum: u32, nearest: u32) {
+  require 0 <= lane and 0 <= blocks.stride and 0 <= blocks.offset and 0 <= count
+  require blocks.has_rolled(lane, count, sum, nearest)
 
-  if offset >= window {
-    warm_sum_decides(pattern, bytes, origin, origin + offset + count + 1)
+  spec at = lane * blocks.stride + blocks.offset + count
+  spec next = roll(sum, byte_at(blocks.bytes, at))
+  claim blocks.has_rolled(lane, count + 1, next, min(nearest, next -% blocks.pattern.lowest()))
+
+  if blocks.offset >= window {
+    warm_sum_decides(blocks.pattern, blocks.bytes, lane * blocks.stride, at + 1)
   }
 }
 
