@@ -87,6 +87,17 @@ fn run(given: Options) -> u8 {
     }
   }
 
+  // The report and the exit code come from one assessment, of the drive and the plan as given.
+  claim drive.assess.calls.size <= 1
+  claim before report.conclusion(shown, _) { drive.assess returned some(shown) }
+  claim if succeeds and given.command is :estimate(_, wanted) {
+    any drive.assess(_, capacity, planned) returned some(found) {
+      capacity == wanted.drive?.bytes
+        and planned == wanted.plan
+        and result == if found.fits() { 0 } else { exit_too_large }
+    }
+  }
+
   if given.jobs is some(jobs) { cores.at_most(jobs) }
 
   match given.command {

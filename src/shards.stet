@@ -216,6 +216,9 @@ pub fn match_or_store(key: Key, place: Place, nights: Nights) -> Match? {
 
 // Records that `nights` use a stored chunk. Call it only once the bytes are known to be equal.
 pub fn confirm(stored: Match, nights: Nights) {
+  claim Table.add_nights.calls.size == 1
+  claim Table.add_nights(stored.shard, stored.slot, nights) called
+
   Table.add_nights(stored.shard, stored.slot, nights)
 }
 
