@@ -81,24 +81,44 @@ give `-j`. Memory also grows by about 0.6 GB for each TB of distinct data at the
 about 50 bytes for each file that has a new chunk, and with the number of names in one folder.
 
 ## What's proved and what's tested
+The proofs go a stage at a time, and each takes the one before as given. Those about a file's bytes
+suppose that it stays the same while it's read, and that a read returns what's there. None of them
+says that the program finishes or never panics.
+
 Proved:
-- From the candidates that it's given, stitching makes exactly the cuts of a single pass. No chunk
-  is empty or over the maximum, only a file's last is under the minimum, and they reach its end.
-- Among the chunks and nights recorded in a shard, a chunk is called freeable exactly when no kept
-  night uses it, and stored exactly when one of the nights so far does.
-- Given those totals, nights are said to fit only if they do, and the advice drops as few as it
-  can, and never the newest.
+- **Candidates.** A search from any offset finds exactly a single pass's candidates, whether it goes
+  a byte at a time, in lanes, or through a run of one byte, or takes them from the night before.
+- **Cuts.** However a file is divided into ranges, its cuts are those of a single pass. No chunk is
+  empty or over the maximum, only a file's last is under the minimum, and they reach its end.
+- **Night to night.** A chunk of a large file is only followed into versions that have a chunk with
+  the same bytes, and no version's chunk is left out. A small file is only taken for the night
+  before's if the bytes are equal, or it was judged to be a hard link. Either way, each chunk goes
+  to the catalog with all of those nights and no others.
+- **Duplicates.** The catalog only counts a chunk as a duplicate after comparing every byte. It only
+  stores one that has differed from each that the shard offered. A shard finds the slot that has a
+  key whenever there is one, and only adds a slot if there's none.
+- **Totals.** Among the chunks and nights that were recorded, a chunk is freeable exactly when no
+  kept night uses it, and stored exactly when one of the nights so far does. Keeping just its first
+  and last night loses nothing, and every shard is added in once.
+- **The drive.** Given those totals, the nights and the plan are said to fit exactly when they do,
+  and the exit code agrees. The advice drops as few nights as it can, and never the newest, and its
+  figure is the size of the chunks that the others use. The prediction is the average, rounded up.
+- **Files.** The program uses no operation that changes a file. No thread swallows a failure that
+  src/sources.stet reports, and no estimate is printed until the measuring has succeeded.
 
 Only tested, mostly against the plain single-pass versions in src/plain.tests:
-- Finding the candidates, taking them over from the night before, and joining ranges, including
-  through runs of zeros.
-- That duplicates have equal bytes: those that are followed from night to night, hard links, and
-  those that the shards suggest, even when every fingerprint collides.
-- That the walk meets every file once, in any order of threads.
-- Recording which nights use a chunk (of a run of nights, just the first and last), adding up the
-  shards, the prediction, and the printed report.
-- That a missing, unreadable or changed file gives an error and no estimate.
+- The code that joins those stages: handing ranges, chunks and failures from thread to thread, and
+  threads that use a shard at the same time.
+- That the walk meets every file once and with the right night, in any order of threads, and counts
+  each night's files and sizes.
+- Telling a hard link from a copy, and opening the right file, also when a stored chunk's is needed
+  again.
+- That equal chunks get the same fingerprint, and so the same shard and key. A slip there would
+  store a chunk twice, but couldn't make different ones equal.
+- Reading the options, and the printed text, apart from whether it says "That fits".
+- That a missing, unreadable or changed file is noticed, and gives an error.
 - The built program on real threads, on months of backups and a file of over 4 GiB (test/).
 
-Checked at run time: the program can only read what its command line names, and each read checks
-that the file's size, time and identity are unchanged.
+Checked at run time: the program can only read what its command line names. Each read checks that
+the file's size, time and identity are unchanged. A file's ranges have to be stitched in order, with
+no gap, and reach its end.
