@@ -235,6 +235,7 @@ simd fn blocks_with_candidates(bytes: [u8], blocks_per_lane: Size, pattern: Patt
 
   // Step 0 is the warm-up, on the block before each lane's stretch.
   for step in 0..blocks_per_lane + 1 {
+    // Each lane has the sum of a pass that began with its warm-up.
     invariant are_lane_sums(sums, bytes, stride, step * block_size)
     invariant every start in starts { start + block_size <= bytes.size }
     invariant every lane in 0..lanes {
