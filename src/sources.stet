@@ -34,6 +34,8 @@ pub fn Stamp.is_hard_link_to(self, other: Stamp) -> Bool {
 pub type Source { backup: Frozen<Path>, name: Text, pub readonly stamp: Stamp }
 
 pub fn Source.of(path: Path) -> Source {
+  claim if succeeds { Source.open(result) returned _ }
+
   stamp = Stamp.of(file_details.metadata_of(file_details.open_regular_file(path)))
   Source { backup: Frozen.of(path), name: "", stamp }
 }
@@ -103,6 +105,11 @@ pub type Reader { file: io.File, stat: io.Stat, pub readonly source: ProofOnly<S
 
 pub fn Source.open(self) -> Reader {
   claim if succeeds { identical(result.source, self) }
+
+  // The file was found to have no bytes beyond its listed size.
+  claim if succeeds {
+    any Disk.read_at(_, at, room) returned :ok(0) { at == @size() and room.size > 0 }
+  }
 
   Reader { file: io.open(path_in(@backup, @name)), stat: @stamp.stat, source: proof_only(self) }
 }

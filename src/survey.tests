@@ -175,3 +175,11 @@ test "an entry is looked up if the listing gives no kind, and a link is never re
   expect measure(backups, fixtures.settings(fixed_size, Layout {})).contents
     == [Contents { file_count: 1, size: 8, skipped: 1 }]
 }
+
+test "no file is measured by its listed size alone" (size: u8, layout: fixtures.SmallLayout) {
+  backups = save([[plain.noise(1, size)]])
+  Fs.read.answer_next(:failed(:denied))
+  Disk.read_at.answer_next(:failed(:denied))
+  settings = fixtures.settings(fixed_size, layout.layout())
+  expect measure(backups, settings) fails io.Error { reason: :denied, .. }
+}
