@@ -26,6 +26,8 @@
 - A link on the command line is followed. Inside a folder, links, pipes, sockets and devices are
   left out, and the report counts them. Other disks that are mounted inside it are included.
 - A pipe or a device can't be a night, since earlier chunks have to be read again.
+- A file that holds more or fewer bytes than its size says, as those in /proc do, is reported as
+  changed. So a file of size 0 has to be readable too.
 - Nights are taken in the order given, whatever their names and dates.
 - `--max` is at most 1 GiB.
 - `--plan` needs at least two nights, and can't be less than the number given. It supposes that no

@@ -37,7 +37,9 @@ pub fn Source.of(path: Path) -> Source {
   claim if succeeds { Source.open(result) returned _ }
 
   stamp = Stamp.of(file_details.metadata_of(file_details.open_regular_file(path)))
-  Source { backup: Frozen.of(path), name: "", stamp }
+  file = Source { backup: Frozen.of(path), name: "", stamp }
+  _ = file.open()  // This checks its size. If that's 0, nothing else will open it.
+  file
 }
 
 pub fn Source.size(self) -> Size { @stamp.size() }
@@ -111,7 +113,20 @@ pub fn Source.open(self) -> Reader {
     any Disk.read_at(_, at, room) returned :ok(0) { at == @size() and room.size > 0 }
   }
 
-  Reader { file: io.open(path_in(@backup, @name)), stat: @stamp.stat, source: proof_only(self) }
+  file = io.open(path_in(@backup, @name))
+  var beyond = [u8(0); 1]
+  if read_at(file, @size(), edit beyond) > 0 { fail file.error(:changed) }
+
+  Reader { file, stat: @stamp.stat, source: proof_only(self) }
+}
+
+// Returns how many bytes it read. `File.read_at` would hand each read from a cold disk to another
+// thread.
+fn read_at(file: io.File, offset: Size, edit into: [u8]) -> Size {
+  match Disk.read_at(file.handle, offset, edit into) {
+    :ok(count) => count
+    :failed(reason) => fail file.error(reason)
+  }
 }
 
 // Whether `contents` has the file's size, and agrees with every read of it so far. A proof can't
@@ -136,12 +151,7 @@ pub fn Reader.read(self, offset: Size, edit into: [u8]) {
 
   claim before io.File.stat(_) { Disk.read_at returned _ }
 
-  // `File.read_at` would hand each read from a cold disk to another thread.
-  count = match Disk.read_at(@file.handle, offset, edit into) {
-    :ok(count) => count
-    :failed(reason) => fail @file.error(reason)
-  }
-
+  count = read_at(@file, offset, edit into)
   if count < into.size or @file.stat() != @stat { fail @file.error(:changed) }
 }
 
