@@ -63,3 +63,16 @@ test "what was listed as a file is left out if it's a link, and is an error if i
   expect folder.stamp("folder") fails io.Error { reason: :changed, .. }
   expect folder.stamp("gone") fails io.Error { reason: :missing, .. }
 }
+
+test "a file whose size can't be counted is an error" {
+  io.make_folders("night")
+  io.save("night/a", "")
+  folder = Folder.open("night", "")
+  huge = Metadata { ..folder.details("a"), size: each((1 << 56) + 1, Int.max_value()) }
+
+  FileInfo.stat_of.answer_next(:ok(huge))
+  expect Source.of("night/a") fails io.Error { reason: :too_large, .. }
+
+  FileInfo.stat.answer_next(:ok(huge))
+  expect folder.stamp("a") fails io.Error { reason: :too_large, .. }
+}
