@@ -8,6 +8,7 @@ import unix { FileInfo, Metadata }
 // What tells a file from others, and from its own earlier states. If it has several names, `linked`
 // is when its contents or its details last changed.
 pub type Stamp { stat: io.Stat, linked: FileTime? }
+  claim 0 <= @stat.size <= Size.largest()
 
 fn Stamp.of(details: Metadata) -> Stamp {
   stat = io.Stat {
