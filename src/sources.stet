@@ -10,10 +10,11 @@ import unix { FileInfo, Metadata }
 pub type Stamp { stat: io.Stat, linked: FileTime? }
   claim 0 <= @stat.size <= Size.largest()
 
-fn Stamp.of(details: Metadata) -> Stamp {
+// Returns none if the file is too large, as a sparse one can be.
+fn Stamp.of(details: Metadata) -> Stamp? {
   stat = io.Stat {
     kind: details.kind,
-    size: details.size,
+    size: try Size.of(details.size),
     modified: details.modified,
     device: details.device,
     inode: details.inode,
@@ -37,7 +38,8 @@ pub type Source { backup: Frozen<Path>, name: Text, pub readonly stamp: Stamp }
 pub fn Source.of(path: Path) -> Source {
   claim if succeeds { Source.open(result) returned _ }
 
-  stamp = Stamp.of(file_details.metadata_of(file_details.open_regular_file(path)))
+  details = file_details.metadata_of(file_details.open_regular_file(path))
+  stamp = Stamp.of(details) else fail io.error(path, :too_large)
   file = Source { backup: Frozen.of(path), name: "", stamp }
   _ = file.open()  // This checks its size. If that's 0, nothing else will open it.
   file
@@ -99,7 +101,10 @@ pub fn Packed.get(self, id: Size) -> Source {
   Source {
     backup: Frozen.of(@paths[backup]),
     name: @bytes[at..at + name_size].utf8() else panic("it was packed from a text"),
-    stamp: Stamp { stat: io.Stat { kind: :file, size, modified, device, inode }, linked: none },
+    stamp: Stamp {
+      stat: io.Stat { kind: :file, size: Size(size), modified, device, inode },
+      linked: none,
+    },
   }
 }
 
@@ -278,7 +283,8 @@ pub fn Folder.each_entry(self, visit: fn(Str, Kind)) {
 pub fn Folder.stamp(self, name: Str) -> Stamp? {
   details = @details(name)
   if details.kind is :folder { fail @folder.error(name, :changed) }
-  if details.kind is :file { Stamp.of(details) } else { none }
+  if details.kind is not :file { return none }
+  Stamp.of(details) else fail @folder.error(name, :too_large)
 }
 
 pub fn Folder.file(self, name: Str, stamp: Stamp) -> Source {
