@@ -55,3 +55,14 @@ test "chunks that were made to collide don't each get compared with all the othe
   bytes = List.filled_by(200, k => colliding_chunk(u64(k))).flat_map(chunk => chunk)
   expect lookups_for(bytes, 200, rules.Fingerprinting { seed: each(1, 0x1234_5678_9abc) }) <= 400
 }
+
+test "however many of XXH64's bits collide, a chunk is looked up at most twice" (
+  extra_count: u8,
+  padding: u8,
+  seed: u64,
+  mask: u64,
+) {
+  count = 1 + Int(extra_count)
+  bytes = List.filled_by(count, k => plain.zeros(padding) + [u8(k)]).flat_map(chunk => chunk)
+  expect lookups_for(bytes, count, rules.Fingerprinting { seed, mask }) <= 2 * count
+}
