@@ -52,6 +52,8 @@ Threads search separate ranges for candidate cuts (src/checksum.stet, src/ranges
 selects the real ones (src/stitch.stet). Fingerprints in 64 shards suggest repeats
 (src/shards.stet), and each is confirmed by reading the earlier chunk again and comparing the bytes
 (src/catalog.stet). So every night has to stay readable and unchanged until the command ends.
+A chunk that turns out to differ is looked up again by a keyed hash, so files that were made to
+collide can't stall the command.
 
 Most of a night is the same as the night before, so the nights are walked side by side
 (src/survey.stet, src/folders.stet), and each file is compared with the one that had its path then:

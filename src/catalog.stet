@@ -2,6 +2,7 @@
 //
 // A fingerprint only suggests a duplicate. The earlier chunk is read again from its file, and the
 // two count as one only if their bytes are equal.
+import siphash
 import xxh
 import ./ledger { Nights }
 import ./rules { Settings }
@@ -46,12 +47,13 @@ pub fn Recorder.add(edit self, chunk: Chunk, nights: Nights) {
         and last Recorder.are_equal(_, chunk, original) returned true)
   }
 
-  // It's only stored once it has been found to differ from each chunk of a lower rank.
+  // It's only stored once it has been found to differ from each chunk of a lower rank, and
+  // from any that had its quick fingerprint.
   claim before shards.match_or_store(key, place, recorded) {
     key.size == chunk.size
       and place.offset == chunk.offset
       and recorded == nights
-      and key.rank == Recorder.are_equal.calls.size
+      and key.rank == max(Recorder.are_equal.calls.size - 1, 0)
       and every Recorder.are_equal returned equal { not equal }
   }
 
@@ -62,16 +64,20 @@ pub fn Recorder.add(edit self, chunk: Chunk, nights: Nights) {
     shards.confirm called or last shards.match_or_store returned none
   }
 
-  var key = Key { fingerprint: @fingerprint(chunk), size: u32(chunk.size), rank: 0 }
+  var key = Key { fingerprint: @quick_fingerprint(chunk), size: u32(chunk.size), rank: 0 }
+  var is_keyed = false
 
   // There's another round only if fingerprints collide.
   while @match_or_store(key, chunk, nights) is some(stored) {
-    invariant key.size == chunk.size and key.rank == Recorder.are_equal.calls.size
+    invariant key.size == chunk.size and key.rank == max(Recorder.are_equal.calls.size - 1, 0)
+    invariant is_keyed == (Recorder.are_equal.calls.size > 0)
     invariant every Recorder.are_equal returned equal { not equal }
 
     original = @stored_chunk(stored.place, chunk.size)
     if @are_equal(chunk, original) { return shards.confirm(stored, nights) }
-    key.rank += 1
+
+    if is_keyed { key.rank += 1 } else { key.fingerprint = @keyed_fingerprint(chunk) }
+    is_keyed = true
   }
 }
 
@@ -90,13 +96,26 @@ fn Recorder.match_or_store(edit self, key: Key, chunk: Chunk, nights: Nights) ->
   shards.match_or_store(key, Place { holder, offset: chunk.offset }, nights)
 }
 
-fn Recorder.fingerprint(edit self, chunk: Chunk) -> u64 {
+// Anyone can make these collide, whatever the seed, so only one chunk is stored under each.
+fn Recorder.quick_fingerprint(edit self, chunk: Chunk) -> u64 {
   var hash = xxh.Xxh64.new(@fingerprinting.seed)
   for at in 0..chunk.size by @piece_size {
     hash.add(@own.read(chunk.file, chunk.offset + at, min(@piece_size, chunk.size - at)))
   }
 
-  hash.digest() & @fingerprinting.mask
+  hash.digest() & @fingerprinting.quick_mask
+}
+
+// This is several times slower, but only collides by chance.
+fn Recorder.keyed_fingerprint(edit self, chunk: Chunk) -> u64 {
+  var secret = [u8(0); 16], hash: u64 = 0
+  secret.store_le64(0, @fingerprinting.seed)
+  for at in 0..chunk.size by @piece_size {
+    piece = @own.read(chunk.file, chunk.offset + at, min(@piece_size, chunk.size - at))
+    hash = siphash.siphash13(secret, hash, piece)
+  }
+
+  hash & @fingerprinting.keyed_mask
 }
 
 fn Recorder.are_equal(edit self, chunk: Chunk, original: Chunk) -> Bool {

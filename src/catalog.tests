@@ -60,9 +60,9 @@ test "however many of XXH64's bits collide, a chunk is looked up at most twice" 
   extra_count: u8,
   padding: u8,
   seed: u64,
-  mask: u64,
+  quick_mask: u64,
 ) {
   count = 1 + Int(extra_count)
   bytes = List.filled_by(count, k => plain.zeros(padding) + [u8(k)]).flat_map(chunk => chunk)
-  expect lookups_for(bytes, count, rules.Fingerprinting { seed, mask }) <= 2 * count
+  expect lookups_for(bytes, count, rules.Fingerprinting { seed, quick_mask }) <= 2 * count
 }

@@ -19,7 +19,7 @@ pub fn settings(
   layout: rules.Layout,
   mask: u64 = 0xffff_ffff_ffff_ffff,
 ) -> rules.Settings {
-  fingerprinting = rules.Fingerprinting { seed: 1, mask }
+  fingerprinting = rules.Fingerprinting { seed: 1, quick_mask: mask, keyed_mask: mask }
   rules.Settings { rule: cut_rule(rule), layout, fingerprinting }
 }
 

@@ -33,9 +33,13 @@ pub data Layout {
 pub type Threads = Int where 1 <= it <= 256
 pub type WorkSize = Int where 1 <= it <= 1 << 30
 
-// No result depends on these. A random seed keeps prepared files from slowing the run with
-// collisions, and tests narrow the mask to cause them.
-pub data Fingerprinting { seed: u64, mask: u64 = 0xffff_ffff_ffff_ffff }
+// No result depends on these. The seed has to be random, so that nobody can prepare chunks whose
+// keyed fingerprints collide. Tests narrow the masks to cause collisions.
+pub data Fingerprinting {
+  seed: u64,
+  quick_mask: u64 = u64.max_value(),
+  keyed_mask: u64 = u64.max_value(),
+}
 
 pub data Settings { rule: CutRule, layout: Layout, fingerprinting: Fingerprinting }
 
