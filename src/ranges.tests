@@ -37,3 +37,10 @@ test "an overlap is followed from part to part, though its bytes have moved" {
   expect found[1].overlaps == [Overlap { start: 500, end: 8000, shift: 70 }]
   expect found[2].overlaps == [Overlap { start: 500, end: 8000, shift: -70 }]
 }
+
+test "a filler that shows the default pattern at every other byte takes little memory" {
+  bytes = List.filled_by(20_000, at => u8(if at % 2 == 0 { 180 } else { 42 }))
+  found = search(saved([bytes]), 0, bytes.size, Pattern { bits: 16, value: 1 }, Layout {})[0]
+  expect fixtures.offsets(found.candidates) == plain.candidates(bytes, 16, 1)
+  expect found.candidates.size <= bytes.size / 64 + 1
+}
