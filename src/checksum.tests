@@ -9,6 +9,9 @@ fn expect_plain_candidates(bytes: [u8], from: Size, pattern: Pattern) {
   skipped = max(from - window, 0)
   found = find_candidates(bytes[skipped..], from - skipped, pattern)
   expect offsets(found).map(at => at + skipped) == expected
+
+  // However close together they are, they take less memory than the bytes.
+  expect found.size <= (bytes.size - from) / 64 + 1
 }
 
 type FewBits = Int where 1 <= it <= 10

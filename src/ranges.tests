@@ -44,3 +44,15 @@ test "a filler that shows the default pattern at every other byte takes little m
   expect fixtures.offsets(found.candidates) == plain.candidates(bytes, 16, 1)
   expect found.candidates.size <= bytes.size / 64 + 1
 }
+
+// An overlap's ends can divide spans.
+test "whatever the files hold, a range needs at most about one span for 64 bytes" (
+  history: plain.History,
+  small: plain.SmallRule,
+) {
+  versions = history.versions()
+  pattern = fixtures.cut_rule(small.rule()).pattern
+  for k, found in search(saved(versions.first_items(2)), 0, 10_000, pattern, Layout {}) {
+    expect found.candidates.size <= versions[k].size / 64 + 3 * found.overlaps.size + 1
+  }
+}
