@@ -82,6 +82,9 @@ A cold disk takes more memory, because small files are then read on at least 16 
 give `-j`. Memory also grows by about 0.6 GB for each TB of distinct data at the default sizes, by
 about 50 bytes for each file that has a new chunk, and with the number of names in one folder.
 
+The slowest input is a filler that shows the pattern every few bytes. It goes at about 0.2 GB/s a
+core, and takes up to about 50 MB for each.
+
 ## What's proved and what's tested
 The proofs go a stage at a time, and each takes the one before as given. Those about a file's bytes
 suppose that it stays the same while it's read, and that a read returns what's there. None of them

@@ -2,6 +2,7 @@
 part proofs/checksum
 
 import cpu/simd512
+import ./spans { Span }
 
 // The checksum after a byte depends only on the `window` bytes that end there. That's what lets a
 // thread, or a vector lane, start in the middle of a file and agree with a single pass.
@@ -27,10 +28,6 @@ pub data Pattern { bits: PatternBits, value: u32 } where Int(value) < 1 << bits
 fn Pattern.lowest(self) -> u32 { @value << (32 - @bits) }
 fn Pattern.slack(self) -> u32 { (u32(1) << (32 - @bits)) - 1 }
 
-// Every offset from `first` to `last` is a candidate cut. If zeros show the pattern, a gigabyte of
-// them is a billion candidates, but only one span.
-pub data Span { first: Int, last: Int } where first <= last
-
 spec fn byte_at(bytes: [u8], at: Int) -> u32 { u32(bytes.get(at) else 0) }
 
 // The checksum of a pass that starts at `from`, once it has reached `to`.
@@ -49,7 +46,7 @@ pub spec fn Pattern.shows(self, bytes: [u8], at: Int) -> Bool {
 }
 
 pub spec fn covers(spans: [Span], at: Int) -> Bool {
-  any span in spans { span.first <= at <= span.last }
+  any span in spans { span.has(at) }
 }
 
 pub spec fn are_rising(spans: [Span]) -> Bool {
@@ -95,8 +92,8 @@ pub fn find_candidates(bytes: [u8], from: Size, pattern: Pattern) -> List<Span> 
     }
 
     search(bytes, head_end, head_end + 1, pattern, edit found)
-    if found.last()?.last == head_end + 1 {
-      add_span(edit found, Span { first: head_end + 2, last: bytes.size })
+    if found.last() is some(span) and span.first_from(head_end + 1) is not none {
+      add_run(edit found, head_end + 2, bytes.size)
     }
 
     return found
@@ -188,29 +185,31 @@ fn search(bytes: [u8], from: Size, to: Size, pattern: Pattern, edit found: List<
     sum = roll(sum, bytes[at])
     proof warm_sum_decides(pattern, bytes, warm_from, at + 1)
     if sum -% lowest > slack {
-      if first <= at { add_span(edit found, Span { first, last: at }) }
+      if first <= at { add_run(edit found, first, at) }
       first = at + 2
     }
   }
 
-  if first <= to { add_span(edit found, Span { first, last: to }) }
+  if first <= to { add_run(edit found, first, to) }
 }
 
-fn add_span(edit spans: List<Span>, span: Span) {
+// Adds every offset from `first` to `last`.
+fn add_run(edit found: List<Span>, first: Int, last: Int) {
+  require first <= last
   claim every at: Int {
-    covers(spans, at) == (covers(old spans, at) or span.first <= at <= span.last)
+    covers(found, at) == (covers(old found, at) or first <= at <= last)
   }
 
   claim every after: Int {
-    if after < span.first and rise_within(old spans, after, span.first - 1) {
-      rise_within(spans, after, span.last)
+    if after < first and rise_within(old found, after, first - 1) {
+      rise_within(found, after, last)
     }
   }
 
-  if spans.last() is some(previous) and previous.last + 1 == span.first {
-    spans[spans.size - 1] = Span { first: previous.first, last: span.last }
+  if found.last() is some(previous) and previous.extended(first, last) is some(longer) {
+    found[found.size - 1] = longer
   } else {
-    spans.push(span)
+    found.push(Span { first, last })
   }
 }
 

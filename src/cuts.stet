@@ -1,10 +1,10 @@
 // Cuts one file. Threads search its ranges, and their candidates are stitched as they arrive.
 import cores
 import io
-import ./checksum { Span }
 import ./ranges
 import ./rules { CutRule, Layout }
 import ./sources { Source }
+import ./spans { Span }
 import ./stitch { Cutter }
 
 data SearchedRange { start: Size, end: Size, candidates: List<Span> }

@@ -5,6 +5,7 @@ import ./ledger
 import ./plain
 import ./rules
 import ./sources { Source }
+import ./spans { Span }
 import ./stitch
 
 pub fn cut_rule(rule: plain.Rule) -> rules.CutRule {
@@ -51,8 +52,11 @@ pub fn plain_totals(nights: [List<List<u8>>], rule: plain.Rule) -> ledger.Totals
   }
 }
 
-pub fn offsets(spans: [checksum.Span]) -> List<Int> {
-  spans.flat_map(span => List.filled_by(span.last - span.first + 1, k => span.first + k))
+pub fn offsets(found: [Span]) -> List<Int> {
+  found.flat_map(span => {
+    places = List.filled_by(span.last - span.first + 1, k => k)
+    places.filter(k => k >= 64 or (span.gaps >> k) & 1 == 0).map(k => span.first + k)
+  })
 }
 
 // Saves the files in `folder`, named 0, 1 and so on.

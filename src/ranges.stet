@@ -5,10 +5,11 @@
 // candidates, and only the rest has to be searched.
 part proofs/ranges
 
-import ./checksum { Pattern, Span, are_rising, covers, lead_in, rise_within }
+import ./checksum { Pattern, are_rising, covers, lead_in, rise_within }
 import ./overlaps { Overlap, all_between }
 import ./rules { Layout }
 import ./sources { Reader, Source }
+import ./spans { Span }
 
 // What's in one version's range, by offsets in the file. The overlaps are with the version before.
 pub data Findings { candidates: List<Span> = [], overlaps: List<Overlap> = [] }
@@ -112,7 +113,7 @@ pub fn search(
       likely_shift = findings[version].overlaps.last()?.shift else 0
       equal = overlaps.find(part.bytes(), earlier.bytes(), likely_shift, limits)
       part.candidates = candidates_of(part.bytes(), from, equal, earlier, pattern)
-      findings[version].add(part.candidates, equal, first, at, part_end)
+      findings[version].add(part.candidates, equal, first, at, min(part_end, file.size()))
       prove every contents: List<List<u8>> {
         if hold(versions, contents) {
           part.is_at(contents[version], first)
@@ -122,9 +123,6 @@ pub fn search(
         spec bytes = contents[version]
         part_agrees(part, bytes, first, at, part_end, pattern)
         overlaps_agree(part, earlier, equal, bytes, contents.get(version - 1) else [], first)
-        prove every span in findings[version].candidates { span.last <= bytes.size } by {
-          prove covers(findings[version].candidates, span.last)
-        }
       }
     }
 
@@ -213,10 +211,7 @@ fn copy_spans(spans: [Span], distance: Int, after: Int, end: Int, edit into: Lis
 
     span = spans[k]
     if span.first + distance > end { break }
-    into.push(Span {
-      first: max(span.first + distance, after + 1),
-      last: min(span.last + distance, end),
-    })
+    into.push(span.moved_within(distance, after, end))
   }
 }
 

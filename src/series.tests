@@ -1,4 +1,4 @@
-import ./checksum { Span }
+import ./spans { Span }
 
 const sizes = stitch.Sizes { min: 2, max: 10 }
 

@@ -1,6 +1,7 @@
 // Selects the real cuts from the candidates. Whether a candidate is real depends on where the cut
 // before it fell, so this is the one step of cutting that runs in order.
-import ./checksum { Pattern, Span, covers }
+import ./checksum { Pattern, covers }
+import ./spans { Span }
 
 // The limit on --max. A stored chunk's size is kept in 32 bits.
 pub const largest_chunk = 1 << 30
@@ -58,7 +59,7 @@ pub fn boundaries(
   file_size: Size,
 ) -> List<Int> {
   require from <= to <= file_size
-  require every i in 1..candidates.size { candidates[i - 1].first <= candidates[i].first }
+  require every i in 1..candidates.size { candidates[i - 1].last < candidates[i].first }
 
   claim result.size >= 1 and result[0] == from and result[result.size - 1] <= to
 
@@ -93,23 +94,15 @@ pub fn boundaries(
   var cuts: List<Int> = [from], start: Size = from, next: Size = 0
   while start < to {
     invariant cuts.size >= 1 and cuts[0] == from and cuts[cuts.size - 1] == start and start <= to
-    invariant next <= candidates.size
-      and every i in 0..next { candidates[i].last < start + sizes.min }
+    invariant are_passed(candidates, next, start + sizes.min)
 
     // The chunks so far are those of a single pass.
     invariant every k in 1..cuts.size {
       is_chunk(candidates, sizes, file_size, cuts[k - 1], cuts[k])
     }
 
-    while next < candidates.size and candidates[next].last < start + sizes.min { next += 1 }
-
     forced = min(start + sizes.max, file_size)
-    cut = if next < candidates.size {
-      min(max(candidates[next].first, start + sizes.min), forced)
-    } else {
-      forced
-    }
-
+    cut = min(first_candidate(candidates, edit next, start + sizes.min) else forced, forced)
     prove is_chunk(candidates, sizes, file_size, start, cut)
     if cut > to { break }
     cuts.push(cut)
@@ -117,6 +110,34 @@ pub fn boundaries(
   }
 
   cuts
+}
+
+// Whether the first `count` spans have no candidate from `from` on.
+spec fn are_passed(candidates: [Span], count: Int, from: Int) -> Bool {
+  count <= candidates.size and every i in 0..count {
+    every at: Int {
+      if candidates[i].has(at) { at < from }
+    }
+  }
+}
+
+// Returns the first candidate that isn't before `from`, and moves `next` on to its span.
+fn first_candidate(candidates: [Span], edit next: Size, from: Int) -> Int? {
+  proved require checksum.are_rising(candidates) and are_passed(candidates, next, from)
+  claim are_passed(candidates, next, from)
+  claim if result is some(found) { found >= from and covers(candidates, found) }
+  claim every at: Int {
+    if at >= from and covers(candidates, at) { result is some(found) and found <= at }
+  }
+
+  while next < candidates.size {
+    invariant are_passed(candidates, next, from)
+
+    if candidates[next].first_from(from) is some(found) { return found }
+    next += 1
+  }
+
+  none
 }
 
 // Cuts a file a range at a time. It has taken the candidates up to `reached`, and has made `cuts`.
