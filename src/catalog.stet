@@ -57,6 +57,11 @@ pub fn Recorder.add(edit self, chunk: Chunk, nights: Nights) {
       and every Recorder.are_equal returned equal { not equal }
   }
 
+  // Each of those comparisons is with the stored chunk that was just fetched.
+  claim before Recorder.are_equal(_, own, original) {
+    own == chunk and last Recorder.stored_chunk returned original
+  }
+
   claim if succeeds { sources.nothing_failed() }
 
   // It's never left out.

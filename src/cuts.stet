@@ -17,6 +17,8 @@ pub fn each_stretch<E: Copy>(
   layout: Layout,
   visit: concurrent fn([Int]) fails E | io.Error,
 ) {
+  claim if succeeds { sources.nothing_failed() }
+
   versions = [Frozen.of(file)]
   range_size = layout.range_size_for(file.size(), 1, rule)
   (cutter, _) = cores.fold_stream(

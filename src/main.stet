@@ -111,6 +111,8 @@ fn run(given: Options) -> u8 {
 }
 
 fn main() -> u8 {
+  claim every run returned code { result == code }
+
   given = cli.read<Options>("backup-chunks") catch e { return cli.report(e) }
   run(given) catch failure {
     match failure {

@@ -61,6 +61,10 @@ fn summary(night_count: Size, size: Int, stored: Int, units: Units) -> Text {
 
 // Returns the lines about the drive and the plan.
 pub fn conclusion(assessment: drive.Assessment, units: Units) -> Text {
+  // It opens by saying whether the nights fit, and closes by saying whether the plan does.
+  claim if assessment.measured is some(measured) { result.starts_with(margin(measured.fit, units)) }
+  claim if assessment.plan?.fit is some(fit) { result.ends_with(margin(fit, units)) }
+
   var text = ""
   if assessment.measured is some(measured) {
     text.add(margin(measured.fit, units) + advice(measured, units))

@@ -207,10 +207,17 @@ pub fn empty() -> List<Shard> { List.filled_by(shard_count, _ => Shard {}) }
 
 fn shard_of(key: Key) -> Int { Int(key.fingerprint % shard_count) }
 
-pub fn find(key: Key) -> Match? { Table.find(shard_of(key), key) }
+pub fn find(key: Key) -> Match? {
+  claim Table.find(shard_of(key), key) returned result
+
+  Table.find(shard_of(key), key)
+}
 
 // Returns the stored chunk that has this key. If there's none, it stores the one at `place`.
 pub fn match_or_store(key: Key, place: Place, nights: Nights) -> Match? {
+  claim Table.find_or_store.calls.size == 1
+  claim Table.find_or_store(shard_of(key), key, place, nights) returned result
+
   Table.find_or_store(shard_of(key), key, place, nights)
 }
 

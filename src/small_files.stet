@@ -32,6 +32,13 @@ pub fn Measurer.add_night(
   files: [Wanted],
   night: u32,
 ) {
+  // Each of the files is added, for this night.
+  claim before Measurer.add(file: added, night: given) {
+    files.get(Measurer.add.calls.size)?.file == added and given == night
+  }
+
+  claim if succeeds { Measurer.add.calls.size == files.size }
+
   if files.is_empty() { return }
 
   start = Clock.monotonic()
@@ -105,6 +112,9 @@ pub fn Measurer.record(edit self, take held: Held) {
   claim if succeeds {
     last cuts_of returned cuts and Recorder.add.calls.size == cuts.size - 1
   }
+
+  // The catalog compares the bytes that were held for this file.
+  claim before Recorder.hold(_, file, bytes) { file == held.file and bytes == held.bytes }
 
   Held { file, bytes, nights } = take held
   cuts = cuts_of(bytes, @rule)

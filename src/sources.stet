@@ -313,7 +313,8 @@ fn Folder.details(self, name: Str) -> Metadata {
 
 // Whether every file and folder so far could be opened and read, and was as it had been listed.
 pub spec fn nothing_failed() -> Bool {
-  Folder.open never failed
+  is_folder never failed
+    and Folder.open never failed
     and Folder.each_entry never failed
     and Folder.stamp never failed
     and Folder.read_cached never failed

@@ -76,3 +76,13 @@ test "a file whose size can't be counted is an error" {
   FileInfo.stat.answer_next(:ok(huge))
   expect folder.stamp("a") fails io.Error { reason: :too_large, .. }
 }
+
+// Snapshots can show different files with one inode, size and time.
+test "a window tells files apart by their paths too" {
+  io.make_folders("monday")
+  io.save("monday/a", "text")
+  file = Folder.open("monday", "").file("a", Source.of("monday/a").stamp)
+  lookalike = each(Source { ..file, backup: Frozen.of("tuesday") }, Source { ..file, name: "b" })
+  var window = Window.holding(Frozen.of(lookalike), copy "next".bytes)
+  expect window.read(Frozen.of(file), 0, 4) == "text".bytes
+}

@@ -14,6 +14,9 @@ pub data Survey { contents: List<Contents>, totals: Totals }
 
 // The backups have to be given oldest first.
 pub fn measure(backups: [Path], settings: Settings) -> Survey {
+  // No failure is swallowed here. `walk` has its own claim.
+  claim if succeeds { Jobs.new never failed and large_files.measure never failed }
+
   // Measuring can take hours, so a mistyped name is reported before it starts.
   for backup in backups { sources.check_exists(backup) }
 
