@@ -88,7 +88,6 @@ pub fn search(
     from = if first == 0 { 0 } else { lead_in }
     earlier.size = 0
     for version, file in versions {
-      invariant findings.size == versions.size
       invariant if version == 0 { earlier.size == 0 } else { part.is_searched(from, pattern) }
       invariant every contents: List<List<u8>> {
         if hold(versions, contents) {

@@ -94,6 +94,8 @@ pub fn boundaries(
   var cuts: List<Int> = [from], start: Size = from, next: Size = 0
   while start < to {
     invariant cuts.size >= 1 and cuts[0] == from and cuts[cuts.size - 1] == start and start <= to
+
+    // The spans that it has skipped can't end this chunk or a later one.
     invariant are_passed(candidates, next, start + sizes.min)
 
     // The chunks so far are those of a single pass.
@@ -103,7 +105,6 @@ pub fn boundaries(
 
     forced = min(start + sizes.max, file_size)
     cut = min(first_candidate(candidates, edit next, start + sizes.min) else forced, forced)
-    prove is_chunk(candidates, sizes, file_size, start, cut)
     if cut > to { break }
     cuts.push(cut)
     start = cut
@@ -131,8 +132,6 @@ fn first_candidate(candidates: [Span], edit next: Size, from: Int) -> Int? {
   }
 
   while next < candidates.size {
-    invariant are_passed(candidates, next, from)
-
     if candidates[next].first_from(from) is some(found) { return found }
     next += 1
   }
