@@ -1,12 +1,32 @@
 #!/usr/bin/env python3
-"""Runs the built program on a file that holds more bytes than its size says."""
+"""Runs the built program on files whose sizes are wrong or huge, as Linux can provide them."""
 import os
 import subprocess
+import sys
+import tempfile
 
-UNDERSTATED = "/proc/version"
 
-if os.path.exists(UNDERSTATED):
-    for arguments in (["estimate", UNDERSTATED, "--drive", "0"], ["cuts", UNDERSTATED]):
-        outcome = subprocess.run([os.environ["PROGRAM"], *arguments], capture_output=True)
-        assert outcome.returncode == 2 and outcome.stdout == b"", outcome
-        assert b"it has changed" in outcome.stderr, outcome
+def expect_refusal(arguments, message):
+    outcome = subprocess.run([os.environ["PROGRAM"], *arguments], capture_output=True, timeout=60)
+    assert outcome.returncode == 2 and outcome.stdout == b"" and message in outcome.stderr, outcome
+
+
+def check_understated_size():
+    expect_refusal(["estimate", "/proc/version", "--drive", "0"], b"it has changed")
+    expect_refusal(["cuts", "/proc/version"], b"it has changed")
+
+
+def check_huge_total():
+    """The files are sparse, and together have more than 2^63 bytes."""
+    with tempfile.TemporaryDirectory(dir="/dev/shm") as night:
+        for name in range(300):
+            with open(f"{night}/{name}", "wb") as file:
+                file.truncate(1 << 55)
+        for jobs in ("1", "64"):
+            expect_refusal(["estimate", night, "--jobs", jobs], b"too large")
+        expect_refusal(["estimate", *[f"{night}/0"] * 300], b"too large")
+
+
+if sys.platform == "linux":
+    check_understated_size()
+    check_huge_total()
