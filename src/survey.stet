@@ -17,6 +17,9 @@ pub fn measure(backups: [Path], settings: Settings) -> Survey {
   // No failure is swallowed here. `walk` has its own claim.
   claim if succeeds { Jobs.new never failed and large_files.measure never failed }
 
+  // All of the nights' sizes can be added up.
+  claim if succeeds { result.contents.sum(night => night.size) < Size.largest() }
+
   // Measuring can take hours, so a mistyped name is reported before it starts.
   for backup in backups { sources.check_exists(backup) }
 
