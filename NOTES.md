@@ -29,7 +29,8 @@
 - A file that holds more or fewer bytes than its size says, as those in /proc do, is reported as
   changed. So a file of size 0 has to be readable too.
 - Nights are taken in the order given, whatever their names and dates.
-- `--max` is at most 1 GiB, and a file of over 64 PiB is refused.
+- `--max` is at most 1 GiB. A file of over 64 PiB is refused, and so are nights whose sizes add up
+  to 64 PiB or more.
 - `--plan` needs at least two nights, and can't be less than the number given. It supposes that no
   night is dropped, and rounds up.
 - Backups that take exactly the drive's size fit.

@@ -26,8 +26,9 @@ pub type Job = list(Entry) | measure(folder: Text, files: List<Entry>)
 // What a job leaves for others to do.
 pub data Leftovers { jobs: List<Job> = [], large: List<Series> = [] }
 
-// What's in one night's backup. `skipped` counts its links, pipes, sockets and devices.
-pub data Contents { file_count: Size = 0, size: Int = 0, skipped: Size = 0 }
+// What's in one night's backup. `skipped` counts its links, pipes, sockets and devices. `size`
+// stops at the largest Size, which the survey refuses.
+pub data Contents { file_count: Size = 0, size: Size = 0, skipped: Size = 0 }
 
 // One thread's tools, and what it has met in each night.
 pub type Walker { settings: Settings, measurer: Measurer, pub readonly contents: List<Contents> }
@@ -114,7 +115,7 @@ fn Walker.measure(edit self, folder_name: Str, files: [Entry], backups: [Path]) 
       }
 
       @contents[night].file_count += 1
-      @contents[night].size += stamp.size()
+      @contents[night].size.add_capped(stamp.size())
       if stamp.size() > @settings.layout.read_size {
         large_files.add_version(edit large[k], folder.file(entry.name, stamp), night)
       } else if not small_files.add_if_linked(edit held[k], stamp, night) {

@@ -1,6 +1,7 @@
 // Measures nights of backups. Threads walk the folders and measure the small files, and then work
 // together on the large ones.
 import cores
+import io
 import tasks
 import ./catalog { Holders }
 import ./folders { Contents, Entry, Job, Leftovers, Walker }
@@ -26,13 +27,29 @@ pub fn measure(backups: [Path], settings: Settings) -> Survey {
   var table = shards.empty()
   jobs = Jobs.new(backups, settings.layout.large_backlog)
   with Table = edit table, Holders = sources.Packed.new(), Agenda = take jobs {
+    var contents = List<Contents>()
     while not Agenda.is_empty() {
       least = if Agenda.begin_round() { settings.layout.cold_threads } else { 1 }
       cores.each(max(cores.count(), least), _ => walk(backups, settings))
+      contents = Agenda.contents()
+      check_total_size(contents, backups)
       large_files.measure(Agenda.take_large(), settings)
     }
 
-    Survey { contents: Agenda.contents(), totals: shards.totals(backups.size) }
+    Survey { contents, totals: shards.totals(backups.size) }
+  }
+}
+
+// Fails for the night that takes the total past what can be counted, as sparse files can.
+fn check_total_size(contents: [Contents], backups: [Path]) {
+  claim if succeeds { contents.sum(night => night.size) < Size.largest() }
+
+  var total = 0
+  for night, counted in contents {
+    invariant total == contents[..night].sum(earlier => earlier.size) and total < Size.largest()
+
+    total += counted.size
+    if total >= Size.largest() { fail io.error(backups[night], :too_large) }
   }
 }
 
@@ -138,7 +155,7 @@ fn Jobs.take_large(edit self) -> List<Series> {
 fn Jobs.add_contents(edit self, contents: [Contents]) {
   for night, more in contents {
     @counted[night].file_count += more.file_count
-    @counted[night].size += more.size
+    @counted[night].size.add_capped(more.size)
     @counted[night].skipped += more.skipped
   }
 }
