@@ -6,6 +6,12 @@
   their average growth. That extension is a guess, and the report says so.
 - **What does the backup program add or save?** The spec names none. The figures are the bytes of
   distinct chunks, with no compression, index, file names or file system overhead.
+- **Should every change during a run be an error?** An edit that keeps a file's size and
+  modification time isn't noticed, and nor is a file that's added or moved to a folder that has
+  already been listed. The figures then mix old and new. Checking change times (ctime) would catch
+  most of that, but would also stop a run whenever a backup job adds or removes a hard link.
+- **Should paths of over about 4,096 bytes work?** A backup that has one gets an error and no
+  estimate. Opening it a folder at a time would lift the limit.
 
 ## Rules that must always hold
 1. The cuts are exactly those of a single pass through the file, however many cores share the work,
@@ -15,7 +21,8 @@
 3. Two chunks count as duplicates only when their bytes match, and matching chunks are stored once.
 4. Space is called freeable only if no backup that I keep uses it.
 5. I'm never told that my backups fit when their chunks need more than the drive holds.
-6. If a file can't be read, or changes while it's needed, I get an error and no estimate.
+6. If a file can't be read, or its size, modification time or identity changes while it's needed, I
+   get an error and no estimate.
 7. My backups are only read, never changed.
 
 ## Other rules
@@ -34,6 +41,5 @@
 - `--plan` needs at least two nights, and can't be less than the number given. It supposes that no
   night is dropped, and rounds up.
 - Backups that take exactly the drive's size fit.
-- An edit that keeps a file's size and modification time isn't noticed as a change.
 - If several files can't be read, the error names one of them, which can differ from run to run.
 - If `cuts` fails partway, the lines that it has printed stand, and it exits with 2.

@@ -83,12 +83,12 @@ give `-j`. Memory also grows by about 0.6 GB for each TB of distinct data at the
 about 50 bytes for each file that has a new chunk, and with the number of names in one folder.
 
 The slowest input is a filler that shows the pattern every few bytes. It goes at about 0.2 GB/s a
-core, and takes up to about 50 MB for each.
+core, and takes up to about 50 MB for each. Each core can also have about 32 files open.
 
 ## What's proved and what's tested
 The proofs go a stage at a time, and each takes the one before as given. Those about a file's bytes
-suppose that it stays the same while it's read, and that a read returns what's there. None of them
-says that the program finishes or never panics.
+suppose that it stays the same while it's read, that a read returns what's there, and that one file
+isn't taken for another. None of them says that the program finishes or never panics.
 
 Proved:
 - **Candidates.** A search from any offset finds exactly a single pass's candidates, whether it goes
@@ -97,8 +97,8 @@ Proved:
   empty or over the maximum, only a file's last is under the minimum, and they reach its end.
 - **Night to night.** A chunk of a large file is only followed into versions that have a chunk with
   the same bytes, and no version's chunk is left out. A small file is only taken for the night
-  before's if the bytes are equal, or it was judged to be a hard link. Either way, each chunk goes
-  to the catalog with all of those nights and no others.
+  before's if the bytes are equal, or it was judged to be a hard link. Either way, when a chunk is
+  recorded, it goes to the catalog with all of those nights and no others.
 - **Duplicates.** The catalog only counts a chunk as a duplicate after comparing every byte. It only
   stores one that has differed from each that the shard offered. A shard finds the slot that has a
   key whenever there is one, and only adds a slot if there's none.
@@ -109,19 +109,22 @@ Proved:
   and the exit code agrees. The advice drops as few nights as it can, and never the newest, and its
   figure is the size of the chunks that the others use. The prediction is the average, rounded up.
 - **Files.** The program uses no operation that changes a file. No thread swallows a failure that
-  src/sources.stet reports, and no estimate is printed until the measuring has succeeded.
+  src/sources.stet reports from opening, listing or reading, and no estimate is printed until the
+  measuring has succeeded.
 
 Only tested, mostly against the plain single-pass versions in src/plain.tests:
 - The code that joins those stages: handing ranges, chunks and failures from thread to thread, and
   threads that use a shard at the same time.
 - That the walk meets every file once and with the right night, in any order of threads, and counts
-  each night's files and sizes.
-- Telling a hard link from a copy, and opening the right file, also when a stored chunk's is needed
-  again.
-- That equal chunks get the same fingerprint, and so the same shard and key. A slip there would
-  store a chunk twice, but couldn't make different ones equal.
+  each night's files and sizes, and that every file that it meets is in the end recorded.
+- Telling a hard link from a copy and one file from another, and opening the right file, also when a
+  stored chunk's is needed again.
+- That equal chunks get the same fingerprints, and so the same shard and key. A slip there would
+  store a chunk twice, and could call one copy freeable, but couldn't make different ones equal.
+- That colliding chunks don't take many lookups, and close candidates don't take much memory.
 - Reading the options, and the printed text, apart from whether it says "That fits".
-- That a missing, unreadable or changed file is noticed, and gives an error.
+- That a file that is missing, unreadable, changed or not of its listed size is noticed, and gives
+  an error and exit code 2.
 - The built program on real threads, on months of backups and a file of over 4 GiB (test/).
 
 Checked at run time: the program can only read what its command line names. Each read checks that
