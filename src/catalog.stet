@@ -78,9 +78,6 @@ pub fn Recorder.add(edit self, chunk: Chunk, nights: Nights) {
     invariant is_keyed == (Recorder.are_equal.calls.size > 0)
     invariant every Recorder.are_equal returned equal { not equal }
 
-    // Without this, the proof needs a long search.
-    invariant sources.nothing_failed()
-
     original = @stored_chunk(stored.place, chunk.size)
     if @are_equal(chunk, original) { return shards.confirm(stored, nights) }
 
