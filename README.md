@@ -82,7 +82,7 @@ A cold disk takes more memory, because small files are then read on at least 16 
 give `-j`. Memory also grows by about 0.6 GB for each TB of distinct data at the default sizes, by
 about 50 bytes for each file that has a new chunk, and with the number of names in one folder.
 
-The slowest input is a filler that shows the pattern every few bytes. It goes at about 0.2 GB/s a
+A filler that shows the pattern every few bytes is much slower. It goes at about 0.2 GB/s for each
 core, and takes up to about 50 MB for each. Each core can also have about 32 files open.
 
 ## What's proved and what's tested
