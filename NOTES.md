@@ -1,17 +1,7 @@
 # Notes
 
 ## Open questions
-- **Should "a month of backups" be measured or predicted?** The administrator may have only a few
-  nights so far. The command measures the nights that it's given, and can extend them to a month at
-  their average growth. That extension is a guess, and the report says so.
-- **What does the backup program add or save?** The spec names none. The figures are the bytes of
-  distinct chunks, with no compression, index, file names or file system overhead.
-- **Should every change during a run be an error?** An edit that keeps a file's size and
-  modification time isn't noticed, and nor is a file that's added or moved to a folder that has
-  already been listed. The figures then mix old and new. Checking change times (ctime) would catch
-  most of that, but would also stop a run whenever a backup job adds or removes a hard link.
-- **Should paths of over about 4,096 bytes work?** A backup that has one gets an error and no
-  estimate. Opening it a folder at a time would lift the limit.
+None.
 
 ## Rules that must always hold
 1. The cuts are exactly those of a single pass through the file, however many cores share the work,
@@ -24,6 +14,11 @@
 6. If a file can't be read, or its size, modification time or identity changes while it's needed, I
    get an error and no estimate.
 7. My backups are only read, never changed.
+8. `rotate` counts space under `freed` or `alone` exactly when no night that would remain uses it,
+   whatever gaps lie between the nights that have it.
+9. I'm told that a rotation fits, mine or the suggested one, only if the drive has room at every
+   moment of it.
+10. No pinned night, newest night or night that a tier keeps is ever dropped.
 
 ## Other rules
 - Each file is cut by itself, so no chunk spans two files, and an empty file has none.
@@ -40,6 +35,10 @@
   to 64 PiB or more.
 - `--plan` needs at least two nights, and can't be less than the number given. It supposes that no
   night is dropped, and rounds up.
-- Backups that take exactly the drive's size fit.
+- Backups that take exactly the drive's size fit, and so does a rotation whose peak does.
+- The numbers in `--keep` and `--pin` are plain digits, of any length, with no sign or spaces. The
+  `x` is lowercase. An empty list or item is refused.
+- If `--keep` or `--pin` is given twice, its lists are joined, so that no tier or pin is ignored.
+- A night's number and a suggested count are printed without commas, as they would be typed.
 - If several files can't be read, the error names one of them, which can differ from run to run.
 - If `cuts` fails partway, the lines that it has printed stand, and it exits with 2.

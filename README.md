@@ -43,6 +43,17 @@ all older ones, with each distinct chunk kept once and no compression or overhea
 It exits with 0 on success, 1 if the nights or the plan don't fit on the drive, 2 for a bad option
 or a file that can't be read or has changed, and 3 if output was lost.
 
+## Limits
+- A month is measured from the nights that you give, or else predicted by `--plan`. The report labels
+  a prediction with "If they keep growing at that rate".
+- The figures are the bytes of distinct chunks. They leave out compression, and overhead such as an
+  index, file names and the file system's own.
+- An edit during a run that keeps a file's size and modification time may go unnoticed, and so may a
+  file that's added to a folder that has already been listed. The figures then mix old and new.
+- A path of over about 4,096 bytes is an error.
+- A hard link to the file that had its path in an earlier night may be counted without being read.
+- If several files are bad, the error names any one of them.
+
 ## How it works
 The checksum starts at 0 in each file, and each byte makes it `(sum + byte) * 0x9e3779b2` modulo
 2^32, so it depends on at most the last 32 bytes. A chunk ends after the first byte where it has the
