@@ -3,6 +3,7 @@ import io
 import ./checksum
 import ./ledger
 import ./plain
+import ./retention
 import ./rules
 import ./sources { Source }
 import ./spans { Span }
@@ -22,6 +23,13 @@ pub fn settings(
 ) -> rules.Settings {
   fingerprinting = rules.Fingerprinting { seed: 1, quick_mask: mask, keyed_mask: mask }
   rules.Settings { rule: cut_rule(rule), layout, fingerprinting }
+}
+
+pub fn policy(given: plain.Policy) -> retention.Policy {
+  retention.Policy {
+    tiers: given.tiers.map(((count, step)) => retention.Tier { count, step }),
+    pins: given.pins.map(number => number - 1),
+  }
 }
 
 // Generates layouts that divide a small file into many parts.

@@ -108,3 +108,29 @@ fn edited(bytes: [u8], change: Edit) -> List<u8> {
   at = Int(place) % (bytes.size + 1)
   bytes[..at] + added + bytes[min(at + removed, bytes.size)..]
 }
+
+// A rotation, as the user gives it. A tier is a count and a step, and nights are numbered from 1.
+pub data Policy { tiers: List<(Int, Int)>, pins: List<Int> }
+
+pub fn numbers(count: Size) -> List<Int> { List.filled_by(count, k => k + 1) }
+
+pub fn Policy.keeps(self, number: Int, newest: Int) -> Bool {
+  number == newest or @pins.has(number) or @tiers.any(((count, step)) => {
+    var so_far = List<Int>()
+    for night in 1..=newest by step { so_far.push(night) }
+    so_far.last_items(count).has(number)
+  })
+}
+
+// Generates rotations that drop some of a few nights.
+pub data SmallPolicy { tiers: SmallTiers, pins: FewPins }
+pub type SmallTiers = List<(TierNumber, TierNumber)> where 1 <= it.size <= 3
+pub type TierNumber = Int where 1 <= it <= 7
+pub type FewPins = List<u8> where it.size <= 2
+
+pub fn SmallPolicy.policy(self, night_count: Size) -> Policy {
+  Policy {
+    tiers: @tiers.map(((count, step)) => (Int(count), Int(step))),
+    pins: @pins.map(pin => 1 + Int(pin) % night_count),
+  }
+}
