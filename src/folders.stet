@@ -1,21 +1,9 @@
 // Walks all the nights side by side, so that each file is met together with its other versions.
 import ./large_files { Series, Version }
+import ./night_sets { Run, add_night, are_in_order, include }
 import ./rules { Settings }
 import ./small_files { Held, Measurer, Wanted }
 import ./sources { Folder }
-
-// Every night from `first` to `last`.
-pub data Run { first: u32, last: u32 }
-
-spec fn include(runs: [Run], night: Int) -> Bool {
-  any run in runs { run.first <= night <= run.last }
-}
-
-spec fn are_in_order(runs: [Run]) -> Bool {
-  every j, run in runs {
-    run.first <= run.last and every i in 0..j { runs[i].last < run.first }
-  }
-}
 
 // A file or a folder, and the nights that have it.
 pub data Entry { name: Text, runs: List<Run> }
@@ -52,21 +40,6 @@ pub fn Walker.run(edit self, job: Job, backups: [Path]) -> Leftovers {
 
 // Whether the last files that it read had to come from the disk.
 pub fn Walker.is_cold(self) -> Bool { @measurer.is_cold }
-
-// Adds a night that's later than all of those in `runs`.
-pub fn add_night(edit runs: List<Run>, night: u32) {
-  claim if are_in_order(old runs) and every run in old runs { run.last < night } {
-    are_in_order(runs) and every other: u32 {
-      include(runs, other) == (include(old runs, other) or other == night)
-    }
-  }
-
-  if edit runs.last() is some(run) and run.last + 1 == night {
-    run.last = night
-  } else {
-    runs.push(Run { first: night, last: night })
-  }
-}
 
 fn Walker.list(edit self, folder: Entry, backups: [Path]) -> List<Job> {
   var files = Map<Text, List<Run>>(), subfolders = Map<Text, List<Run>>()

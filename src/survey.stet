@@ -7,6 +7,7 @@ import ./catalog { Holders }
 import ./folders { Contents, Entry, Job, Leftovers, Walker }
 import ./large_files { Series }
 import ./ledger { Totals }
+import ./night_sets
 import ./rules { Settings }
 import ./shards { Table }
 import ./sources { Source }
@@ -101,12 +102,12 @@ locked port Agenda = Jobs {
 fn Jobs.new(backups: [Path], large_backlog: Size) -> Jobs {
   claim if succeeds { sources.nothing_failed() }
 
-  var runs = List<folders.Run>()
+  var runs = List<night_sets.Run>()
   var single: Series = []
   var counted = List.filled(backups.size, Contents {})
   for night, backup in backups {
     if sources.is_folder(backup) {
-      folders.add_night(edit runs, u32(night))
+      night_sets.add_night(edit runs, u32(night))
     } else {
       file = Source.of(backup)
       counted[night] = Contents { file_count: 1, size: file.size() }
