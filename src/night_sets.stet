@@ -27,3 +27,82 @@ pub fn add_night(edit runs: List<Run>, night: u32) {
     runs.push(Run { first: night, last: night })
   }
 }
+
+// Some of the nights from `first` to `last`, or all of them if there are no words. Otherwise
+// there's a word for each block of 64 nights, from first's block to last's, with a bit for each
+// night. So every other night of ten years takes under 500 bytes, and is quick to join and to hash.
+pub type NightSet { pub readonly first: u32, pub readonly last: u32, words: List<u64> = [] }
+  claim @first <= @last
+  claim @words.is_empty() or @words.size == @last / 64 - @first / 64 + 1
+
+spec fn has_bit(word: u64, k: Int) -> Bool { 0 <= k < 64 and (word >> k) & 1 == 1 }
+
+pub spec fn NightSet.has(self, night: Int) -> Bool {
+  @first <= night <= @last
+    and if @words.get(night / 64 - @first / 64) is some(word) { has_bit(word, night % 64) }
+}
+
+pub fn NightSet.of(night: u32) -> NightSet {
+  claim every other: u32 { result.has(other) == (other == night) }
+
+  NightSet { first: night, last: night }
+}
+
+pub fn NightSet.union(self, more: NightSet) -> NightSet {
+  claim every night: u32 { result.has(night) == (@has(night) or more.has(night)) }
+
+  (first, last) = (min(@first, more.first), max(@last, more.last))
+  are_apart = Int(max(@first, more.first)) - min(@last, more.last) > 1
+  if @words.is_empty() and more.words.is_empty() and not are_apart {
+    return NightSet { first, last }
+  }
+
+  start = Int(first) / 64
+  words = List.filled_by(last / 64 - start + 1, k => @word(start + k) | more.word(start + k))
+  NightSet { first, last, words }
+}
+
+// Returns its bits for any block of 64 nights.
+fn NightSet.word(self, block: Size) -> u64 {
+  claim every k in 0..64 { has_bit(result, k) == @has(64 * block + k) }
+
+  if block < @first / 64 or block > @last / 64 { return 0 }
+
+  within = bits_between(max(@first - 64 * block, 0), min(@last - 64 * block, 63))
+  if @words.is_empty() { within } else { within & @words[block - @first / 64] }
+}
+
+fn bits_between(low: Int, high: Int) -> u64 {
+  require 0 <= low < 64 and 0 <= high < 64
+  claim every k in 0..64 { has_bit(result, k) == (low <= k <= high) }
+
+  (u64.max_value() <<% low) & (u64.max_value() >> (63 - high))
+}
+
+pub fn NightSet.runs(self) -> List<Run> {
+  claim are_in_order(result) and every night: u32 { include(result, night) == @has(night) }
+
+  if @words.is_empty() { return [Run { first: @first, last: @last }] }
+
+  var runs = List<Run>()
+  for block in Int(@first) / 64..Int(@last) / 64 + 1 {
+    invariant @has_runs_before(runs, 64 * block)
+
+    word = @word(block)
+    if word == 0 { continue }
+
+    for k in 0..64 {
+      invariant @has_runs_before(runs, 64 * block + k)
+
+      if (word >> k) & 1 == 1 { add_night(edit runs, u32(64 * block + k)) }
+    }
+  }
+
+  runs
+}
+
+spec fn NightSet.has_runs_before(self, runs: [Run], end: Int) -> Bool {
+  are_in_order(runs)
+    and (every run in runs { run.last < end })
+    and every night: u32 { include(runs, night) == (@has(night) and night < end) }
+}
