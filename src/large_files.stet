@@ -2,7 +2,7 @@
 // they arrive, and the chunks that it finds go back to the threads to be recorded.
 import cores
 import ./catalog { Chunk, Recorder }
-import ./ledger { Nights }
+import ./ledger { Detail, Nights }
 import ./ranges { Findings }
 import ./rules { Settings }
 import ./series { Lasting, Stitcher }
@@ -14,25 +14,25 @@ pub data Version { file: Frozen<Source>, nights: Nights }
 // The versions of one file, oldest first.
 pub type Series = List<Version>
 
-pub fn add_version(edit versions: Series, take file: Source, night: u32) {
+pub fn add_version(edit versions: Series, take file: Source, night: u32, detail: Detail) {
   // The night joins the newest version if its file is a hard link to that, and else starts another.
   spec count = old versions.size
   claim if count > 0 and file.stamp.is_hard_link_to((old versions)[count - 1].file.stamp) {
     versions.size == count
       and versions[..count - 1] == (old versions)[..count - 1]
       and versions[count - 1].file == (old versions)[count - 1].file
-      and versions[count - 1].nights.all == (old versions)[count - 1].nights.all + [night]
+      and versions[count - 1].nights.all() == (old versions)[count - 1].nights.all() + [night]
   } else {
     versions.size == count + 1
       and versions[..count] == old versions
       and versions[count].file == file
-      and versions[count].nights.all == [night]
+      and versions[count].nights.all() == [night]
   }
 
   if edit versions.last() is some(previous) and file.stamp.is_hard_link_to(previous.file.stamp) {
-    previous.nights.add(Nights.of(night))
+    previous.nights.add_night(night)
   } else {
-    versions.push(Version { file: Frozen.of(file), nights: Nights.of(night) })
+    versions.push(Version { file: Frozen.of(file), nights: Nights.of(night, detail) })
   }
 }
 
@@ -144,7 +144,8 @@ fn record(chunks: [Lasting], versions: [Version], settings: Settings) {
       and added.file == versions[chunk.first].file
       and added.offset == chunk.offset
       and added.size == chunk.size
-      and nights.all == versions[chunk.first..=chunk.last].flat_map(version => version.nights.all)
+      and nights.all()
+        == versions[chunk.first..=chunk.last].flat_map(version => version.nights.all())
   }
 
   claim if succeeds { Recorder.add.calls.size == chunks.size }
@@ -159,7 +160,7 @@ fn record(chunks: [Lasting], versions: [Version], settings: Settings) {
 }
 
 fn nights_of(versions: [Version]) -> Nights {
-  claim result.all == versions.flat_map(version => version.nights.all)
+  claim result.all() == versions.flat_map(version => version.nights.all())
 
   var nights = versions[0].nights
   for k in 1..versions.size { nights.add(versions[k].nights) }

@@ -1,19 +1,14 @@
 // Records which nights use each stored chunk, and adds up what each night costs and frees. Nights
 // are numbered from 0, oldest first.
+import ./night_sets { NightSet }
 
-// The nights that have some bytes, such as a file's or a chunk's. Only the first and last are
-// stored. `all` is the whole history, which the claims use to show that those two are enough.
-pub type Nights { first: u32, last: u32, pub readonly all: ProofOnly<List<u32>> }
+// The first and last of the nights that have some bytes. `all` is the whole history, which the
+// claims use to show that those two are enough for the totals.
+pub type Ends { first: u32, last: u32, pub readonly all: ProofOnly<List<u32>> }
   claim @all.has(@first) and @all.has(@last)
   claim every night in @all { @first <= night <= @last }
 
-pub fn Nights.of(night: u32) -> Nights {
-  claim result.all == [night]
-
-  Nights { first: night, last: night, all: proof_only([night]) }
-}
-
-pub fn Nights.add(edit self, more: Nights) {
+pub fn Ends.add(edit self, more: Ends) {
   claim @all == old @all + more.all
 
   @first = min(@first, more.first)
@@ -21,8 +16,43 @@ pub fn Nights.add(edit self, more: Nights) {
   @all = proof_only(@all + more.all)
 }
 
+// What's recorded of a chunk's nights. Only a rotation needs every one, which takes more memory.
+pub type Detail = ends | every_night
+
+// The nights that have some bytes, such as a file's or a chunk's. There's a `set` only if every
+// night is being recorded.
+pub type Nights { pub readonly ends: Ends, pub readonly set: Frozen<NightSet>? }
+  claim if @set is some(set) { set.is_of(@ends.all) }
+
+pub spec fn Nights.all(self) -> [u32] { @ends.all }
+
+pub fn Nights.of(night: u32, detail: Detail = :ends) -> Nights {
+  claim result.all() == [night]
+
+  Nights {
+    ends: Ends { first: night, last: night, all: proof_only([night]) },
+    set: if detail is :every_night { Frozen.of(NightSet.of(night)) } else { none },
+  }
+}
+
+pub fn Nights.add(edit self, more: Nights) {
+  claim @all() == (old self).all() + more.all()
+
+  @ends.add(more.ends)
+  if edit @set is some(set) {
+    added = more.set else panic("a survey has one level of detail")
+    set.edit_value((edit nights) => { nights = nights.union(added) })
+  }
+}
+
+pub fn Nights.add_night(edit self, night: u32) {
+  claim @all() == (old self).all() + [night]
+
+  @add(Nights.of(night, if @set is none { :ends } else { :every_night }))
+}
+
 // A stored chunk, and the nights that use it.
-pub data Usage { size: u32, nights: Nights }
+pub data Usage { size: u32, nights: Ends }
 
 // The chunk's size if any night before `end` uses it, and otherwise 0.
 spec fn Usage.stored_before(self, end: Int) -> Int {

@@ -1,6 +1,6 @@
 fn used_on(size: u32, nights: [u32]) -> Usage {
-  var usage = Usage { size, nights: Nights.of(nights[0]) }
-  for night in nights[1..] { usage.nights.add(Nights.of(night)) }
+  var usage = Usage { size, nights: Nights.of(nights[0]).ends }
+  for night in nights[1..] { usage.nights.add(Nights.of(night).ends) }
   usage
 }
 

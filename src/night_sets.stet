@@ -31,7 +31,7 @@ pub fn add_night(edit runs: List<Run>, night: u32) {
 // Some of the nights from `first` to `last`, or all of them if there are no words. Otherwise
 // there's a word for each block of 64 nights, from first's block to last's, with a bit for each
 // night. So every other night of ten years takes under 500 bytes, and is quick to join and to hash.
-pub type NightSet { pub readonly first: u32, pub readonly last: u32, words: List<u64> = [] }
+pub type NightSet { first: u32, last: u32, words: List<u64> = [] }
   claim @first <= @last
   claim @words.is_empty() or @words.size == @last / 64 - @first / 64 + 1
 
@@ -40,6 +40,10 @@ spec fn has_bit(word: u64, k: Int) -> Bool { 0 <= k < 64 and (word >> k) & 1 == 
 pub spec fn NightSet.has(self, night: Int) -> Bool {
   @first <= night <= @last
     and if @words.get(night / 64 - @first / 64) is some(word) { has_bit(word, night % 64) }
+}
+
+pub spec fn NightSet.is_of(self, nights: [u32]) -> Bool {
+  every night: u32 { @has(night) == nights.has(night) }
 }
 
 pub fn NightSet.of(night: u32) -> NightSet {

@@ -49,6 +49,19 @@ pub fn freed_size(nights: [List<List<u8>>], count: Size, rule: Rule) -> Int {
   stored_size(nights, rule) - stored_size(nights[count..], rule)
 }
 
+// Returns the total size of the distinct chunks that each list of nights has to itself.
+pub fn sizes_by_users(nights: [List<List<u8>>], rule: Rule) -> Map<List<Int>, Int> {
+  var users = Map<List<u8>, List<Int>>(), sizes = Map<List<Int>, Int>()
+  for night, files in nights {
+    for chunk in files.flat_map(bytes => chunks(bytes, rule)) {
+      users.get_or_insert(chunk, []).push_unique(night)
+    }
+  }
+
+  for chunk, used_by in users { sizes.get_or_insert(used_by, 0) += chunk.size }
+  sizes
+}
+
 // Generates rules that make many chunks of a small file.
 pub data SmallRule { min: SmallSize, spread: SmallSize, bits: FewBits, pattern: u8 }
 pub type SmallSize = Int where 1 <= it <= 80

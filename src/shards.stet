@@ -3,6 +3,8 @@
 part proofs/shards
 
 import ./ledger { Nights, Totals, Usage }
+import ./night_sets { NightSet }
+import ./shares { History, Share, Tally }
 
 const shard_count = 64
 
@@ -23,19 +25,24 @@ pub port Table {
   find_or_store(shard: Int, key: Key, place: Place, nights: Nights) -> Match?
   add_nights(shard: Int, slot: Size, nights: Nights)
   totals(shard: Int, night_count: Size) -> Totals
+  histories(shard: Int) -> List<History>
 }
 
-// A slot is an index into `tags`, `places` and `usages`. `buckets` is a hash table of slots, with
+// A slot is an index into `tags`, `places` and `usages`, and into `sets` if every night is being
+// recorded. `buckets` is a hash table of slots, with
 // linear probing. It takes about half the memory of a Map, mostly by not storing whole keys.
 pub locked type Shard {
   buckets: Buckets = Buckets { slots: List.filled(8, vacant), positions: proof_only([]) },
   tags: List<u32> = [],
   places: List<Place> = [],
   usages: List<Usage> = [],
+  sets: List<Frozen<NightSet>> = [],
 }
   claim @places.size == @tags.size and @usages.size == @tags.size
   claim @buckets.slots.size >= 8 and 4 * @tags.size <= 3 * @buckets.slots.size
   claim @buckets.are_for(@tags)
+  claim @sets.is_empty() or @sets.size == @usages.size
+  claim every slot, set in @sets { set.is_of(@usages[slot].nights.all) }
 
 // `positions` has the bucket that each slot is in.
 type Buckets { slots: List<u32>, positions: ProofOnly<List<Int>> }
@@ -152,6 +159,11 @@ fn Shard.match_in(self, shard: Size, bucket: Size) -> Match? {
   if slot == vacant { none } else { Match { place: @places[slot], shard, slot } }
 }
 
+fn Shard.check_detail(self, nights: Nights) {
+  expected = if nights.set is none { 0 } else { @usages.size }
+  if @sets.size != expected { panic("a survey has one level of detail") }
+}
+
 pub Shard is Table {
   fn find(self, shard: Int, key: Key) -> Match? {
     claim @answers(shard, key, result)
@@ -165,17 +177,19 @@ pub Shard is Table {
     claim if result is none {
       @tags == old @tags + [tag_of(key)]
         and @places == old @places + [place]
-        and @usages == old @usages + [Usage { size: key.size, nights }]
+        and @usages == old @usages + [Usage { size: key.size, nights: nights.ends }]
     } else {
       identical(self, old self)
     }
 
+    @check_detail(nights)
     bucket = @bucket_of(key)
     if @match_in(shard, bucket) is some(stored) { return stored }
 
     @tags.push(tag_of(key))
     @places.push(place)
-    @usages.push(Usage { size: key.size, nights })
+    @usages.push(Usage { size: key.size, nights: nights.ends })
+    if nights.set is some(set) { @sets.push(set) }
     @buckets.put(@tags, bucket)
     if 4 * @tags.size > 3 * @buckets.slots.size {
       @buckets = Buckets.of(@tags, 2 * @buckets.slots.size)
@@ -190,16 +204,24 @@ pub Shard is Table {
     claim every other, usage in old @usages {
       @usages[other].size == usage.size
         and @usages[other].nights.all
-          == usage.nights.all + if other == slot { nights.all } else { [] }
+          == usage.nights.all + if other == slot { nights.all() } else { [] }
     }
 
-    @usages[slot].nights.add(nights)
+    @check_detail(nights)
+    @usages[slot].nights.add(nights.ends)
+    if nights.set is some(added) {
+      @sets[slot].edit_value((edit set) => { set = set.union(added) })
+    }
   }
 
   fn totals(self, _shard: Int, night_count: Size) -> Totals {
     claim result.describes(@usages, night_count)
 
     ledger.totals(@usages, night_count)
+  }
+
+  fn histories(self, _shard: Int) -> List<History> {
+    List.filled_by(@usages.size, slot => History { size: @usages[slot].size, nights: @sets[slot] })
   }
 }
 
@@ -260,4 +282,12 @@ spec fn answered_for(held: [List<Usage>], night_count: Int) -> Bool {
         part.describes(held[shard], night_count)
       }
     }
+}
+
+// Call this only if every night was recorded.
+pub fn all_shares() -> List<Share> {
+  var tally = Tally.new()
+  for shard in 0..shard_count { tally.add(Table.histories(shard)) }
+
+  tally.shares()
 }

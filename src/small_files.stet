@@ -1,7 +1,7 @@
 // Measures files that one thread can hold whole.
 import ./catalog { Chunk, Recorder }
 import ./checksum
-import ./ledger { Nights }
+import ./ledger { Detail, Nights }
 import ./rules { CutRule, Settings }
 import ./sources { Folder, Source, Stamp }
 import ./stitch
@@ -13,7 +13,12 @@ pub type Held { file: Source, bytes: List<u8>, nights: Nights }
 pub data Wanted { index: Size, name: Str, file: Source }
 
 // One thread's tools. `is_cold` is whether its last reads had to wait for the disk.
-pub type Measurer { rule: CutRule, recorder: Recorder, pub readonly is_cold: Bool = false }
+pub type Measurer {
+  rule: CutRule,
+  detail: Detail,
+  recorder: Recorder,
+  pub readonly is_cold: Bool = false,
+}
 
 // Measuring files that the system has in memory takes well under this.
 fn cached_read_time(files: [Wanted]) -> Duration {
@@ -21,7 +26,7 @@ fn cached_read_time(files: [Wanted]) -> Duration {
 }
 
 pub fn Measurer.new(settings: Settings) -> Measurer {
-  Measurer { rule: settings.rule, recorder: Recorder.new(settings) }
+  Measurer { rule: settings.rule, detail: settings.detail, recorder: Recorder.new(settings) }
 }
 
 // Takes a later night's versions of some of the files that are `held`.
@@ -56,20 +61,20 @@ pub fn Measurer.add_night(
 }
 
 spec fn has(held: Held?, bytes: [u8], nights: [u32]) -> Bool {
-  held is some(file) and file.bytes == bytes and file.nights.all == nights
+  held is some(file) and file.bytes == bytes and file.nights.all() == nights
 }
 
 // If `stamp` is of another name for what's held, notes that `night` has it and returns true.
 pub fn add_if_linked(edit held: Held?, stamp: Stamp, night: u32) -> Bool {
   claim result == (old held is some(earlier) and stamp.is_hard_link_to(earlier.file.stamp))
   claim if result {
-    old held is some(earlier) and has(held, earlier.bytes, earlier.nights.all + [night])
+    old held is some(earlier) and has(held, earlier.bytes, earlier.nights.all() + [night])
   } else {
     held == old held
   }
 
   if edit held is some(earlier) and stamp.is_hard_link_to(earlier.file.stamp) {
-    earlier.nights.add(Nights.of(night))
+    earlier.nights.add_night(night)
     return true
   }
 
@@ -79,7 +84,7 @@ pub fn add_if_linked(edit held: Held?, stamp: Stamp, night: u32) -> Bool {
 fn Measurer.add(edit self, edit held: Held?, take file: Source, take bytes: List<u8>, night: u32) {
   // A night joins those that are held only if it has the same bytes. Otherwise they're recorded.
   claim match old held {
-    some(earlier) if earlier.bytes == bytes => has(held, bytes, earlier.nights.all + [night])
+    some(earlier) if earlier.bytes == bytes => has(held, bytes, earlier.nights.all() + [night])
     some(earlier) => has(held, bytes, [night])
       and (fails or any Measurer.record(_, recorded) returned _ { recorded == earlier })
     none => has(held, bytes, [night])
@@ -88,9 +93,9 @@ fn Measurer.add(edit self, edit held: Held?, take file: Source, take bytes: List
   if edit held is some(earlier) and earlier.bytes == bytes {
     // The nights to come may have links to this copy.
     earlier.file = file
-    earlier.nights.add(Nights.of(night))
+    earlier.nights.add_night(night)
   } else {
-    next = Held { file, bytes, nights: Nights.of(night) }
+    next = Held { file, bytes, nights: Nights.of(night, @detail) }
     if replace(edit held, next) is some(earlier) { @record(earlier) }
   }
 }

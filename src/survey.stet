@@ -6,13 +6,15 @@ import tasks
 import ./catalog { Holders }
 import ./folders { Contents, Entry, Job, Leftovers, Walker }
 import ./large_files { Series }
-import ./ledger { Totals }
+import ./ledger { Detail, Totals }
 import ./night_sets
 import ./rules { Settings }
 import ./shards { Table }
+import ./shares { Share }
 import ./sources { Source }
 
-pub data Survey { contents: List<Contents>, totals: Totals }
+// There are shares only if the settings asked for every night.
+pub data Survey { contents: List<Contents>, totals: Totals, shares: List<Share>? = none }
 
 // The backups have to be given oldest first.
 pub fn measure(backups: [Path], settings: Settings) -> Survey {
@@ -26,7 +28,7 @@ pub fn measure(backups: [Path], settings: Settings) -> Survey {
   for backup in backups { sources.check_exists(backup) }
 
   var table = shards.empty()
-  jobs = Jobs.new(backups, settings.layout.large_backlog)
+  jobs = Jobs.new(backups, settings.layout.large_backlog, settings.detail)
   with Table = edit table, Holders = sources.Packed.new(), Agenda = take jobs {
     var contents = List<Contents>()
     while not Agenda.is_empty() {
@@ -37,7 +39,11 @@ pub fn measure(backups: [Path], settings: Settings) -> Survey {
       large_files.measure(Agenda.take_large(), settings)
     }
 
-    Survey { contents, totals: shards.totals(backups.size) }
+    Survey {
+      contents,
+      totals: shards.totals(backups.size),
+      shares: if settings.detail is :every_night { shards.all_shares() } else { none },
+    }
   }
 }
 
@@ -99,7 +105,7 @@ locked port Agenda = Jobs {
 }
 
 // The nights that are folders begin the walk, and those that are files are versions of one.
-fn Jobs.new(backups: [Path], large_backlog: Size) -> Jobs {
+fn Jobs.new(backups: [Path], large_backlog: Size, detail: Detail) -> Jobs {
   claim if succeeds { sources.nothing_failed() }
 
   var runs = List<night_sets.Run>()
@@ -111,7 +117,7 @@ fn Jobs.new(backups: [Path], large_backlog: Size) -> Jobs {
     } else {
       file = Source.of(backup)
       counted[night] = Contents { file_count: 1, size: file.size() }
-      large_files.add_version(edit single, file, u32(night))
+      large_files.add_version(edit single, file, u32(night), detail)
     }
   }
 

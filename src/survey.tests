@@ -137,7 +137,7 @@ test "whatever the disk does, and in any order of threads, the totals are right 
 }
 
 test "the walk starts again with more threads once the disk has slowed many jobs in a row" {
-  var jobs = Jobs.new([], large_backlog: 100)
+  var jobs = Jobs.new([], large_backlog: 100, detail: :ends)
   expect not jobs.begin_round()
   for was_cold in [true, true, false] + List.filled(cold_jobs_to_add_threads, true) {
     some(:run(job)) = jobs.next() else panic("there's a job, and no reason to stop yet")
@@ -182,4 +182,54 @@ test "no file is measured by its listed size alone" (size: u8, layout: fixtures.
   Disk.read_at.answer_next(:failed(:denied))
   settings = fixtures.settings(fixed_size, layout.layout())
   expect measure(backups, settings) fails io.Error { reason: :denied, .. }
+}
+
+// Measures every night, and returns the shares in the plain version's form.
+fn sizes_by_users(backups: [Path], settings: Settings) -> Map<List<Int>, Int> {
+  measured = measure(backups, Settings { ..settings, detail: :every_night })
+  var sizes = Map<List<Int>, Int>()
+  for share in measured.shares else panic("they were asked for") {
+    users = share.runs.flat_map(run => List.filled_by(run.last - run.first + 1, k => run.first + k))
+    sizes.get_or_insert(users, 0) += share.size
+  }
+
+  sizes
+}
+
+test "each chunk is shared by just the nights that have it, whatever the nights' shapes" (
+  backups: Backups,
+  small: plain.SmallRule,
+  layout: fixtures.SmallLayout,
+  collisions: Collisions,
+) {
+  paths: List<Path> = List.filled_by(backups.size, night => "./night{night}")
+  nights = List.filled_by(backups.size, night => save_backup(backups[night], paths[night]))
+  expect sizes_by_users(paths, fixtures.settings(small.rule(), layout.layout(), collisions.mask))
+    == plain.sizes_by_users(nights, small.rule())
+}
+
+test "a file that comes back, as a copy or a hard link, isn't shared by the nights in between" {
+  file = copy "aaaabbbb".bytes
+  backups = save([[file], [], [file], [], [copy "aaaacccc".bytes]])
+  if each(false, true) {
+    io.remove("./night2/0")
+    file_details.make_hard_link("./night0/0", "./night2/0")
+  }
+
+  layout = Layout { read_size: each(4, 100), probe_size: 2 }
+  expect sizes_by_users(backups, fixtures.settings(fixed_size, layout))
+    == Map.of_pairs([([0, 2, 4], 4), ([0, 2], 4), ([4], 4)])
+}
+
+test "whatever the disk does, and in any order of threads, the shares are right or there are none" {
+  texts: List<List<Text>> = [["aaaabbbbcccc", "dddd"], ["cccc"], ["ddddeeeeeeee", "bbbb", "dddd"]]
+  backups = save(texts.map(files => files.map(text => copy text.bytes)))
+  layout = Layout { read_size: each(3, 8), range_size: 6, group_size: 1, large_backlog: 1 }
+  simulate(() => {
+    sizes = sizes_by_users(backups, fixtures.settings(fixed_size, layout, mask: 1)) catch _ {
+      return
+    }
+
+    expect sizes == Map.of_pairs([([0], 4), ([0, 1], 4), ([0, 2], 8), ([2], 4)])
+  })
 }
