@@ -2,9 +2,11 @@
 import io
 import ./checksum
 import ./ledger
+import ./night_sets
 import ./plain
 import ./retention
 import ./rules
+import ./shares { Share }
 import ./sources { Source }
 import ./spans { Span }
 import ./stitch
@@ -58,6 +60,14 @@ pub fn plain_totals(nights: [List<List<u8>>], rule: plain.Rule) -> ledger.Totals
     stored: List.filled_by(nights.size + 1, k => plain.stored_size(nights[..k], rule)),
     freed: List.filled_by(nights.size + 1, k => plain.freed_size(nights, k, rule)),
   }
+}
+
+pub fn shares_of(nights: [List<List<u8>>], rule: plain.Rule) -> List<Share> {
+  plain.sizes_by_users(nights, rule).map((users, size) => {
+    var runs = List<night_sets.Run>()
+    for night in users { night_sets.add_night(edit runs, u32(night)) }
+    Share { size, runs }
+  })
 }
 
 pub fn offsets(found: [Span]) -> List<Int> {

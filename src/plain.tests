@@ -33,15 +33,21 @@ pub fn chunks(bytes: [u8], rule: Rule) -> List<List<u8>> {
   finished
 }
 
+fn distinct_chunks(nights: [List<List<u8>>], rule: Rule) -> Set<List<u8>> {
+  var found = Set<List<u8>>()
+  for files in nights {
+    for bytes in files { found.extend(chunks(bytes, rule)) }
+  }
+
+  found
+}
+
+fn size_of(stored: Set<List<u8>>) -> Int { stored.keys().sum(chunk => chunk.size) }
+
 // Returns the bytes that it takes to store these nights, each a list of files, with every distinct
 // chunk kept once.
 pub fn stored_size(nights: [List<List<u8>>], rule: Rule) -> Int {
-  var distinct_chunks = Set<List<u8>>()
-  for files in nights {
-    for bytes in files { distinct_chunks.extend(chunks(bytes, rule)) }
-  }
-
-  distinct_chunks.keys().sum(chunk => chunk.size)
+  size_of(distinct_chunks(nights, rule))
 }
 
 // Returns how much less it takes to store the nights without the oldest `count` of them.
@@ -58,7 +64,7 @@ pub fn sizes_by_users(nights: [List<List<u8>>], rule: Rule) -> Map<List<Int>, In
     }
   }
 
-  for chunk, used_by in users { sizes.get_or_insert(used_by, 0) += chunk.size }
+  for chunk, its_users in users { sizes.get_or_insert(its_users, 0) += chunk.size }
   sizes
 }
 
@@ -133,6 +139,51 @@ pub fn Policy.keeps(self, number: Int, newest: Int) -> Bool {
     for night in 1..=newest by step { so_far.push(night) }
     so_far.last_items(count).has(number)
   })
+}
+
+pub data Row { new: Int, peak: Int, drops: List<Int>, freed: Int, stored: Int, alone: Int? = none }
+
+pub fn Policy.replay(self, nights: [List<List<u8>>], rule: Rule) -> List<Row> {
+  by_night = nights.map(files => distinct_chunks([files], rule))
+  var rows = List<Row>(), on_drive = List<Int>()
+  for newest in 1..=nights.size {
+    before = used_by(on_drive, by_night)
+    on_drive.push(newest)
+    written = used_by(on_drive, by_night)
+    drops = on_drive.filter(number => not @keeps(number, newest))
+    on_drive.retain(number => not drops.has(number))
+    left = used_by(on_drive, by_night)
+    rows.push(Row {
+      new: size_of(by_night[newest - 1].difference(before)),
+      peak: size_of(written),
+      drops,
+      freed: size_of(written.difference(left)),
+      stored: size_of(left),
+    })
+  }
+
+  for number in on_drive {
+    others = used_by(on_drive.filter(other => other != number), by_night)
+    rows[number - 1].alone = size_of(by_night[number - 1].difference(others))
+  }
+
+  rows
+}
+
+fn used_by(on_drive: [Int], by_night: [Set<List<u8>>]) -> Set<List<u8>> {
+  var used = Set<List<u8>>()
+  for number in on_drive { used.add_all(by_night[number - 1]) }
+  used
+}
+
+// Generates nights whose chunks come and go. Bit k of a night says whether it has the letter k.
+pub type Letters = List<u8> where 1 <= it.size <= 16
+
+// With this rule, each byte is a chunk.
+pub const by_byte = Rule { min: 1, max: 1, bits: 1, pattern: 0 }
+
+pub fn letter_files(nights: [u8]) -> List<List<List<u8>>> {
+  nights.map(bits => ["abcdefgh".bytes.filter(letter => (bits >> (letter - 'a')) & 1 == 1)])
 }
 
 // Generates rotations that drop some of a few nights.
