@@ -5,9 +5,11 @@ import io
 import ./cuts
 import ./drive
 import ./ledger
-import ./options { Estimate, Options }
+import ./options { Estimate, Options, Rotate }
 import ./report
+import ./rotation
 import ./rules { CutRule, Layout }
+import ./schedule { Schedule }
 import ./sources { Source }
 import ./survey
 
@@ -19,6 +21,7 @@ const exit_bad_input = 2
 const exit_output_lost = 3
 
 type OutputLost { cause: io.Error }
+type BadPin {}
 
 table BadPlan      | message: LogLine {
   too_few_measured | "--plan needs at least two nights to measure growth"
@@ -41,12 +44,16 @@ fn print_cuts(file: Path, rule: CutRule) {
   })
 }
 
-fn measure(backups: [cli.File], given: Options) -> (List<report.Night>, ledger.Totals) {
+fn measure(
+  backups: [cli.File],
+  given: Options,
+  detail: ledger.Detail,
+) -> (List<report.Night>, survey.Survey) {
   fingerprinting = rules.Fingerprinting { seed: u64(Random.below(Int.max_value())) }
 
   // More threads than were asked for could run on more cores.
   layout = if given.jobs is none { Layout {} } else { Layout { cold_threads: 1 } }
-  settings = rules.Settings { rule: given.cut_rule(), layout, fingerprinting }
+  settings = rules.Settings { rule: given.cut_rule(), layout, fingerprinting, detail }
   measured = survey.measure(backups.map(backup => backup.path()), settings)
   nights = List.filled_by(backups.size, night => report.Night {
     name: backups[night].text(),
@@ -55,7 +62,7 @@ fn measure(backups: [cli.File], given: Options) -> (List<report.Night>, ledger.T
     skipped: measured.contents[night].skipped,
   })
 
-  (nights, measured.totals)
+  (nights, measured)
 }
 
 // Returns false if there's a drive and the backups don't fit on it.
@@ -68,11 +75,24 @@ fn print_estimate(backups: [cli.File], given: Options, wanted: Estimate) -> Bool
     if planned < backups.size { fail BadPlan.too_short }
   }
 
-  (nights, totals) = measure(backups, given)
+  (nights, measured) = measure(backups, given, :ends)
+  totals = measured.totals
   assessment = drive.assess(totals, wanted.drive?.bytes, wanted.plan) else fail BadPlan.too_long
   units: report.Units = if wanted.exact { :exact } else { :rounded }
   print(report.sharing(nights, totals, units) + report.conclusion(assessment, units))
   assessment.fits()
+}
+
+fn print_rotation(backups: [cli.File], given: Options, wanted: Rotate) {
+  // Nothing is printed until all of the backups have been measured.
+  claim before print(_) { survey.measure returned _ }
+
+  policy = wanted.policy(backups.size) else fail BadPin {}
+  (nights, measured) = measure(backups, given, :every_night)
+  shares = measured.shares else panic("every night was recorded")
+  steps = rotation.replay(shares, Schedule.of(policy, backups.size))
+  units: report.Units = if wanted.exact { :exact } else { :rounded }
+  print(report.replayed(nights, steps, units))
 }
 
 fn run(given: Options) -> u8 {
@@ -105,6 +125,7 @@ fn run(given: Options) -> u8 {
     :estimate(backups, wanted) => {
       if not print_estimate(backups, given, wanted) { return exit_too_large }
     }
+    :rotate(backups, wanted) => print_rotation(backups, given, wanted)
   }
 
   0
@@ -117,6 +138,8 @@ fn main() -> u8 {
   run(given) catch failure {
     match failure {
       BadPlan(plan) => cli.report(cli.invalid("backup-chunks", plan.message))
+      BadPin(_) =>
+        cli.report(cli.invalid("backup-chunks", "--pin is over the number of nights given"))
       io.Error(e) => io.report(exit_bad_input, "backup-chunks: {e}")
       // A reader such as `head` has all that it wants, so there's nothing to tell the user.
       OutputLost(lost) if lost.cause.reason is :closed => exit_output_lost

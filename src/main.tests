@@ -265,3 +265,128 @@ test "a plan that can't be worked out is refused" with scenarios {
     expect_refusal("estimate mon tue --plan {Int.max_value()}", "can't be counted")
   })
 }
+
+// Saves each text as a night, named n1, n2 and so on, and returns the names.
+fn write_numbered(texts: [Str]) -> Text {
+  for index, text in texts { write_file("n{index + 1}", text) }
+  plain.numbers(texts.size).map(number => "n{number}").join(" ")
+}
+
+test "rotate replays tiers, and chunks that come back" with scenarios {
+  expected = """
+    night  number  new  peak  drops  freed  stored  alone
+    n1          1   12    12      -      0      12      -
+    n2          2    4    16      -      0      16      -
+    n3          3    4    20      2      0      20      -
+    n4          4    4    24      3      8      16      0
+    n5          5    8    24      -      0      24      -
+    n6          6    0    24      5      4      20      -
+    n7          7    4    24    1,6     12      12      4
+
+    "alone" is what dropping just that night would free at the end.
+    Keeping 2 nights takes 12 bytes.
+    The peak is 24 bytes, on night 4.
+
+    """
+
+  with_tool(() => {
+    nights = write_numbered([
+      "AAAABBBBGGGG", "AAAACCCC", "AAAACCCCDDDD", "AAAAEEEE", "AAAADDDDFFFF", "AAAABBBBFFFF",
+      "AAAAEEEEHHHH",
+    ])
+    expect run_command("rotate {nights} --keep 1,2x3 {in_fours} --exact")
+      == CommandResult { stdout: expected }
+  })
+}
+
+test "a pinned night stays, and repeated tiers and pins are harmless" with scenarios {
+  expected = """
+    night   number  new  peak  drops  freed  stored  alone
+    mon          1    8     8      -      0       8      -
+    tue          2   13    21      1      4      17      9
+    wed          3    4    21      -      0      21      -
+    thu          4    0    21      3      4      17      -
+    friday       5    4    21      4      0      21      4
+
+    "alone" is what dropping just that night would free at the end.
+    Keeping 2 nights takes 21 bytes.
+    The peak is 21 bytes, on night 2.
+
+    """
+
+  with_tool(() => {
+    write_file("mon/db", "AAAABBBB")
+    write_file("mon/old/db", "AAAABBBB")
+    write_file("tue/db", "AAAACCCC")
+    write_file("tue/video", "VVVVWWWWX")
+    write_file("wed/db", "AAAADDDD")
+    write_file("thu/db", "AAAACCCC")
+    write_file("friday/db", "AAAAEEEE")
+    write_file("friday/clip", "VVVVVVVV")
+    expect run_command("rotate mon tue wed thu friday --keep 1,1 --pin 5,2,2 {in_fours} --exact")
+      == CommandResult { stdout: expected }
+  })
+}
+
+test "lists that are given twice are joined, and a number can be of any size" with scenarios {
+  (given, same_as): (Text, Text) = each(
+    ("--keep 2 --keep 1x9", "--keep 2,1x9"),
+    ("--keep 1 --pin 1 --pin 3", "--keep 1 --pin 1,3"),
+    ("--keep 99999999999999999999999", "--keep 4"),
+    ("--keep 9223372036854775807x9223372036854775807", "--keep 1 --pin 1"),
+    ("--keep 02x01", "--keep 2"),
+  )
+
+  with_tool(() => {
+    nights = write_numbered(["a", "bb", "cccc", "dddddddd"])
+    outcome = run_command("rotate {nights} {given}")
+    expect outcome.exit_code == 0 and outcome == run_command("rotate {nights} {same_as}")
+  })
+}
+
+// The nights don't exist, so reading them would give another error.
+test "a bad rotation is refused before any backup is read" with scenarios {
+  with_tool(() => {
+    expect_refusal("rotate a b", "--keep is needed")
+    for tiers in [
+      "", "0", "7,4x0", "0x7", "7,", ",7", "7x", "x7", "1x2x3", "2X7", "-1", "+1", "1.5",
+    ] {
+      expect_refusal("rotate a b --keep={tiers}", "--keep must be")
+    }
+
+    for pins in ["", "0", "1,", "1,,2", "-1", "1x1", "a"] {
+      expect_refusal("rotate a b --keep 7 --pin={pins}", "--pin must be")
+    }
+
+    for pins in ["1,3", "3 --pin 1", "99999999999999999999999"] {
+      expect_refusal("rotate a b --keep 7 --pin {pins}", "--pin is over the number of nights")
+    }
+
+    expect_refusal("rotate a b --keep 7 --plan 30", "--plan")
+    expect_refusal("rotate --keep 7", "NIGHTS")
+  })
+}
+
+test "there's no rotation if any part of a backup is missing or can't be read" with scenarios {
+  with_tool(() => {
+    write_three_nights()
+    expect_refusal("rotate mon thu --keep 1", "thu\": no such file or folder")
+
+    denied: Text = each("mon/old", "mon/old/donors", "wed.tar")
+    main_host().edit_disk(disk => { disk.denied = [denied] })
+    expect_refusal("rotate mon tue wed.tar --keep 1", "access is denied")
+  })
+}
+
+test "rotate says what wasn't counted, even in a night that's dropped" with scenarios {
+  with_tool(() => {
+    write_three_nights()
+    main_host().run_function(() => file_details.make_symlink("donors", "mon/link"))
+    expect run_command("rotate mon tue --keep 1 {in_fours}").stdout.lines()[4..] == [
+      "\"alone\" is what dropping just that night would free at the end.",
+      "Not counted: 1 link or special file.",
+      "Keeping 1 night takes 8 B.",
+      "The peak is 20 B, on night 2.",
+    ]
+  })
+}

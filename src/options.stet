@@ -2,6 +2,7 @@
 import cli
 import settings
 import ./checksum
+import ./retention { Policy, Positive, Tier }
 import ./rules
 import ./stitch
 
@@ -22,6 +23,7 @@ pub data Options {
 pub type Command =
   | cuts(file: cli.File)                // print each chunk's offset and size
   | estimate(nights: Nights, Estimate)  // measure backups, oldest first, each a file or a folder
+  | rotate(nights: Nights, Rotate)      // replay a rotation of backups, and delete nothing
 
 pub type Nights = List<cli.File> where it.size > 0
 
@@ -32,6 +34,22 @@ pub data Estimate {
 }
 
 pub Estimate is cli.Cli { drive as "--drive SIZE" }
+
+pub data Rotate {
+  keep: List<Tiers>,  // as in 7,4x7: CxS keeps the newest C of nights 1, 1+S, 1+2S and so on
+  pin: List<Pins>,    // never drop the nights with these numbers, as in 3,40
+  exact: Bool,        // print sizes as numbers of bytes
+} where keep.size > 0, "--keep is needed"
+
+pub Rotate is cli.Cli { keep as "--keep TIERS", pin as "--pin NUMBERS" }
+
+// Returns none if a pin isn't the number of one of the nights. The user counts those from 1.
+pub fn Rotate.policy(self, night_count: Size) -> Policy? {
+  numbers = @pin.flat_map(pins => pins.numbers)
+  if numbers.any(number => number > night_count) { return none }
+
+  Policy { tiers: @keep.flat_map(kept => kept.tiers), pins: numbers.map(number => number - 1) }
+}
 
 pub type Jobs = Int where it >= 1
 
@@ -60,3 +78,43 @@ pub ByteCount is FromText {
     ByteCount { bytes: try settings.SizeBase.decimal.parse_size(text) }
   }
 }
+
+pub data Tiers { tiers: List<Tier> }
+
+pub Tiers is Shown {
+  fn text(self) -> Text { @tiers.map(tier => "{tier.count}x{tier.step}").join(",") }
+}
+
+pub Tiers is FromText {
+  misfit = "must be tiers of whole numbers from 1, such as 7,4x7,12x28"
+
+  fn read(text: Str) -> Tiers? {
+    var tiers = List<Tier>()
+    for item in text.split(',') {
+      (count, step) = item.cut('x')
+      tiers.push(Tier { count: try read_positive(count), step: try read_positive(step else "1") })
+    }
+
+    Tiers { tiers }
+  }
+}
+
+pub data Pins { numbers: List<Positive> }
+
+pub Pins is Shown {
+  fn text(self) -> Text { @numbers.map(number => "{number}").join(",") }
+}
+
+pub Pins is FromText {
+  misfit = "must be numbers of nights, from 1, such as 3,40"
+
+  fn read(text: Str) -> Pins? {
+    var numbers = List<Positive>()
+    for item in text.split(',') { numbers.push(try read_positive(item)) }
+
+    Pins { numbers }
+  }
+}
+
+// Every number that's beyond the nights means the same, so it's no loss to clamp a huge one.
+fn read_positive(digits: Str) -> Positive? { Positive.of(try digits.bytes.parse_size_clamped()) }

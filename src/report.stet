@@ -3,6 +3,7 @@ import printf
 import unicode
 import ./drive
 import ./ledger { Totals }
+import ./rotation { Step }
 
 pub data Night { name: Text, file_count: Size, size: Int, skipped: Size }
 
@@ -39,15 +40,47 @@ pub fn sharing(nights: [Night], totals: Totals, units: Units) -> Text {
 
   var text = unicode.format_table(rows, [:left, :right, :right, :right, :right, :right])
   text.add("\n\"freeable\" is what dropping that night and all older ones would free.\n")
+  text.add(not_counted(nights))
+  text + summary(nights.size, nights.sum(night => night.size), totals.stored[nights.size], units)
+}
 
-  skipped = nights.sum(night => night.skipped)
-  if skipped > 0 {
-    text.add(
-      "Not counted: {skipped.with_noun("link or special file", "links or special files")}.\n"
-    )
+// Returns a table with a row for each night of a rotation, and its end state and peak.
+pub fn replayed(nights: [Night], steps: [Step], units: Units) -> Text {
+  var rows: List<List<Text>> = [
+    ["night", "number", "new", "peak", "drops", "freed", "stored", "alone"],
+  ]
+
+  for index, step in steps {
+    rows.push([
+      nights[index].name,
+      "{index + 1}",
+      units.cell(step.space.new),
+      units.cell(step.space.peak),
+      if step.drops.is_empty() { "-" } else { step.drops.map(night => "{night + 1}").join(",") },
+      units.cell(step.space.freed),
+      units.cell(step.space.stored),
+      step.alone.map(bytes => units.cell(bytes)) else "-",
+    ])
   }
 
-  text + summary(nights.size, nights.sum(night => night.size), totals.stored[nights.size], units)
+  var text =
+    unicode.format_table(rows, [:left, :right, :right, :right, :right, :right, :right, :right])
+  text.add("\n\"alone\" is what dropping just that night would free at the end.\n")
+  text.add(not_counted(nights))
+
+  kept = steps.count(step => step.alone is not none)
+  stored = steps[steps.size - 1].space.stored
+  text.add("Keeping {nights_text(kept)} takes {units.amount(stored)}.\n")
+
+  fullest = rotation.fullest_night(steps)
+  text + "The peak is {units.amount(steps[fullest].space.peak)}, on night {fullest + 1}.\n"
+}
+
+fn not_counted(nights: [Night]) -> Text {
+  skipped = nights.sum(night => night.skipped)
+  if skipped == 0 { return "" }
+
+  "Not counted: {skipped.with_noun("link or special file", "links or special files")}.\n"
 }
 
 fn summary(night_count: Size, size: Int, stored: Int, units: Units) -> Text {

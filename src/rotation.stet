@@ -22,6 +22,11 @@ pub fn replay(shares: [Share], schedule: Schedule) -> List<Step> {
   })
 }
 
+// Returns the earliest of the nights that have the highest peak.
+pub fn fullest_night(steps: [Step]) -> Size {
+  steps.find_max_by(step => step.space.peak) else panic("there's at least one night")
+}
+
 // The bytes that arrive and leave on each night. `freed` has one more item, for what never leaves.
 data Changes { new: List<Int>, freed: List<Int> }
 
