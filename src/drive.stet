@@ -79,7 +79,7 @@ spec fn Fit.is_for(self, bytes: Int, capacity: Int) -> Bool {
   }
 }
 
-fn Fit.of(bytes: Int, capacity: Int) -> Fit {
+pub fn Fit.of(bytes: Int, capacity: Int) -> Fit {
   claim result.is_for(bytes, capacity)
 
   margin: Margin = if bytes <= capacity {

@@ -6,6 +6,7 @@ import ./cuts
 import ./drive
 import ./ledger
 import ./options { Estimate, Options, Rotate }
+import ./overflow
 import ./report
 import ./rotation
 import ./rules { CutRule, Layout }
@@ -83,7 +84,8 @@ fn print_estimate(backups: [cli.File], given: Options, wanted: Estimate) -> Bool
   assessment.fits()
 }
 
-fn print_rotation(backups: [cli.File], given: Options, wanted: Rotate) {
+// Returns false if there's a drive and the rotation overflows it.
+fn print_rotation(backups: [cli.File], given: Options, wanted: Rotate) -> Bool {
   // Nothing is printed until all of the backups have been measured.
   claim before print(_) { survey.measure returned _ }
 
@@ -91,8 +93,11 @@ fn print_rotation(backups: [cli.File], given: Options, wanted: Rotate) {
   (nights, measured) = measure(backups, given, :every_night)
   shares = measured.shares else panic("every night was recorded")
   steps = rotation.replay(shares, Schedule.of(policy, backups.size))
+  assessment = wanted.drive.map(capacity => overflow.assess(shares, policy, steps, capacity.bytes))
   units: report.Units = if wanted.exact { :exact } else { :rounded }
-  print(report.replayed(nights, steps, units))
+  conclusion = assessment.map(found => report.peak_conclusion(found, units)) else ""
+  print(report.replayed(nights, steps, units) + conclusion)
+  assessment?.overflow is none
 }
 
 fn run(given: Options) -> u8 {
@@ -125,7 +130,9 @@ fn run(given: Options) -> u8 {
     :estimate(backups, wanted) => {
       if not print_estimate(backups, given, wanted) { return exit_too_large }
     }
-    :rotate(backups, wanted) => print_rotation(backups, given, wanted)
+    :rotate(backups, wanted) => {
+      if not print_rotation(backups, given, wanted) { return exit_too_large }
+    }
   }
 
   0

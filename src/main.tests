@@ -105,8 +105,8 @@ test "estimate reports each night's new bytes, and what dropping old nights free
 }
 
 // Saves the nights as folders, and returns the command that measures them.
-fn write_nights(nights: [List<List<u8>>], rule: plain.Rule) -> Text {
-  var command = "estimate --exact {flags(rule)}"
+fn write_nights(nights: [List<List<u8>>], rule: plain.Rule, name: Str = "estimate") -> Text {
+  var command = "{name} --exact {flags(rule)}"
   for night, files in nights {
     command.add(" n{night}")
     main_host().run_function(() => io.make_folders("./n{night}"))
@@ -388,5 +388,148 @@ test "rotate says what wasn't counted, even in a night that's dropped" with scen
       "Keeping 1 night takes 8 B.",
       "The peak is 20 B, on night 2.",
     ]
+  })
+}
+
+test "a rotation fits if its peak does" with scenarios {
+  expected = """
+    night  number  new  peak  drops  freed  stored  alone
+    n1          1    8     8      -      0       8      -
+    n2          2    4    12      -      0      12      -
+    n3          3    4    16      1      4      12      4
+    n4          4    4    16      2      4      12      4
+
+    "alone" is what dropping just that night would free at the end.
+    Keeping 2 nights takes 12 bytes.
+    The peak is 16 bytes, on night 3.
+    That fits in 16 bytes, with 0 bytes to spare.
+
+    """
+
+  with_tool(() => {
+    nights = write_numbered(["AAAABBBB", "AAAACCCC", "AAAADDDD", "AAAABBBB"])
+    expect run_command("rotate {nights} --keep 2 --drive 16 {in_fours} --exact")
+      == CommandResult { stdout: expected }
+  })
+}
+
+test "a rotation that overflows gets the largest first tier that fits" with scenarios {
+  expected = """
+    night  number  new  peak  drops  freed  stored  alone
+    n1          1    8     8      -      0       8      4
+    n2          2    4    12      -      0      12      4
+    n3          3    4    16      -      0      16      4
+    n4          4    4    20      -      0      20      4
+    n5          5    8    28      -      0      28      8
+    n6          6    4    32      -      0      32      4
+
+    "alone" is what dropping just that night would free at the end.
+    Keeping 6 nights takes 32 bytes.
+    The peak is 32 bytes, on night 6.
+    That doesn't fit in 20 bytes: it's 12 bytes over.
+    The drive first overflows on night 5.
+    Lowering the first tier to 2 would make the peak 20 bytes, which fits.
+
+    """
+
+  with_tool(() => {
+    nights =
+      write_numbered(["AAAABBBB", "AAAACCCC", "AAAADDDD", "AAAAEEEE", "AAAAFFFFGGGG", "AAAAHHHH"])
+    expect run_command("rotate {nights} --keep 9 --drive 20 {in_fours} --exact")
+      == CommandResult { exit_code: 1, stdout: expected }
+  })
+}
+
+test "lowering the first tier may not be enough" with scenarios {
+  expected = """
+    night  number   new  peak  drops  freed  stored  alone
+    n1          1   8 B   8 B      -    0 B     8 B      -
+    n2          2  12 B  20 B      -    0 B    20 B      -
+    n3          3   4 B  24 B      2   12 B    12 B    4 B
+    n4          4   4 B  16 B      -    0 B    16 B      -
+    n5          5   4 B  20 B    1,4    8 B    12 B    4 B
+    n6          6   4 B  16 B      -    0 B    16 B    4 B
+
+    "alone" is what dropping just that night would free at the end.
+    Keeping 3 nights takes 16 B.
+    The peak is 24 B, on night 3.
+    That doesn't fit in 19 B: it's 5 B over.
+    The drive first overflows on night 2.
+    Lowering the first tier wouldn't be enough.
+
+    """
+
+  with_tool(() => {
+    nights =
+      write_numbered(["AAAABBBB", "CCCCDDDDEEEE", "AAAAFFFF", "AAAAGGGG", "AAAAHHHH", "AAAACCCC"])
+    expect run_command("rotate {nights} --keep 2x2 --drive 19 {in_fours}")
+      == CommandResult { exit_code: 1, stdout: expected }
+  })
+}
+
+test "an empty night fits on an empty drive" with scenarios {
+  expected = """
+    night  number  new  peak  drops  freed  stored  alone
+    empty       1    0     0      -      0       0      0
+
+    "alone" is what dropping just that night would free at the end.
+    Keeping 1 night takes 0 bytes.
+    The peak is 0 bytes, on night 1.
+    That fits in 0 bytes, with 0 bytes to spare.
+
+    """
+
+  with_tool(() => {
+    write_file("empty", "")
+    expect run_command("rotate empty --keep 7,4x7,12x28 --drive 0 --exact")
+      == CommandResult { stdout: expected }
+  })
+}
+
+fn policy_flags(policy: plain.Policy) -> Text {
+  tiers = policy.tiers.map(((count, step)) => "{count}x{step}").join(",")
+  pins = policy.pins.map(pin => "{pin}").join(",")
+  if pins == "" { "--keep {tiers}" } else { "--keep {tiers} --pin {pins}" }
+}
+
+// Item k of the result has each night's peak if the first tier's count is k + 1.
+fn peaks_by_count(nights: [List<List<u8>>], policy: plain.Policy) -> List<List<Int>> {
+  (given, step) = policy.tiers[0]
+  plain.numbers(given).map(count => {
+    lowered = plain.Policy { ..policy, tiers: [(count, step)] + policy.tiers[1..] }
+    lowered.replay(nights, plain.by_byte).map(row => row.peak)
+  })
+}
+
+fn highest(peaks: [Int]) -> Int { peaks.max() else panic("there's at least one night") }
+
+// The drive has just the room for one of the first tier's counts, or a byte less.
+test "whether a rotation fits, and what to lower it to, agree with a plain model" (
+  letters: plain.Letters,
+  small: plain.SmallPolicy,
+  choice: u8,
+  is_short: Bool,
+) with scenarios {
+  nights = plain.letter_files(letters)
+  policy = small.policy(nights.size)
+  by_count = peaks_by_count(nights, policy)
+  capacity = max(highest(by_count[choice % by_count.size]) - if is_short { 1 } else { 0 }, 0)
+  advice = match by_count.find_last_where(peaks => highest(peaks) <= capacity) {
+    some(k) => {
+      peak = highest(by_count[k]).with_noun("byte", "bytes")
+      "Lowering the first tier to {k + 1} would make the peak {peak}, which fits."
+    }
+    none => "Lowering the first tier wouldn't be enough."
+  }
+
+  with_tool(() => {
+    command = write_nights(nights, plain.by_byte, "rotate")
+    outcome = run_command("{command} {policy_flags(policy)} --drive {capacity} -j 2")
+    if by_count[by_count.size - 1].find_where(peak => peak > capacity) is some(night) {
+      expect outcome.exit_code == 1 and not outcome.stdout.contains("That fits")
+      expect outcome.stdout.ends_with("first overflows on night {night + 1}.\n{advice}\n")
+    } else {
+      expect outcome.exit_code == 0 and outcome.stdout.ends_with(" to spare.\n")
+    }
   })
 }

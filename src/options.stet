@@ -38,10 +38,13 @@ pub Estimate is cli.Cli { drive as "--drive SIZE" }
 pub data Rotate {
   keep: List<Tiers>,  // as in 7,4x7: CxS keeps the newest C of nights 1, 1+S, 1+2S and so on
   pin: List<Pins>,    // never drop the nights with these numbers, as in 3,40
+  drive: ByteCount?,  // say whether the rotation's peak fits in this much space
   exact: Bool,        // print sizes as numbers of bytes
 } where keep.size > 0, "--keep is needed"
 
-pub Rotate is cli.Cli { keep as "--keep TIERS", pin as "--pin NUMBERS" }
+pub Rotate is cli.Cli {
+  keep as "--keep TIERS", pin as "--pin NUMBERS", drive as "--drive SIZE"
+}
 
 // Returns none if a pin isn't the number of one of the nights. The user counts those from 1.
 pub fn Rotate.policy(self, night_count: Size) -> Policy? {

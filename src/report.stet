@@ -3,6 +3,7 @@ import printf
 import unicode
 import ./drive
 import ./ledger { Totals }
+import ./overflow
 import ./rotation { Step }
 
 pub data Night { name: Text, file_count: Size, size: Int, skipped: Size }
@@ -110,6 +111,25 @@ pub fn conclusion(assessment: drive.Assessment, units: Units) -> Text {
   }
 
   text
+}
+
+// Returns the lines about a rotation's peak and the drive.
+pub fn peak_conclusion(assessment: overflow.Assessment, units: Units) -> Text {
+  claim result.starts_with(margin(assessment.fit, units))
+
+  var text = margin(assessment.fit, units)
+  if assessment.overflow is some(found) {
+    text.add("The drive first overflows on night {found.night + 1}.\n")
+    text.add(lowering(found.lowered, units))
+  }
+
+  text
+}
+
+fn lowering(found: overflow.Lowered?, units: Units) -> Text {
+  lowered = found else return "Lowering the first tier wouldn't be enough.\n"
+  peak = units.amount(lowered.peak)
+  "Lowering the first tier to {lowered.count} would make the peak {peak}, which fits.\n"
 }
 
 fn advice(measured: drive.Measured, units: Units) -> Text {

@@ -16,6 +16,12 @@ pub spec fn Policy.keeps(self, night: Int, newest: Int) -> Bool {
   night == newest or @pins.has(night) or any tier in @tiers { tier.keeps(night, newest) }
 }
 
+pub fn Policy.with_first_count(self, count: Positive) -> Policy {
+  var changed = self
+  changed.tiers[0].count = count
+  changed
+}
+
 // Item n of the result is the night whose pruning drops night n, or `night_count` if none does.
 pub fn Policy.drop_nights(self, night_count: Size) -> List<Size> {
   claim result.size == night_count
