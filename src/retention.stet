@@ -33,31 +33,43 @@ pub fn Policy.drop_nights(self, night_count: Size) -> List<Size> {
   }
 
   pinned = Set.of(@pins)
-  List.filled_by(night_count, night => {
-    if pinned.has(night) { night_count } else { drop_night(@tiers, night, night_count) }
+  var drops: List<Size> = List.filled_by(night_count, night => {
+    if pinned.has(night) { night_count } else { night + 1 }
   })
-}
 
-fn drop_night(tiers: [Tier], night: Size, night_count: Size) -> Size {
-  require night < night_count
-  claim night < result <= night_count
-  claim every newest in night + 1..night_count {
-    (newest < result) == any tier in tiers { tier.keeps(night, newest) }
+  for at, tier in @tiers {
+    invariant every night, dropped in drops {
+      night < dropped <= night_count and every newest in night + 1..night_count {
+        (newest < dropped)
+          == (@pins.has(night) or any done in @tiers[..at] { done.keeps(night, newest) })
+      }
+    }
+
+    tier.postpone(edit drops)
   }
 
-  var dropped: Size = night + 1
-  for tier in tiers { dropped = max(dropped, tier.keeps_until(night, night_count)) }
+  drops
+}
 
-  dropped
+// Puts off the drop of each of its nights until it no longer keeps that night.
+fn Tier.postpone(self, edit drops: [Size]) {
+  claim every night, dropped in drops {
+    (old drops)[night] <= dropped <= max((old drops)[night], drops.size)
+      and every newest in night..drops.size {
+        (newest < dropped) == (newest < (old drops)[night] or @keeps(night, newest))
+      }
+  }
+
+  for night in 0..drops.size by @step {
+    drops[night] = max(drops[night], @keeps_until(night, drops.size))
+  }
 }
 
 // Returns the first night on which it doesn't keep `night`, or `night_count` if there's none.
 fn Tier.keeps_until(self, night: Size, night_count: Size) -> Size {
-  require night < night_count
+  require night < night_count and night % @step == 0
   claim result <= night_count
   claim every newest in night..night_count { (newest < result) == @keeps(night, newest) }
-
-  if night % @step != 0 { return night }
 
   // The count and the step can be too large to multiply.
   if (night_count - night) / @step < @count { night_count } else { night + @count * @step }
