@@ -69,6 +69,11 @@ pub spec fn room_for(usages: [Usage], first_kept: Int, end: Int) -> Int {
   usages.sum(u => if u.nights.all.any(night => first_kept <= night < end) { u.size } else { 0 })
 }
 
+// The room that the chunks need if just these nights are kept.
+pub spec fn room_to_keep(usages: [Usage], kept: [Int]) -> Int {
+  usages.sum(u => if u.nights.all.any(night => kept.has(night)) { u.size } else { 0 })
+}
+
 // Item k of each list is about the k oldest nights together: the bytes that it takes to store them,
 // and the bytes that dropping them frees while the rest are kept.
 pub data Totals { stored: List<Int>, freed: List<Int> }

@@ -221,6 +221,8 @@ pub Shard is Table {
   }
 
   fn histories(self, _shard: Int) -> List<History> {
+    claim shares.are_histories_of(result, @usages)
+
     List.filled_by(@usages.size, slot => History { size: @usages[slot].size, nights: @sets[slot] })
   }
 }
@@ -286,8 +288,37 @@ spec fn answered_for(held: [List<Usage>], night_count: Int) -> Bool {
 
 // Call this only if every night was recorded.
 pub fn all_shares() -> List<Share> {
+  claim shares.have_ordered_runs(result)
+
+  // Whichever nights are kept, the shares need just the room that all the shards' chunks do.
+  claim every held: List<List<Usage>> {
+    every kept: List<Int> {
+      if gave_histories_of(held) {
+        shares.room(result, kept) == held.sum(usages => ledger.room_to_keep(usages, kept))
+      }
+    }
+  }
+
   var tally = Tally.new()
-  for shard in 0..shard_count { tally.add(Table.histories(shard)) }
+  for shard in 0..shard_count {
+    invariant every held: List<List<Usage>> {
+      every kept: List<Int> {
+        if gave_histories_of(held) {
+          tally.room(kept) == held[..shard].sum(usages => ledger.room_to_keep(usages, kept))
+        }
+      }
+    }
+
+    tally.add(Table.histories(shard))
+  }
 
   tally.shares()
+}
+
+// Whether each shard that has been asked gave the histories of what `held` has for it.
+spec fn gave_histories_of(held: [List<Usage>]) -> Bool {
+  held.size == shard_count
+    and every Table.histories(shard) returned chunks {
+      if 0 <= shard < shard_count { shares.are_histories_of(chunks, held[shard]) }
+    }
 }
