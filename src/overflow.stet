@@ -3,7 +3,7 @@ import ./drive { Fit }
 import ./retention { Policy, Positive }
 import ./rotation { Step }
 import ./schedule { Schedule }
-import ./shares { Share }
+import ./shares { Share, have_ordered_runs }
 
 // A count for the first tier, and the peak that the rotation would have with it.
 pub data Lowered { count: Positive, peak: Int }
@@ -16,6 +16,8 @@ pub data Assessment { fit: Fit, overflow: Overflow? }
 
 // `steps` is the replay of these shares under this policy.
 pub fn assess(shares: [Share], policy: Policy, steps: [Step], capacity: Int) -> Assessment {
+  proved require have_ordered_runs(shares)
+
   first = steps.find_where(step => step.space.peak > capacity)
   Assessment {
     fit: Fit.of(highest_peak(steps), capacity),
@@ -31,6 +33,8 @@ fn highest_peak(steps: [Step]) -> Int { steps[rotation.fullest_night(steps)].spa
 // Returns the largest count that fits, for a policy that doesn't. A lower count never needs more
 // room, so this can bisect.
 fn lower(shares: [Share], policy: Policy, night_count: Size, capacity: Int) -> Lowered? {
+  proved require have_ordered_runs(shares)
+
   var best: Lowered? = none, low: Positive = 1
 
   // A count that's over the number of nights keeps no more than that number does.

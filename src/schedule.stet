@@ -23,6 +23,9 @@ pub spec fn Schedule.has(self, night: Int, written: Int, pruned: Int) -> Bool {
 
 // All the nights that are on the drive then, oldest first.
 pub spec fn Schedule.on_drive(self, written: Int, pruned: Int) -> [Int] {
+  claim every night in result { @has(night, written, pruned) }
+  claim every night in 0..@dropped_on.size { result.has(night) == @has(night, written, pruned) }
+
   range_list(0, @dropped_on.size).filter(night => @has(night, written, pruned))
 }
 

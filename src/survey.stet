@@ -24,6 +24,8 @@ pub fn measure(backups: [Path], settings: Settings) -> Survey {
   // All of the nights' sizes can be added up.
   claim if succeeds { result.contents.sum(night => night.size) < Size.largest() }
 
+  claim if succeeds and result.shares is some(found) { shares.have_ordered_runs(found) }
+
   // Measuring can take hours, so a mistyped name is reported before it starts.
   for backup in backups { sources.check_exists(backup) }
 
