@@ -72,7 +72,7 @@ pub fn forecast(totals: Totals, planned: Int) -> Int? {
 pub data Fit { capacity: Int, margin: Margin }
 pub type Margin = spare(Int) | over(Int)
 
-spec fn Fit.is_for(self, bytes: Int, capacity: Int) -> Bool {
+pub spec fn Fit.is_for(self, bytes: Int, capacity: Int) -> Bool {
   @capacity == capacity and match @margin {
     :spare(room) => room >= 0 and bytes + room == capacity
     :over(excess) => excess > 0 and bytes - excess == capacity

@@ -123,6 +123,20 @@ fn run(given: Options) -> u8 {
     }
   }
 
+  // A rotation for a drive exits with 0 exactly when there's always room for the recorded chunks.
+  claim if succeeds
+      and given.command is :rotate(backups, wanted)
+      and wanted.drive is some(capacity) {
+    any survey.measure(_, _) returned measured {
+      measured.shares is some(shares)
+        and wanted.policy(backups.size) is some(policy)
+        and (result == 0) == overflow.has_room(shares, policy, backups.size, capacity.bytes)
+    }
+  }
+
+  claim overflow.assess.calls.size <= 1
+  claim before report.peak_conclusion(shown, _) { overflow.assess returned shown }
+
   if given.jobs is some(jobs) { cores.at_most(jobs) }
 
   match given.command {

@@ -48,6 +48,16 @@ pub Rotate is cli.Cli {
 
 // Returns none if a pin isn't the number of one of the nights. The user counts those from 1.
 pub fn Rotate.policy(self, night_count: Size) -> Policy? {
+  // No pin or tier is ignored.
+  claim if result is some(policy) {
+    (every pins in @pin {
+      every number in pins.numbers { policy.pins.has(number - 1) }
+    })
+      and every kept in @keep {
+        every tier in kept.tiers { policy.tiers.has(tier) }
+      }
+  }
+
   numbers = @pin.flat_map(pins => pins.numbers)
   if numbers.any(number => number > night_count) { return none }
 

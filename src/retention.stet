@@ -13,10 +13,41 @@ spec fn Tier.keeps(self, night: Int, newest: Int) -> Bool {
 }
 
 pub spec fn Policy.keeps(self, night: Int, newest: Int) -> Bool {
-  night == newest or @pins.has(night) or any tier in @tiers { tier.keeps(night, newest) }
+  night == newest
+    or (any pin in @pins { pin == night })
+    or any tier in @tiers { tier.keeps(night, newest) }
+}
+
+// The nights that are on the drive once `newest` has been written, and before it's pruned.
+pub spec fn Policy.at_peak(self, newest: Int) -> [Int] {
+  range_list(0, newest + 1).filter(night => night == newest or @keeps(night, newest - 1))
+}
+
+// Whether it's `other`, but with this count for the first tier.
+pub spec fn Policy.is_recount_of(self, other: Policy, count: Int) -> Bool {
+  @pins == other.pins and @tiers.size == other.tiers.size > 0 and every k, tier in @tiers {
+    tier.step == other.tiers[k].step
+      and tier.count == if k == 0 { count } else { other.tiers[k].count }
+  }
+}
+
+// A lower count keeps no more, and nor does one that's over the number of nights.
+pub proof fn lower_keeps_less(lower: Policy, higher: Policy, count: Int, newest: Int) {
+  require lower.is_recount_of(higher, count) and min(count, newest) <= higher.tiers[0].count
+  claim every night in lower.at_peak(newest) { higher.at_peak(newest).has(night) }
+
+  prove every night in 0..newest {
+    if lower.tiers[0].keeps(night, newest - 1) { higher.tiers[0].keeps(night, newest - 1) }
+  }
+
+  prove every night in 0..newest {
+    if lower.keeps(night, newest - 1) { higher.keeps(night, newest - 1) }
+  }
 }
 
 pub fn Policy.with_first_count(self, count: Positive) -> Policy {
+  claim result.is_recount_of(self, count)
+
   var changed = self
   changed.tiers[0].count = count
   changed

@@ -2,8 +2,9 @@
 part proofs/rotation
 
 import ./night_sets { Run, are_in_order, include }
-import ./schedule { Schedule, ascend }
-import ./shares { Share, have_ordered_runs, room }
+import ./retention { Policy }
+import ./schedule { Schedule, ascend, peaks_agree }
+import ./shares { Share, fewer_need_less, have_ordered_runs, room }
 
 // In bytes: what writing a night adds, what's then used, what pruning frees, and what's left.
 pub data Space { new: Int, peak: Int, freed: Int, stored: Int }
@@ -26,6 +27,11 @@ spec fn Space.is_for(self, shares: [Share], schedule: Schedule, night: Int) -> B
 // `alone` is what dropping just this night would free at the end, or none if it's gone by then.
 pub data Step { space: Space, drops: List<Size>, alone: Int? }
 
+// Whether each peak is the room for that night and those that the policy kept the night before.
+pub spec fn have_peaks_of(steps: [Step], shares: [Share], policy: Policy) -> Bool {
+  every night, step in steps { step.space.peak == room(shares, policy.at_peak(night)) }
+}
+
 // Returns a step for each night.
 pub fn replay(shares: [Share], schedule: Schedule) -> List<Step> {
   proved require have_ordered_runs(shares)
@@ -34,6 +40,12 @@ pub fn replay(shares: [Share], schedule: Schedule) -> List<Step> {
   claim result.size == count
   claim every night, step in result { step.space.is_for(shares, schedule, night) }
   claim every night, step in result { schedule.are_dropped_on(step.drops, night, count) }
+
+  claim every policy: Policy {
+    if schedule.is_for(policy, count) { have_peaks_of(result, shares, policy) }
+  } by {
+    peak_rooms_agree(shares, schedule, policy, count)
+  }
 
   // At the end, a kept night would free just what no other kept night uses.
   spec kept = schedule.on_drive(count, count)

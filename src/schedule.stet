@@ -38,6 +38,16 @@ pub spec fn Schedule.is_for(self, policy: Policy, night_count: Int) -> Bool {
   }
 }
 
+pub proof fn peaks_agree(schedule: Schedule, policy: Policy, night_count: Int, newest: Int) {
+  require schedule.is_for(policy, night_count) and 0 <= newest < night_count
+  claim every night in policy.at_peak(newest) { schedule.on_drive(newest + 1, newest).has(night) }
+  claim every night in schedule.on_drive(newest + 1, newest) { policy.at_peak(newest).has(night) }
+
+  prove every night in 0..newest {
+    schedule.has(night, newest, newest) == policy.keeps(night, newest - 1)
+  }
+}
+
 pub fn Schedule.of(policy: Policy, night_count: Size) -> Schedule {
   claim result.is_for(policy, night_count)
 

@@ -24,6 +24,12 @@ pub spec fn room(shares: [Share], kept: [Int]) -> Int {
   shares.sum(share => if share.is_used_by(kept) { share.size } else { 0 })
 }
 
+// So a drive is never fuller than just before a pruning.
+pub proof fn fewer_need_less(shares: [Share], fewer: [Int], nights: [Int]) {
+  require every night in fewer { nights.has(night) }
+  claim room(shares, fewer) <= room(shares, nights)
+}
+
 pub spec fn have_ordered_runs(shares: [Share]) -> Bool {
   every share in shares { are_in_order(share.runs) }
 }

@@ -124,3 +124,14 @@ proof fn only_user_has_it_alone(shares: [Share], schedule: Schedule, left: [Size
     }
   }
 }
+
+proof fn peak_rooms_agree(shares: [Share], schedule: Schedule, policy: Policy, count: Int) {
+  require schedule.is_for(policy, count)
+  claim every night in 0..count {
+    room(shares, schedule.on_drive(night + 1, night)) == room(shares, policy.at_peak(night))
+  } by {
+    peaks_agree(schedule, policy, count, night)
+    fewer_need_less(shares, schedule.on_drive(night + 1, night), policy.at_peak(night))
+    fewer_need_less(shares, policy.at_peak(night), schedule.on_drive(night + 1, night))
+  }
+}
