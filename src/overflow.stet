@@ -4,7 +4,6 @@ part proofs/overflow
 import ./drive { Fit }
 import ./retention { Policy, Positive }
 import ./rotation { Step, have_peaks_of }
-import ./schedule { Schedule }
 import ./shares { Share, fewer_need_less, have_ordered_runs, room }
 
 // A count for the first tier, and the peak that the rotation would have with it.
@@ -79,14 +78,12 @@ pub fn assess(shares: [Share], policy: Policy, steps: [Step], capacity: Int) -> 
     none_fit_from((found.lowered?.count else 0) + 1, shares, policy, steps.size, capacity)
   }
 
-  fit = Fit.of(highest_peak(steps), capacity)
+  fit = Fit.of(steps[rotation.fullest_night(steps)].space.peak, capacity)
   night = steps.find_where(step => step.space.peak > capacity)
     else return Assessment { fit, overflow: none }
   lowered = lower(shares, policy, steps.size, capacity)
   Assessment { fit, overflow: Overflow { night, lowered } }
 }
-
-fn highest_peak(steps: [Step]) -> Int { steps[rotation.fullest_night(steps)].space.peak }
 
 // Returns the largest count that fits. A lower count never needs more room, so this can bisect.
 fn lower(shares: [Share], policy: Policy, night_count: Size, capacity: Int) -> Lowered? {
@@ -106,7 +103,7 @@ fn lower(shares: [Share], policy: Policy, night_count: Size, capacity: Int) -> L
 
     count = (low + too_high) / 2
     tried = policy.with_first_count(count)
-    peak = highest_peak(rotation.replay(shares, Schedule.of(tried, night_count)))
+    peak = rotation.peaks(shares, tried, night_count).max() else panic("a night overflows")
     prove has_room(shares, tried, night_count, peak)
       and not has_room(shares, tried, night_count, peak - 1)
     if peak <= capacity {

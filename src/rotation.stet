@@ -73,6 +73,17 @@ pub fn replay(shares: [Share], schedule: Schedule) -> List<Step> {
   })
 }
 
+// Returns each night's peak, which is quicker than a whole replay.
+pub fn peaks(shares: [Share], policy: Policy, night_count: Size) -> List<Int> {
+  proved require have_ordered_runs(shares)
+  claim result.size == night_count
+  claim every night, peak in result { peak == room(shares, policy.at_peak(night)) }
+
+  schedule = Schedule.of(policy, night_count)
+  proof peak_rooms_agree(shares, schedule, policy, night_count)
+  spaces_for(shares, schedule).map(space => space.peak)
+}
+
 // Returns the earliest of the nights that have the highest peak.
 pub fn fullest_night(steps: [Step]) -> Size {
   claim result < steps.size and every night, step in steps {
@@ -122,6 +133,7 @@ fn spaces_for(shares: [Share], schedule: Schedule) -> List<Space> {
 }
 
 // A share arrives with the first night of each run, unless an earlier night is still holding it.
+// Then it just leaves later.
 fn Changes.add(edit self, share: Share, schedule: Schedule) {
   proved require are_in_order(share.runs)
   require @new.size == schedule.night_count() and @freed.size == @new.size + 1
