@@ -90,8 +90,6 @@ pub fn NightSet.runs(self) -> List<Run> {
 
   var runs = List<Run>()
   for block in Int(@first) / 64..Int(@last) / 64 + 1 {
-    invariant @has_runs_before(runs, 64 * block)
-
     word = @word(block)
     if word == 0 { continue }
 

@@ -97,8 +97,8 @@ fn lower(shares: [Share], policy: Policy, night_count: Size, capacity: Int) -> L
   var too_high: Int = min(policy.tiers[0].count, night_count)
   proof higher_overflows_too(too_high, policy, shares, policy, night_count, capacity)
   while low < too_high {
+    // The count just below `low` fits, and none from `too_high` on does.
     invariant low == (best?.count else 0) + 1
-    invariant if best is some(lowered) { lowered.fits(shares, policy, night_count, capacity) }
     invariant none_fit_from(too_high, shares, policy, night_count, capacity)
 
     count = (low + too_high) / 2

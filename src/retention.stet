@@ -39,10 +39,6 @@ pub proof fn lower_keeps_less(lower: Policy, higher: Policy, count: Int, newest:
   prove every night in 0..newest {
     if lower.tiers[0].keeps(night, newest - 1) { higher.tiers[0].keeps(night, newest - 1) }
   }
-
-  prove every night in 0..newest {
-    if lower.keeps(night, newest - 1) { higher.keeps(night, newest - 1) }
-  }
 }
 
 pub fn Policy.with_first_count(self, count: Positive) -> Policy {

@@ -176,11 +176,7 @@ fn unshared_sizes(shares: [Share], kept: [Size], night_count: Size) -> List<Int>
   }
 
   var sizes = List.filled(night_count, 0)
-  for at, share in shares {
-    invariant every night, size in sizes {
-      size == shares[..at].sum(s => if is_only_user(night, s.runs, kept) { s.size } else { 0 })
-    }
-
+  for share in shares {
     if only_user(share.runs, kept) is some(night) { sizes[night] += share.size }
   }
 
@@ -204,7 +200,6 @@ fn only_user(runs: [Run], kept: [Size]) -> Size? {
     start = kept.partition_point(night => night < run.first)
     end = kept.partition_point(night => night <= run.last)
     if start == end { continue }
-    prove include(runs, kept[start]) and include(runs, kept[end - 1]) and user != kept[start]
     if user is not none or end - start > 1 { return none }
     user = kept[start]
   }

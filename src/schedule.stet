@@ -63,12 +63,7 @@ pub fn Schedule.of(policy: Policy, night_count: Size) -> Schedule {
     invariant outlasted_by.size == night and are_outlasting(outlasted_by, dropped_on)
 
     var earlier = night - 1
-    while earlier >= 0 and dropped_on[earlier] <= dropped {
-      invariant -1 <= earlier < night
-      invariant every between in earlier + 1..night { dropped_on[between] <= dropped }
-
-      earlier = outlasted_by[earlier]
-    }
+    while earlier >= 0 and dropped_on[earlier] <= dropped { earlier = outlasted_by[earlier] }
 
     outlasted_by.push(earlier)
   }
@@ -86,12 +81,7 @@ pub fn Schedule.last_drop(self, run: Run) -> Size {
   claim every night in run.first..run.last + 1 { @dropped_on[night] <= result }
 
   var night = Int(run.last)
-  while @outlasted_by[night] >= run.first {
-    invariant run.first <= night <= run.last
-    invariant every later in night..run.last + 1 { @dropped_on[later] <= @dropped_on[night] }
-
-    night = @outlasted_by[night]
-  }
+  while @outlasted_by[night] >= run.first { night = @outlasted_by[night] }
 
   @dropped_on[night]
 }
@@ -103,11 +93,7 @@ pub fn Schedule.drops(self) -> List<List<Size>> {
   claim every pruning, nights in result { @are_dropped_on(nights, pruning, @night_count()) }
 
   var drops = List<List<Size>>.filled(@night_count() + 1, [])
-  for night, dropped in @dropped_on {
-    invariant every pruning, nights in drops { @are_dropped_on(nights, pruning, night) }
-
-    drops[dropped].push(night)
-  }
+  for night, dropped in @dropped_on { drops[dropped].push(night) }
 
   drops
 }

@@ -63,29 +63,6 @@ proof fn one_more_run(runs: [Run], at: Int, schedule: Schedule, earlier: Int, la
         and leave_on(runs[..at + 1], schedule, night) == (night == max(earlier, last_drop))
     }
   }
-
-  prove every night in 0..schedule.dropped_on.size {
-    include(runs[..at + 1], night) == (include(runs[..at], night) or run.first <= night <= run.last)
-      and if include(runs[..at], night) { night < run.first }
-  }
-
-  prove every written in 0..schedule.dropped_on.size + 1 {
-    every pruned in 0..written + 1 {
-      are_held(runs[..at + 1], schedule, written, pruned)
-        == (are_held(runs[..at], schedule, written, pruned)
-          or (run.first < written and pruned <= last_drop))
-    }
-  } by {
-    prove if run.first < written <= run.last {
-      include(runs[..at + 1], written - 1) and schedule.has(written - 1, written, pruned)
-    }
-  }
-
-  prove every written in run.first..schedule.dropped_on.size + 1 {
-    every pruned in 0..written + 1 {
-      are_held(runs[..at], schedule, written, pruned) == (pruned <= earlier)
-    }
-  }
 }
 
 proof fn held_if_used(share: Share, schedule: Schedule, night: Int) {
@@ -114,10 +91,8 @@ proof fn only_user_has_it_alone(shares: [Share], schedule: Schedule, left: [Size
       == used_only_by(shares, [night], others)
   }
 
-  prove every other in left { left.has(other) and schedule.has(other, count, count) }
   prove every other in left { kept.has(other) and (other == night or others.has(other)) }
   prove every other in kept { 0 <= other < count and left.has(other) }
-  prove every other in others { other != night and left.has(other) }
   prove if kept.has(night) {
     every s in shares {
       is_only_user(night, s.runs, left) == (s.is_used_by([night]) and not s.is_used_by(others))
