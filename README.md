@@ -1,8 +1,8 @@
 # backup-chunks
 
 Will a month of backups fit on one drive? This command cuts backups into chunks by their content, on
-every core, and reports each night's new bytes and what dropping old nights would free. It only
-reads your files.
+every core, and reports each night's new bytes and what dropping old nights would free. It can also
+replay a rotation of daily, weekly and monthly backups. It only reads your files.
 
 ## Running it
 Build it with `stet release -o out/backup-chunks`. Name the nights oldest first, each a file or a
@@ -31,17 +31,38 @@ folder:
 `cuts` prints each chunk's offset and size. In `estimate`, "stored" is the space for that night and
 all older ones, with each distinct chunk kept once and no compression or overhead.
 
+`rotate` replays a rotation from an empty drive. Each night is written, and then every night that
+nothing keeps is dropped. It only reports, and deletes nothing:
+
+    $ out/backup-chunks rotate demo/mon demo/tue demo/wed --keep 2 --drive 26MB
+    night     number      new     peak  drops   freed   stored   alone
+    demo/mon       1  22.9 MB  22.9 MB      -     0 B  22.9 MB       -
+    demo/tue       2   2.7 MB  25.5 MB      -     0 B  25.5 MB  2.3 MB
+    demo/wed       3   1.8 MB  27.3 MB      1  1.5 MB  25.8 MB  1.8 MB
+
+    "alone" is what dropping just that night would free at the end.
+    Keeping 2 nights takes 25.8 MB.
+    The peak is 27.3 MB, on night 3.
+    That doesn't fit in 26.0 MB: it's 1.3 MB over.
+    The drive first overflows on night 3.
+    Lowering the first tier to 1 would make the peak 25.8 MB, which fits.
+
+"new" is what wasn't on the drive, so a freed chunk that returns is new again. "peak" is the space
+used before that night's drops, "freed" is what they free together, and "stored" is what's left.
+
 | Option | Meaning |
 |-|-|
-| `--drive SIZE` | Say whether the nights fit, and how many to drop if they don't. 4TB is decimal, as on a drive's box, and 4TiB is binary. |
-| `--plan N` | Predict the space for N nights in all, from the average growth after the first. |
+| `--drive SIZE` | Say whether the nights fit, and how many to drop if they don't. For `rotate`, say whether the peak fits, and if not, the largest count for the first tier that would. 4TB is decimal, as on a drive's box, and 4TiB is binary. |
+| `--plan N` | For `estimate`: predict the space for N nights in all, from the average growth after the first. |
+| `--keep TIERS` | Needed by `rotate`, as in `7,4x7,12x28`. Nights are numbered from 1. The tier `CxS` keeps the newest C so far of nights 1, 1+S, 1+2S and so on, and `C` means `Cx1`. Tiers count independently, and the night just written is always kept. |
+| `--pin NUMBERS` | For `rotate`: never drop these nights, as in `3,40`. |
 | `--exact` | Print sizes as numbers of bytes. |
 | `--min SIZE`, `--max SIZE` | The limits on a chunk: 16KiB and 256KiB by default. |
 | `--bits N`, `--pattern N` | The pattern to cut at: 16 bits that equal 1 by default. |
 | `-j N` | Use at most N cores. |
 
-It exits with 0 on success, 1 if the nights or the plan don't fit on the drive, 2 for a bad option
-or a file that can't be read or has changed, and 3 if output was lost.
+It exits with 0 on success, 1 if the nights, the plan or the rotation don't fit on the drive, 2 for
+a bad option or a file that can't be read or has changed, and 3 if output was lost.
 
 ## Limits
 - A month is measured from the nights that you give, or else predicted by `--plan`. The report labels
@@ -77,6 +98,12 @@ Most of a night is the same as the night before, so the nights are walked side b
 Repeats in files that were renamed, or whose bytes moved further, are all still found, through the
 shards. That takes two or three times as long.
 
+`estimate` only keeps each chunk's first and last night. `rotate` keeps every night that has it
+(src/night_sets.stet), and adds up the chunks that have the same nights (src/shares.stet). It works
+out when each night is dropped (src/retention.stet, src/schedule.stet), and replays those sums a run
+of nights at a time (src/rotation.stet). It finds a lower first tier by bisection
+(src/overflow.stet), without reading the backups again.
+
 ## Speed and memory
 bench/load.py makes the loads. Each night has 1.8 GB: a disk image, a database dump and 20,000
 documents, with the unchanged documents kept as copies or as hard links. These times are on four
@@ -92,6 +119,11 @@ from night to night will cost seeks.
 A cold disk takes more memory, because small files are then read on at least 16 threads, unless you
 give `-j`. Memory also grows by about 0.6 GB for each TB of distinct data at the default sizes, by
 about 50 bytes for each file that has a new chunk, and with the number of names in one folder.
+
+`rotate` takes about as long as `estimate`, even on 3,650 nights and with a first tier to lower.
+With chunks of only 16 bytes, where there's little to read, it took up to about three times as long.
+It needs about twice the memory for each chunk. One with gaps between its nights can also take a bit
+for each night from its first to its last.
 
 A filler that shows the pattern every few bytes is much slower. It goes at about 0.2 GB/s for each
 core, and takes up to about 50 MB for each. Each core can also have about 32 files open.
@@ -119,8 +151,18 @@ Proved:
 - **The drive.** Given those totals, the nights and the plan are said to fit exactly when they do,
   and the exit code agrees. The advice drops as few nights as it can, and never the newest, and its
   figure is the size of the chunks that the others use. The prediction is the average, rounded up.
+- **What a rotation keeps.** Given the tiers and pins that were read, a night stays for exactly as
+  long as it's pinned, the newest or kept by a tier.
+- **A rotation's space.** Among the chunks and nights that were recorded, a chunk counts under
+  "freed" or "alone" exactly when a night that goes uses it and none that remains does, whatever
+  gaps lie between its nights. "peak" and "stored" are the size of the chunks that the nights on the
+  drive use, and "new" is that of the chunks that weren't there.
+- **A rotation and the drive.** Given those chunks, it's said to fit exactly when there's room for
+  each night on top of those that were kept, and the exit code agrees. The night that's named is the
+  first to overflow. The suggested count has the peak that's given and fits, and no higher one does.
+  If none is suggested, none fits.
 - **Files.** The program uses no operation that changes a file. No thread swallows a failure that
-  src/sources.stet reports from opening, listing or reading, and no estimate is printed until the
+  src/sources.stet reports from opening, listing or reading, and no report is printed until the
   measuring has succeeded.
 
 Only tested, mostly against the plain single-pass versions in src/plain.tests:
@@ -133,10 +175,12 @@ Only tested, mostly against the plain single-pass versions in src/plain.tests:
 - That equal chunks get the same fingerprints, and so the same shard and key. A slip there would
   store a chunk twice, and could call one copy freeable, but couldn't make different ones equal.
 - That colliding chunks don't take many lookups, and close candidates don't take much memory.
-- Reading the options, and the printed text, apart from whether it says "That fits".
+- Reading the options, and the printed text, apart from whether it says "That fits". That includes
+  putting a rotation's figures in their columns, and counting the nights that it keeps.
+- That `rotate` takes about as long as `estimate`.
 - That a file that is missing, unreadable, changed or not of its listed size is noticed, and gives
   an error and exit code 2.
-- The built program on real threads, on months of backups and a file of over 4 GiB (test/).
+- The built program on real threads, on up to ten years of backups and a file of over 4 GiB (test/).
 
 Checked at run time: the program can only read what its command line names. Each read checks that
 the file's size, time and identity are unchanged. A file's ranges have to be stitched in order, with
