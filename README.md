@@ -1,8 +1,8 @@
 # backup-chunks
 
 Will a month of backups fit on one drive? This command cuts backups into chunks by their content, on
-every core, and reports each night's new bytes and what dropping old nights would free. It can also
-replay a rotation of daily, weekly and monthly backups. It only reads your files.
+every core, and reports each night's new bytes and what dropping old nights would free. It can
+also replay a rotation of daily, weekly and monthly backups. It only reads your files.
 
 ## Running it
 Build it with `stet release -o out/backup-chunks`. Name the nights oldest first, each a file or a
@@ -65,8 +65,8 @@ It exits with 0 on success, 1 if the nights, the plan or the rotation don't fit 
 a bad option or a file that can't be read or has changed, and 3 if output was lost.
 
 ## Limits
-- A month is measured from the nights that you give, or else predicted by `--plan`. The report labels
-  a prediction with "If they keep growing at that rate".
+- A month is measured from the nights that you give, or else predicted by `--plan`. The report
+  labels a prediction with "If they keep growing at that rate".
 - The figures are the bytes of distinct chunks. They leave out compression, and overhead such as an
   index, file names and the file system's own.
 - An edit during a run that keeps a file's size and modification time may go unnoticed, and so may a
@@ -162,8 +162,8 @@ Proved:
   first to overflow. The suggested count has the peak that's given and fits, and no higher one does.
   If none is suggested, none fits.
 - **Files.** The program uses no operation that changes a file. No thread swallows a failure that
-  src/sources.stet reports from opening, listing or reading, and no report is printed until the
-  measuring has succeeded.
+  src/sources.stet reports from opening, listing or reading, and no estimate or rotation is printed
+  until the measuring has succeeded.
 
 Only tested, mostly against the plain single-pass versions in src/plain.tests:
 - The code that joins those stages: handing ranges, chunks and failures from thread to thread, and
