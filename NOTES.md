@@ -1,7 +1,9 @@
 # Notes
 
 ## Open questions
-None.
+- Should `--output` be able to save a report inside a night, as in `estimate mon tue --output
+  tue/report.txt`? The ticket makes no exception for that, but it would change a backup. So rule 7
+  wins for now, and the report isn't saved.
 
 ## Rules that must always hold
 1. The cuts are exactly those of a single pass through the file, however many cores share the work,
@@ -19,6 +21,9 @@ None.
 9. I'm told that a rotation fits, mine or the suggested one, only if the drive has room at every
    moment of it.
 10. No pinned night, newest night or night that a tier keeps is ever dropped.
+11. A saved report is, byte for byte, what the same command would have printed without `--output`.
+12. Whenever I look, the `--output` file is either as it was before or holds the whole new report,
+    never a part of one.
 
 ## Other rules
 - Each file is cut by itself, so no chunk spans two files, and an empty file has none.
@@ -42,3 +47,11 @@ None.
 - A night's number and a suggested count are printed without commas, as they would be typed.
 - If several files can't be read, the error names one of them, which can differ from run to run.
 - If `cuts` fails partway, the lines that it has printed stand, and it exits with 2.
+- A report can't be saved over one of the nights given, or inside one, even by way of a link. That
+  exits with 3.
+- `--output` follows a link, even to a missing file, and the link stays. Other hard links to the
+  file keep their old bytes. A file that's replaced keeps its permissions.
+- A report can't be saved to a pipe, a device or a file in a read-only folder, since those can't be
+  replaced whole. /dev/null discards it, and `--output -` is a bad option.
+- The `--output` file isn't looked at until the report is ready. So a bad night's exit 2 comes
+  before a failed save's 3, and that comes before the 1 for backups that don't fit.
