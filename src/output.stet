@@ -1,0 +1,35 @@
+// Saving a report. This is the only module that changes a file.
+import file_details
+import io
+
+// `file` is the name that the user gave, which a cause may lack if it's a link.
+pub type NotSaved { file: Text, cause: Cause }
+type Cause = in_backup(backup: Text) | failed(io.Error)
+
+pub NotSaved is Shown {
+  fn text(self) -> LogLine {
+    match @cause {
+      :in_backup(backup) => "can't save {@file}: that would change the backup {backup}"
+      :failed(e) if e.path == @file => "can't save {e}"
+      :failed(e) => "can't save {@file}: {e}"
+    }
+  }
+}
+
+// Replaces or creates `file` in one step, unless it's one of the backups or inside one.
+pub fn save(file: Path, report: Str, backups: [Path]) {
+  {
+    // `is_within` doesn't follow a link to a missing file, but a save does.
+    target = file_details.resolve_link(file)
+    for backup in backups {
+      if io.is_within(target, backup) {
+        fail NotSaved { file: file.display(), cause: :in_backup(backup.display()) }
+      }
+    }
+
+    // `io.save` would write to a name such as /dev/fd/3 in place, where a part could be seen.
+    io.save_with(target, add => add(report))
+  } catch io.Error(e) {
+    fail NotSaved { file: file.display(), cause: :failed(e) }
+  }
+}
