@@ -6,6 +6,7 @@ import ./cuts
 import ./drive
 import ./ledger
 import ./options { Estimate, Options, Rotate }
+import ./output
 import ./overflow
 import ./report
 import ./rotation
@@ -14,8 +15,8 @@ import ./schedule { Schedule }
 import ./sources { Source }
 import ./survey
 
-// Backups are only read.
-claim never uses files except [files.read]
+// Backups are only read, and the only change to a file is to save a report.
+claim never uses files except [files.read, output.save]
 
 const exit_too_large = 1
 const exit_bad_input = 2
@@ -32,6 +33,13 @@ table BadPlan      | message: LogLine {
 
 fn print(text: Str) {
   io.write_stdout(text) catch cause { fail OutputLost { cause } }
+}
+
+fn deliver(text: Str, destination: cli.File?, backups: [cli.File]) {
+  match destination {
+    some(file) => output.save(file.path(), text, backups.map(backup => backup.path()))
+    none => print(text)
+  }
 }
 
 fn print_cuts(file: Path, rule: CutRule) {
@@ -67,9 +75,10 @@ fn measure(
 }
 
 // Returns false if there's a drive and the backups don't fit on it.
-fn print_estimate(backups: [cli.File], given: Options, wanted: Estimate) -> Bool {
-  // Nothing is printed until all of the backups have been measured.
+fn report_estimate(backups: [cli.File], given: Options, wanted: Estimate) -> Bool {
+  // Nothing is printed or saved until all of the backups have been measured.
   claim before print(_) { survey.measure returned _ }
+  claim before output.save(_, _, _) { survey.measure returned _ }
 
   if wanted.plan is some(planned) {
     if backups.size < 2 { fail BadPlan.too_few_measured }
@@ -80,14 +89,16 @@ fn print_estimate(backups: [cli.File], given: Options, wanted: Estimate) -> Bool
   totals = measured.totals
   assessment = drive.assess(totals, wanted.drive?.bytes, wanted.plan) else fail BadPlan.too_long
   units: report.Units = if wanted.exact { :exact } else { :rounded }
-  print(report.sharing(nights, totals, units) + report.conclusion(assessment, units))
+  text = report.sharing(nights, totals, units) + report.conclusion(assessment, units)
+  deliver(text, wanted.output, backups)
   assessment.fits()
 }
 
 // Returns false if there's a drive and the rotation overflows it.
-fn print_rotation(backups: [cli.File], given: Options, wanted: Rotate) -> Bool {
-  // Nothing is printed until all of the backups have been measured.
+fn report_rotation(backups: [cli.File], given: Options, wanted: Rotate) -> Bool {
+  // Nothing is printed or saved until all of the backups have been measured.
   claim before print(_) { survey.measure returned _ }
+  claim before output.save(_, _, _) { survey.measure returned _ }
 
   policy = wanted.policy(backups.size) else fail BadPin {}
   (nights, measured) = measure(backups, given, :every_night)
@@ -96,7 +107,7 @@ fn print_rotation(backups: [cli.File], given: Options, wanted: Rotate) -> Bool {
   assessment = wanted.drive.map(capacity => overflow.assess(shares, policy, steps, capacity.bytes))
   units: report.Units = if wanted.exact { :exact } else { :rounded }
   conclusion = assessment.map(found => report.peak_conclusion(found, units)) else ""
-  print(report.replayed(nights, steps, units) + conclusion)
+  deliver(report.replayed(nights, steps, units) + conclusion, wanted.output, backups)
   assessment?.overflow is none
 }
 
@@ -142,10 +153,10 @@ fn run(given: Options) -> u8 {
   match given.command {
     :cuts(file) => print_cuts(file.path(), given.cut_rule())
     :estimate(backups, wanted) => {
-      if not print_estimate(backups, given, wanted) { return exit_too_large }
+      if not report_estimate(backups, given, wanted) { return exit_too_large }
     }
     :rotate(backups, wanted) => {
-      if not print_rotation(backups, given, wanted) { return exit_too_large }
+      if not report_rotation(backups, given, wanted) { return exit_too_large }
     }
   }
 
@@ -165,6 +176,7 @@ fn main() -> u8 {
       // A reader such as `head` has all that it wants, so there's nothing to tell the user.
       OutputLost(lost) if lost.cause.reason is :closed => exit_output_lost
       OutputLost(lost) => io.report(exit_output_lost, "backup-chunks: {lost.cause}")
+      output.NotSaved(e) => io.report(exit_output_lost, "backup-chunks: {e}")
     }
   }
 }

@@ -31,19 +31,21 @@ pub data Estimate {
   drive: ByteCount?,  // say whether the backups fit in this much space
   plan: Int?,         // predict the space for N nights in all, from the growth so far
   exact: Bool,        // print sizes as numbers of bytes
+  output: cli.File?,  // don't print the report, but replace FILE with it once it's whole
 }
 
-pub Estimate is cli.Cli { drive as "--drive SIZE" }
+pub Estimate is cli.Cli { drive as "--drive SIZE", output as "--output FILE" }
 
 pub data Rotate {
   keep: List<Tiers>,  // as in 7,4x7: CxS keeps the newest C of nights 1, 1+S, 1+2S and so on
   pin: List<Pins>,    // never drop the nights with these numbers, as in 3,40
   drive: ByteCount?,  // say whether the rotation's peak fits in this much space
   exact: Bool,        // print sizes as numbers of bytes
+  output: cli.File?,  // don't print the report, but replace FILE with it once it's whole
 } where keep.size > 0, "--keep is needed"
 
 pub Rotate is cli.Cli {
-  keep as "--keep TIERS", pin as "--pin NUMBERS", drive as "--drive SIZE"
+  keep as "--keep TIERS", pin as "--pin NUMBERS", drive as "--drive SIZE", output as "--output FILE"
 }
 
 // Returns none if a pin isn't the number of one of the nights. The user counts those from 1.

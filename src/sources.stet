@@ -1,4 +1,4 @@
-// The files that are being measured. This is the only module that touches the disk.
+// The files that are being measured. This is the only module that reads them.
 import file_details
 import io
 import leb128
