@@ -668,3 +668,23 @@ test "estimate and rotate offer --output, and cuts doesn't take it" with scenari
     expect read_file("cuts.txt") is none
   })
 }
+
+test "a kill, a power cut or a failing disk never leaves part of a report" with scenarios {
+  name = each(reporting_commands)
+  has_earlier = each(false, true)
+  with_tool(() => {
+    write_file("night", "text")
+    if has_earlier { write_file("report", "an earlier report") }
+    scenarios.check_all_or_nothing("{name} night -j 1 --output report")
+  })
+}
+
+test "two runs that save at once leave one of their reports" with scenarios {
+  with_tool(() => {
+    write_file("night", "text")
+    scenarios.check_concurrent(
+      "estimate night -j 1 --output report",
+      "rotate night -j 1 --keep 1 --output report",
+    )
+  })
+}
