@@ -659,6 +659,7 @@ test "the last --output counts" with scenarios {
 
 test "estimate and rotate offer --output, and cuts doesn't take it" with scenarios {
   with_tool(() => {
+    expect run_command("--help").stdout.contains("--output FILE")
     for name in reporting_commands {
       expect run_command("{name} --help").stdout.contains("--output FILE")
     }

@@ -8,6 +8,7 @@ import ./stitch
 
 // Cuts backups into chunks by their content, and measures how much they share.
 // A SIZE is in bytes, or has a unit, as in 64KiB or 4TB.
+// With --output FILE, estimate and rotate save their report there instead of printing it.
 pub data Options {
   min: ByteCount = ByteCount { bytes: 16 << 10 },  // the smallest chunk
   max: ByteCount = ByteCount { bytes: 256 << 10 },  // the largest chunk
