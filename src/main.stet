@@ -36,6 +36,10 @@ fn print(text: Str) {
 }
 
 fn deliver(text: Str, destination: cli.File?, backups: [cli.File]) {
+  // The text is the same wherever it goes.
+  claim before print(printed) { destination is none and printed == text }
+  claim before output.save(_, saved, _) { destination is not none and saved == text }
+
   match destination {
     some(file) => output.save(file.path(), text, backups.map(backup => backup.path()))
     none => print(text)
@@ -147,6 +151,12 @@ fn run(given: Options) -> u8 {
 
   claim overflow.assess.calls.size <= 1
   claim before report.peak_conclusion(shown, _) { overflow.assess returned shown }
+
+  // With --output, nothing is printed, and it only succeeds if the report was saved. Without the
+  // option, nothing is saved.
+  claim before print(_) { given.command.output() is none }
+  claim if succeeds and given.command.output() is not none { output.save returned _ }
+  claim before output.save(_, _, _) { given.command.output() is not none }
 
   if given.jobs is some(jobs) { cores.at_most(jobs) }
 

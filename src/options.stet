@@ -26,6 +26,14 @@ pub type Command =
   | estimate(nights: Nights, Estimate)  // measure backups, oldest first, each a file or a folder
   | rotate(nights: Nights, Rotate)      // replay a rotation of backups, and delete nothing
 
+pub spec fn Command.output(self) -> cli.File? {
+  match self {
+    :cuts(_) => none
+    :estimate(_, wanted) => wanted.output
+    :rotate(_, wanted) => wanted.output
+  }
+}
+
 pub type Nights = List<cli.File> where it.size > 0
 
 pub data Estimate {

@@ -18,6 +18,19 @@ pub NotSaved is Shown {
 
 // Replaces or creates `file` in one step, unless it's one of the backups or inside one.
 pub fn save(file: Path, report: Str, backups: [Path]) {
+  // The only change is one atomic save, to a path that was found to be outside every backup.
+  claim never uses files except [files.read, io.save_with]
+  claim io.save_with.calls.size <= 1
+  claim before io.save_with(path, _, _) {
+    every backup in backups {
+      any io.is_within(inner, outer) returned false {
+        identical(inner, path) and identical(outer, backup)
+      }
+    }
+  }
+
+  claim if succeeds { io.save_with returned _ }
+
   {
     // `is_within` doesn't follow a link to a missing file, but a save does.
     target = file_details.resolve_link(file)
