@@ -2,7 +2,7 @@
 
 Will a month of backups fit on one drive? This command cuts backups into chunks by their content, on
 every core, and reports each night's new bytes and what dropping old nights would free. It can
-also replay a rotation of daily, weekly and monthly backups. It only reads your files.
+also replay a rotation of daily, weekly and monthly backups. It only reads your backups.
 
 ## Running it
 Build it with `stet release -o out/backup-chunks`. Name the nights oldest first, each a file or a
@@ -57,12 +57,22 @@ used before that night's drops, "freed" is what they free together, and "stored"
 | `--keep TIERS` | Needed by `rotate`, as in `7,4x7,12x28`. Nights are numbered from 1. The tier `CxS` keeps the newest C so far of nights 1, 1+S, 1+2S and so on, and `C` means `Cx1`. Tiers count independently, and the night just written is always kept. |
 | `--pin NUMBERS` | For `rotate`: never drop these nights, as in `3,40`. |
 | `--exact` | Print sizes as numbers of bytes. |
+| `--output FILE` | For `estimate` and `rotate`: save the report in FILE instead of printing it. |
 | `--min SIZE`, `--max SIZE` | The limits on a chunk: 16KiB and 256KiB by default. |
 | `--bits N`, `--pattern N` | The pattern to cut at: 16 bits that equal 1 by default. |
 | `-j N` | Use at most N cores. |
 
 It exits with 0 on success, 1 if the nights, the plan or the rotation don't fit on the drive, 2 for
-a bad option or a file that can't be read or has changed, and 3 if output was lost.
+a bad option or a file that can't be read or has changed, and 3 if output was lost or the report
+couldn't be saved.
+
+### Saving the report
+    $ out/backup-chunks estimate demo/mon demo/tue demo/wed --drive 4TB --output report.txt
+
+The file is created or replaced in one step when the report is ready, even one that says that the
+backups don't fit. So you can read the last report while the command runs, and you keep it if there's
+no new one. The file's folder has to exist and be writable. If the file is one of the nights, or is
+inside one, the report isn't saved, since that would change a backup.
 
 ## Limits
 - A month is measured from the nights that you give, or else predicted by `--plan`. The report
@@ -74,6 +84,11 @@ a bad option or a file that can't be read or has changed, and 3 if output was lo
 - A path of over about 4,096 bytes is an error.
 - A hard link to the file that had its path in an earlier night may be counted without being read.
 - If several files are bad, the error names any one of them.
+- `--output` tells whether its file is in a night by their paths, with links followed. It can miss
+  a night that's reached through a second mount, or spelled in another case on a disk that allows it.
+- A report is written to a hidden file beside the old one, and then renamed. A crash can leave that
+  file until a later save. If the disk fails just after the rename, the exit code is 3 though the
+  whole new report is there. On FAT or exFAT, a power cut during the rename can lose both reports.
 
 ## How it works
 The checksum starts at 0 in each file, and each byte makes it `(sum + byte) * 0x9e3779b2` modulo
@@ -161,9 +176,12 @@ Proved:
   each night on top of those that were kept, and the exit code agrees. The night that's named is the
   first to overflow. The suggested count has the peak that's given and fits, and no higher one does.
   If none is suggested, none fits.
-- **Files.** The program uses no operation that changes a file. No thread swallows a failure that
+- **Files.** Without `--output`, the program changes no file. No thread swallows a failure that
   src/sources.stet reports from opening, listing or reading, and no estimate or rotation is printed
-  until the measuring has succeeded.
+  or saved until the measuring has succeeded.
+- **Saved reports.** The saving code is given the text that would have been printed, and it isn't
+  printed as well. That code changes files only by one call of Stet's all-or-nothing save, at a path
+  that was found to be outside each night that it was given. A failed save is never taken for success.
 
 Only tested, mostly against the plain single-pass versions in src/plain.tests:
 - The code that joins those stages: handing ranges, chunks and failures from thread to thread, and
@@ -177,11 +195,14 @@ Only tested, mostly against the plain single-pass versions in src/plain.tests:
 - That colliding chunks don't take many lookups, and close candidates don't take much memory.
 - Reading the options, and the printed text, apart from whether it says "That fits". That includes
   putting a rotation's figures in their columns, and counting the nights that it keeps.
+- That the file that `--output` names ends up with exactly that text, and that no reader, other run,
+  kill, power cut or full disk meets or leaves a part of it. That the saving code is given every
+  night, and sees through links to them. That a failed save exits with 3 and names the file.
 - That `rotate` takes about as long as `estimate`.
 - That a file that is missing, unreadable, changed or not of its listed size is noticed, and gives
   an error and exit code 2.
 - The built program on real threads, on up to ten years of backups and a file of over 4 GiB (test/).
 
-Checked at run time: the program can only read what its command line names. Each read checks that
-the file's size, time and identity are unchanged. A file's ranges have to be stitched in order, with
-no gap, and reach its end.
+Checked at run time: the program can only read what its command line names, and only change what
+`--output` names. Each read checks that the file's size, time and identity are unchanged. A file's
+ranges have to be stitched in order, with no gap, and reach its end.
