@@ -144,65 +144,68 @@ A filler that shows the pattern every few bytes is much slower. It goes at about
 core, and takes up to about 50 MB for each. Each core can also have about 32 files open.
 
 ## What's proved and what's tested
-The proofs go a stage at a time, and each takes the one before as given. Those about a file's bytes
-suppose that it stays the same while it's read, that a read returns what's there, and that one file
-isn't taken for another. None of them says that the program finishes or never panics.
+The proofs go a stage at a time, and each takes the one before as given. They suppose that your
+backups stay the same during the run, that a read returns what's there, and that one file isn't
+taken for another. None of them says that the program finishes or never panics.
+
+They cover what's worked out from the options, the chunks and the nights that each stage is given.
+Reading the options, finding every file and writing the report's text are only tested.
 
 Proved:
-- **Candidates.** A search from any offset finds exactly a single pass's candidates, whether it goes
-  a byte at a time, in lanes, or through a run of one byte, or takes them from the night before.
-- **Cuts.** However a file is divided into ranges, its cuts are those of a single pass. No chunk is
-  empty or over the maximum, only a file's last is under the minimum, and they reach its end.
-- **Night to night.** A chunk of a large file is only followed into versions that have a chunk with
-  the same bytes, and no version's chunk is left out. A small file is only taken for the night
-  before's if the bytes are equal, or it was judged to be a hard link. Either way, when a chunk is
-  recorded, it goes to the catalog with all of those nights and no others.
-- **Duplicates.** The catalog only counts a chunk as a duplicate after comparing every byte. It only
-  stores one that has differed from each that the shard offered. A shard finds the slot that has a
-  key whenever there is one, and only adds a slot if there's none.
-- **Totals.** Among the chunks and nights that were recorded, a chunk is freeable exactly when no
-  kept night uses it, and stored exactly when one of the nights so far does. Keeping just its first
-  and last night loses nothing, and every shard is added in once.
-- **The drive.** Given those totals, the nights and the plan are said to fit exactly when they do,
-  and the exit code agrees. The advice drops as few nights as it can, and never the newest, and its
-  figure is the size of the chunks that the others use. The prediction is the average, rounded up.
-- **What a rotation keeps.** Given the tiers and pins that were read, a night stays for exactly as
-  long as it's pinned, the newest or kept by a tier.
-- **A rotation's space.** Among the chunks and nights that were recorded, a chunk counts under
-  "freed" or "alone" exactly when a night that goes uses it and none that remains does, whatever
-  gaps lie between its nights. "peak" and "stored" are the size of the chunks that the nights on the
-  drive use, and "new" is that of the chunks that weren't there.
-- **A rotation and the drive.** Given those chunks, it's said to fit exactly when there's room for
-  each night on top of those that were kept, and the exit code agrees. The night that's named is the
-  first to overflow. The suggested count has the peak that's given and fits, and no higher one does.
-  If none is suggested, none fits.
-- **Files.** Without `--output`, the program changes no file. No thread swallows a failure that
-  src/sources.stet reports from opening, listing or reading, and no estimate or rotation is printed
-  or saved until the measuring has succeeded.
-- **Saved reports.** The saving code is given the text that would have been printed, and it isn't
-  printed as well. That code changes files only by one call of Stet's all-or-nothing save, at a path
-  that was found to be outside each night that it was given. A failed save is never taken for success.
+- **Cuts.** However the work is divided, a file's cuts are those of a single pass, even through
+  long runs of zeros, or where the night before's search is reused. No chunk is empty or over the
+  maximum, only a file's last is under the minimum, and they reach its end.
+- **Night to night.** When a file is compared with the night before's, a chunk is only carried over
+  if the bytes are equal, or the file was judged to be a hard link. No chunk of a large file is left
+  out, and a chunk is recorded with all of the nights that it was carried through, and no others.
+- **Duplicates.** Any other chunk only counts as a duplicate once every byte has been compared. It's
+  only stored as new once it has differed from each stored chunk that its fingerprints lead to.
+- **Totals.** A chunk is freeable exactly when no kept night uses it, and stored exactly when one of
+  the nights so far does.
+- **The drive.** The nights and the plan are judged to fit exactly when they do. The advice drops as
+  few nights as it can, and never the newest, and its figure is the size of the chunks that the
+  others use. The prediction uses the average growth, rounded up.
+- **What a rotation keeps.** A night stays for exactly as long as it's pinned, the newest or kept by
+  a tier.
+- **A rotation's space.** A chunk counts under "freed" or "alone" exactly when a night that goes
+  uses it and none that remains does, whatever gaps lie between its nights. "peak" and "stored" are
+  the size of the chunks that the nights on the drive use, and "new" is that of the chunks that
+  weren't there.
+- **A rotation and the drive.** It's judged to fit exactly when there's room for each night on top
+  of those that were kept. The night that's named is the first to overflow. The suggested count has
+  the peak that's given and fits, and no higher one does. If none is suggested, none fits.
+- **Exit codes.** With `--drive`, a run that meets no error exits with 0 exactly when everything is
+  judged to fit.
+- **Files.** Without `--output`, the program changes no file. Once a thread has noticed that it
+  can't open, list or read something, it never ends in success. No report is printed or saved until
+  the measuring has succeeded.
+- **Saved reports.** With `--output`, the finished report goes to be saved instead of printed, and
+  the run meets an error unless the save succeeds. Saving changes files only by one call of Stet's
+  all-or-nothing save, once the path has been checked against each night that the saving code is
+  given.
 
 Only tested, mostly against the plain single-pass versions in src/plain.tests:
-- The code that joins those stages: handing ranges, chunks and failures from thread to thread, and
-  threads that use a shard at the same time.
-- That the walk meets every file once and with the right night, in any order of threads, and counts
-  each night's files and sizes, and that every file that it meets is in the end recorded.
+- Reading the options, including that a rotation gets just your tiers and pins, in your order.
+- The report's text: that it shows the figures and the verdict that were worked out, counts the
+  nights that a rotation keeps, and is the same with and without `--output`.
+- That a file that's missing, unreadable, not of its listed size or changed while it's read is
+  noticed, and gives an error and exit code 2. That a failed save exits with 3 and names the file.
+- That every file is found once, in the right night, and is counted and in the end recorded.
+- The code that joins the stages: handing work, chunks and failures from thread to thread, in any
+  order, and threads that record chunks at the same time.
 - Telling a hard link from a copy and one file from another, and opening the right file, also when a
-  stored chunk's is needed again.
-- That equal chunks get the same fingerprints, and so the same shard and key. A slip there would
-  store a chunk twice, and could call one copy freeable, but couldn't make different ones equal.
-- That colliding chunks don't take many lookups, and close candidates don't take much memory.
-- Reading the options, and the printed text, apart from whether it says "That fits". That includes
-  putting a rotation's figures in their columns, and counting the nights that it keeps.
-- That the file that `--output` names ends up with exactly that text, and that no reader, other run,
-  kill, power cut or full disk meets or leaves a part of it. That the saving code is given every
-  night, and sees through links to them. That a failed save exits with 3 and names the file.
-- That `rotate` takes about as long as `estimate`.
-- That a file that is missing, unreadable, changed or not of its listed size is noticed, and gives
-  an error and exit code 2.
+  stored chunk is read again.
+- That equal chunks get the same fingerprints. A slip there would store a chunk twice, and could
+  call one copy freeable, but couldn't make different ones equal.
+- That the file that `--output` names ends up with exactly the report, and that no reader, other
+  run, kill, power cut or full disk meets or leaves a part of it. That it's checked against every
+  night, also through links.
+- That chunks with the same fingerprint don't take long, that a pattern that shows often doesn't
+  take much memory, and that `rotate` takes about as long as `estimate`.
 - The built program on real threads, on up to ten years of backups and a file of over 4 GiB (test/).
 
 Checked at run time: the program can only read what its command line names, and only change what
-`--output` names. Each read checks that the file's size, time and identity are unchanged. A file's
-ranges have to be stitched in order, with no gap, and reach its end.
+`--output` names. The parts of a file have to be joined in order, with no gap, and reach its end.
+Each read checks that the file's size, time and identity are as they were when it was first looked
+up. That doesn't show that a whole night stayed the same: a file that changes after its last read
+goes unnoticed, and so can a night that's replaced during the run (see REVIEWS.md).
