@@ -60,3 +60,57 @@ Each of these was seen, and is deliberate or named as a limit, but could hurt.
 
 Not tried: a cold or spinning disk, a real power cut, a user other than root, and the limits on a
 second mount, a disk that ignores case, and FAT, since the review could make no mounts.
+
+## 2027-01-08, second review, at e183496
+No new bug. This looked where the review above didn't. The code hasn't changed since, so its bug is
+still open.
+
+### For the owner to decide
+Each of these was seen, and follows the rules as they're written, but could hurt. The first three
+use two nights, bk/01 and bk/02, each with a different 1 MB of random bytes.
+- **An empty night counts as a good backup,** as after a failed job or with a disk that isn't
+  mounted. With an empty bk/03, `estimate bk/* --drive 900kB` says "Dropping 2 nights, oldest first,
+  would leave 0 B, which fits". Following that deletes every real backup. `estimate bk/03 --drive
+  900kB` says "That fits", with exit 0. Should an empty night get a warning or an error?
+- **A `latest` link among the nights can make a plan fit.** `estimate bk/* --plan 30 --drive 20MB`
+  predicts 30.0 MB and exits with 1. After `ln -s 02 bk/latest`, it predicts 15.5 MB, says "That
+  fits" and exits with 0, since the link counts as a night with no growth. Should the report say
+  when two nights are the same folder?
+- **`rotate` says "That fits" before its tiers have filled.** `rotate bk/* --keep 7,4x7,12x28
+  --drive 3MB` exits with 0, though at that rate the drive overflows on night 4. Should the report
+  say that the rotation will go on growing?
+- **The shell's order is taken as oldest first.** For night1 to night11, of 1 MB each, `estimate
+  night* --drive 8MB` advises dropping three, "oldest first". In its table those are night1, night10
+  and night11, two of which are the newest. Should README.md warn of this?
+- **A sparse file's holes are all read.** A disk image of 500 GB that takes 8 KB on disk took 95 s,
+  and 345 s of processor time. That keeps up with a fast disk, but should holes be skipped?
+- **Hard links are read again unless they have the same path.** Thirty nights of one 250 MB file
+  took 0.03 s when each link was named db, and 1.05 s as db-01 to db-30. README.md says that renamed
+  files take two or three times as long, which leaves this case out. One night with 200 links to a
+  256 MiB file took 8.6 s. Should links be known under any name?
+
+### What was tried, and was right
+- 250 runs sent one of ten signals at a random moment, and three paused for 65 s. The file was
+  always the old report or the whole right one.
+- Files dropped from the page cache, and 70 nights with about 69,000 versions of small and large
+  files, against known totals, on one to four cores. 3,000 short runs, twelve at a time, all agreed.
+- Permissions, with root's capabilities dropped: unreadable files and folders, even empty ones, gave
+  exit 2. A read-only report or folder gave exit 3, and kept the old report.
+- A replaced report kept its owner, group, mode, ACL and attributes. An `flock` on it or its folder,
+  and a lease on a backup's file, held nothing up.
+- The report's folder made, moved, replaced or relinked during a run, and the report turned into a
+  link to a night, which was refused. So were paths into a night through /proc/self and /dev/..
+- A backup job making and removing hard links to the nights during a run.
+- Low limits on open files, file size, stack and memory, and system calls made to fail as on an old
+  kernel or in a container. Each gave the right report, or an error and the old report. With no
+  memory, threads or random bytes, the exit code is 101 or 102, which README.md doesn't list.
+- A read or a sync that takes 35 s, a reader that waits 70 s, standard output closed, full or
+  nonblocking, `cuts` appended to its own input, and `cuts` under valgrind, which has no AVX-512.
+- 7,684 odd names for files and folders, including each single byte and private-use characters, with
+  times before 1970 and far in the future. Nights named like options, and paths with `/./`.
+- Speed on padded records and near-equal fillers (512 MiB in under 2 s), and on 730,000 files whose
+  names differ each night (under 10 s for 14,600 nights). `--min 1` was about 6 times slower than
+  the default, and `--bits 1` about 9 times. 13.8 million chunks took 630 MB, in line with README.md.
+
+Still not tried: a spinning or network disk, a real power cut, another user, a second mount, a disk
+that ignores case, FAT, and more than four cores.
