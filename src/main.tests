@@ -551,7 +551,7 @@ test "--output replaces a longer report, and a run that fails leaves it" with sc
   with_tool(() => {
     write_file("mon/db", "AAAABBBB")
     write_file("tue/db", "AAAACCCC")
-    write_file("reports/latest.txt", "A longer report from the night before.\n".repeat(12))
+    write_file("reports/latest.txt", earlier_report.repeat(25))
     expect run_command("estimate mon tue --drive 12 {in_fours} --exact --output reports/latest.txt")
       == CommandResult {}
     expect read_file("reports/latest.txt") == expected
@@ -586,6 +586,7 @@ test "a rotation that doesn't fit is saved too" with scenarios {
 }
 
 const reporting_commands: List<Text> = ["estimate", "rotate --keep 1"]
+const earlier_report = "night  files  size\n"
 
 test "a saved report and its exit code are those of a printed one" (
   letters: plain.Letters,
@@ -604,7 +605,7 @@ test "a saved report and its exit code are those of a printed one" (
 }
 
 test "with no report, the file stays as it was or stays missing" with scenarios {
-  earlier: Text? = each(none, "an earlier report")
+  earlier: Text? = each(none, earlier_report)
   with_tool(() => {
     write_three_nights()
     if earlier is some(text) { write_file("report", text) }
@@ -634,7 +635,7 @@ test "a report that can't be saved gives exit code 3 and the file's name" with s
 
   with_tool(() => {
     write_three_nights()
-    write_file("reports/latest.txt", "an earlier report")
+    write_file("reports/latest.txt", earlier_report)
     main_host().run_function(() => file_details.make_symlink("reports/latest.txt", "link.txt"))
     main_host().edit_disk(disk => { disk.free_bytes = 100 })
     for name in reporting_commands {
@@ -643,7 +644,7 @@ test "a report that can't be saved gives exit code 3 and the file's name" with s
       expect outcome.stderr.contains(file) and outcome.stderr.contains(reason)
     }
 
-    expect read_file("reports/latest.txt") == "an earlier report"
+    expect read_file("reports/latest.txt") == earlier_report
     main_host().run_function(() => { expect not io.exists("nowhere") })
   })
 }
@@ -675,7 +676,7 @@ test "a kill, a power cut or a failing disk never leaves part of a report" with 
   has_earlier = each(false, true)
   with_tool(() => {
     write_file("night", "text")
-    if has_earlier { write_file("report", "an earlier report") }
+    if has_earlier { write_file("report", earlier_report) }
     scenarios.check_all_or_nothing("{name} night -j 1 --output report")
   })
 }
@@ -687,5 +688,18 @@ test "two runs that save at once leave one of their reports" with scenarios {
       "estimate night -j 1 --output report",
       "rotate night -j 1 --keep 1 --output report",
     )
+  })
+}
+
+test "a backup that's taken for the report's name is left alone" with scenarios {
+  with_tool(() => {
+    write_file("mon.tar", "night shift AAAA")
+    write_file("tue.tar", "night shift BBBB")
+    expect run_command("estimate --output mon.tar tue.tar") == CommandResult {
+      exit_code: 3,
+      stderr: "backup-chunks: can't save ./mon.tar: that would replace a file that isn't a report\n",
+    }
+
+    expect read_file("mon.tar") == "night shift AAAA"
   })
 }

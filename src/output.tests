@@ -5,7 +5,7 @@ import system { FakeDisk }
 fn disk_with_backups() -> FakeDisk {
   var disk = FakeDisk.new()
   for name in ["mon/db", "mon/old/db", "tue.tar"] { disk.files[name] = copy "backup".bytes }
-  disk.files["reports/latest"] = copy "an earlier report".bytes
+  disk.files["reports/latest"] = copy "night  files  size".bytes
   disk
 }
 

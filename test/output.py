@@ -17,7 +17,7 @@ def check_reader_sees_whole_reports():
     commands = [["estimate", *NIGHTS], ["rotate", *NIGHTS, "--keep", "7,4x7", "--drive", "10"]]
     printed = [run(*command) for command in commands]
     assert [outcome.returncode for outcome in printed] == [0, 1], printed
-    reports, earlier = [outcome.stdout for outcome in printed], b"an earlier report"
+    reports, earlier = [outcome.stdout for outcome in printed], b"night  files  size"
     report = Path("report")
     report.write_bytes(earlier)
 
