@@ -29,6 +29,18 @@ pub fn save(file: Path, report: Str, backups: [Path]) {
     }
   }
 
+  // Any file that it replaces was found to be empty, or to begin like a report.
+  claim before io.save_with(path, _, _) {
+    (last io.stat(looked_up) returned found and identical(looked_up, path) and found?.kind != :file)
+      or any io.open(opened) returned earlier {
+        identical(opened, path) and every contents: List<u8> {
+          if io.holds(earlier.name, contents) {
+            contents.is_empty() or contents.starts_with("night  ")
+          }
+        }
+      }
+  }
+
   claim if succeeds { io.save_with returned _ }
 
   {

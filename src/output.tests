@@ -76,3 +76,39 @@ test "a disk that fills up is left as it was" {
     expect Fs.files == before
   }
 }
+
+test "a file is replaced exactly if it's empty or begins like a report" (rest: List<u8>) {
+  for lead in ["", " ", "\n"] {
+    for length in 0..=7 {
+      earlier = concat([lead, "night  "[..length], rest])
+      io.save("file", earlier, durable: false)
+      if earlier.is_empty() or earlier.starts_with("night  ") {
+        save_new_report("file")
+        expect io.read_text("file") == "new"
+      } else {
+        expect save_new_report("file") fails NotSaved { .. }
+        expect io.read("file") == earlier
+      }
+    }
+  }
+}
+
+test "a file that isn't a report is left alone behind a link too" {
+  file_details.make_symlink("tue.tar", "link")
+  before = copy Fs.files
+  expect save("link", "new", ["mon"]) fails NotSaved { .. }
+  expect Fs.files == before
+}
+
+test "a file that can be written but not read is left alone, even an empty one" {
+  earlier: Str = each("", "night  files  size")
+  io.save("file", earlier)
+  file_details.chmod("file", 0o200)
+  before = copy Fs.files
+  expect save_new_report("file") fails NotSaved {
+    cause: :failed(io.Error { reason: :denied, .. }),
+    ..,
+  }
+
+  expect Fs.files == before
+}
