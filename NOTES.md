@@ -1,9 +1,8 @@
 # Notes
 
 ## Open questions
-- Should `--output` be able to save a report inside a night, as in `estimate mon tue --output
-  tue/report.txt`? The ticket makes no exception for that, but it would change a backup. So rule 7
-  wins for now, and the report isn't saved.
+- Is it enough for rule 13 to look at the `--output` file just before the save? No system call
+  replaces a file only if it's unchanged, so what another program puts there during the save is lost.
 
 ## Rules that must always hold
 1. The cuts are exactly those of a single pass through the file, however many cores share the work,
@@ -24,6 +23,7 @@
 11. A saved report is, byte for byte, what the same command would have printed without `--output`.
 12. Whenever I look, the `--output` file is either as it was before or holds the whole new report,
     never a part of one.
+13. Saving a report never costs me a file that doesn't begin like one, unless it's empty.
 
 ## Other rules
 - Each file is cut by itself, so no chunk spans two files, and an empty file has none.

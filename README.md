@@ -74,6 +74,10 @@ backups don't fit. So you can read the last report while the command runs, and y
 no new one. The file's folder has to exist and be writable. If the file is one of the nights, or is
 inside one, the report isn't saved, since that would change a backup.
 
+An existing file is only replaced if it's empty or begins as every report does, with `night` and two
+spaces. Any other file, or one that can't be read, is left alone, with exit code 3. /dev/null
+discards the report.
+
 ## Limits
 - A month is measured from the nights that you give, or else predicted by `--plan`. The report
   labels a prediction with "If they keep growing at that rate".
@@ -84,6 +88,8 @@ inside one, the report isn't saved, since that would change a backup.
 - A path of over about 4,096 bytes is an error.
 - A hard link to the file that had its path in an earlier night may be counted without being read.
 - If several files are bad, the error names any one of them.
+- `--output` replaces a file that merely begins like a report. It looks just before it saves, so it
+  also replaces whatever another program puts there during the save itself.
 - `--output` tells whether its file is in a night by their paths, with links followed. It can miss
   a night that's reached through a second mount, or spelled in another case on a disk that allows it.
 - A report is written to a hidden file beside the old one, and then renamed. A crash can leave that

@@ -697,7 +697,7 @@ test "a backup that's taken for the report's name is left alone" with scenarios 
     write_file("tue.tar", "night shift BBBB")
     expect run_command("estimate --output mon.tar tue.tar") == CommandResult {
       exit_code: 3,
-      stderr: "backup-chunks: can't save ./mon.tar: that would replace a file that isn't a report\n",
+      stderr: "backup-chunks: can't save mon.tar: that would replace a file that isn't a report\n",
     }
 
     expect read_file("mon.tar") == "night shift AAAA"

@@ -4,19 +4,21 @@ import io
 
 // `file` is the name that the user gave, which a cause may lack if it's a link.
 pub type NotSaved { file: Text, cause: Cause }
-type Cause = in_backup(backup: Text) | failed(io.Error)
+type Cause = in_backup(backup: Text) | not_report | failed(io.Error)
 
 pub NotSaved is Shown {
   fn text(self) -> LogLine {
     match @cause {
       :in_backup(backup) => "can't save {@file}: that would change the backup {backup}"
+      :not_report => "can't save {@file}: that would replace a file that isn't a report"
       :failed(e) if e.path == @file => "can't save {e}"
       :failed(e) => "can't save {@file}: {e}"
     }
   }
 }
 
-// Replaces or creates `file` in one step, unless it's one of the backups or inside one.
+// Replaces or creates `file` in one step, unless that would change one of the backups, or lose
+// anything but a report.
 pub fn save(file: Path, report: Str, backups: [Path]) {
   // The only change is one atomic save, to a path that was found to be outside every backup.
   claim never uses files except [files.read, io.save_with]
@@ -52,9 +54,23 @@ pub fn save(file: Path, report: Str, backups: [Path]) {
       }
     }
 
+    if holds_other_data(target) { fail NotSaved { file: file.display(), cause: :not_report } }
+
     // `io.save` would write to a name such as /dev/fd/3 in place, where a part could be seen.
     io.save_with(target, add => add(report))
   } catch io.Error(e) {
     fail NotSaved { file: file.display(), cause: :failed(e) }
   }
+}
+
+// Every report begins with its first column's heading, and the gap after that.
+const report_opening = "night  "
+
+fn holds_other_data(path: Path) -> Bool {
+  // A save only ever replaces a regular file, and it could disturb a pipe or a device to open it.
+  if io.stat(path)?.kind != :file { return false }
+
+  var opening = List.filled(report_opening.size, u8(0))
+  count = io.open(path).read_at(0, edit opening)
+  count > 0 and opening[..count] != report_opening.bytes
 }

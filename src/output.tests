@@ -52,9 +52,10 @@ test "a link is followed, and stays" {
 }
 
 test "saving over a hard link to a backup leaves the backup's bytes" {
+  io.save("tue.tar", "night  shift")
   file_details.make_hard_link("tue.tar", "report")
   save_new_report("report")
-  expect io.read_text("report") == "new" and io.read_text("tue.tar") == "backup"
+  expect io.read_text("report") == "new" and io.read_text("tue.tar") == "night  shift"
 }
 
 test "a private report stays private" {

@@ -47,10 +47,27 @@ def check_refusals():
         expect_not_saved(file)
     assert not os.path.exists("nowhere")
 
-    # Writing to this descriptor in place would change the backup.
+    # Writing to a descriptor in place would change the backup, or show a part of the report.
     os.link("night1/db", "twin")
-    with open("twin", "ab") as twin:
-        expect_not_saved(f"/dev/fd/{twin.fileno()}", pass_fds=[twin.fileno()])
+    for name in ("twin", "report"):
+        with open(name, "ab") as file:
+            expect_not_saved(f"/dev/fd/{file.fileno()}", pass_fds=[file.fileno()])
+
+
+def check_huge_files():
+    """They're sparse, and far too large to read whole."""
+    for opening, code in ((b"night shift", 3), (b"night  shift", 0)):
+        Path("huge").write_bytes(opening)
+        os.truncate("huge", 1 << 40)
+        assert run("estimate", "night1", "--output", "huge").returncode == code
+        assert (os.path.getsize("huge") == 1 << 40) == (code == 3)
+
+
+def check_discarding():
+    os.symlink("/dev/null", "null")
+    for file in ("/dev/null", "null"):
+        outcome = run("estimate", "night1", "--output", file)
+        assert outcome.returncode == 0 and outcome.stdout == outcome.stderr == b"", outcome
 
 
 for night in NIGHTS:
@@ -58,3 +75,5 @@ for night in NIGHTS:
     Path(night, "db").write_text(night)
 check_reader_sees_whole_reports()
 check_refusals()
+check_huge_files()
+check_discarding()
