@@ -4,6 +4,7 @@ import io
 import server/scenarios {
   CommandResult, main_host, read_file, run_command, start_command, write_file,
 }
+import sim
 import ./plain
 
 fn with_tool(scene: fn()) { scenarios.run(main, autostart: false, scene) }
@@ -702,4 +703,32 @@ test "a backup that's taken for the report's name is left alone" with scenarios 
 
     expect read_file("mon.tar") == "night shift AAAA"
   })
+}
+
+// This is more than any run below makes, so that each of its operations is tried.
+const last_operation = 120
+
+test "a night whose link is moved during a run isn't said to fit" with scenarios {
+  with_tool(() => {
+    for file in ["mon/a", "mon/sub/a", "tue/a", "tue/sub/a"] { write_file(file, "A") }
+    write_file("mon/sub/db", "BBBB")
+    write_file("tue/db", "CCCC")
+    for operation in 1..=last_operation {
+      main_host().run_function(() => link_latest("mon"))
+      (outcome, moved) = sim.pause_at_file_operation(
+        operation,
+        1m,
+        () => run_command("estimate latest --drive 4 --exact -j 1"),
+        _ => main_host().run_function(() => link_latest("tue")),
+      )
+
+      if operation == last_operation { expect moved is none }
+      expect outcome.exit_code != 0 and not outcome.stdout.contains("That fits")
+    }
+  })
+}
+
+fn link_latest(night: Path) {
+  io.remove("latest")
+  file_details.make_symlink(night, "latest")
 }
