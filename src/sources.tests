@@ -86,3 +86,12 @@ test "a window tells files apart by their paths too" {
   var window = Window.holding(Frozen.of(lookalike), copy "next".bytes)
   expect window.read(Frozen.of(file), 0, 4) == "text".bytes
 }
+
+test "a small file's bytes are those of the night that it was looked up in" {
+  Fs.write_file("night/a", "text")
+  Fs.write_file("next/a", "next")
+  folder = Folder.open("night", "")
+  file = folder.file("a", Source.of("night/a").stamp)
+  expect io.swap("night", "next")
+  expect folder.read_cached("a", file) == "text".bytes
+}
