@@ -85,7 +85,10 @@ discards the report.
   index, file names and the file system's own.
 - An edit during a run that keeps a file's size and modification time may go unnoticed, and so may a
   file that's added to a folder that has already been listed. The figures then mix old and new.
-- A path of over about 4,096 bytes is an error.
+- If a night's name comes to lead to another file or folder during a run, that's an error. They're
+  told apart by device, inode and, where the disk records it, time of creation. Snapshots that share
+  all of those can be mixed, and so can the old and new of a folder that's replaced inside a night.
+- A path of over about 4,096 bytes can be an error.
 - A hard link to the file that had its path in an earlier night may be counted without being read.
 - If several files are bad, the error names any one of them.
 - `--output` replaces a file that merely begins like a report. It looks just before it saves, so it
@@ -213,5 +216,6 @@ Only tested, mostly against the plain single-pass versions in src/plain.tests:
 Checked at run time: the program can only read what its command line names, and only change what
 `--output` names. The parts of a file have to be joined in order, with no gap, and reach its end.
 Each read checks that the file's size, time and identity are as they were when it was first looked
-up. That doesn't show that a whole night stayed the same: a file that changes after its last read
-goes unnoticed, and so can a night that's replaced during the run (see REVIEWS.md).
+up. A night's name has to lead where it first did whenever one of its folders is opened, and again
+when the measuring ends. That doesn't show that all of a night stayed the same: a file that changes
+after its last read goes unnoticed.

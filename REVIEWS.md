@@ -1,4 +1,5 @@
 # Reviews
+Each is about the commit that it names. README.md and NOTES.md say what holds today.
 
 ## 2027-01-08, at 7d38c0f
 One bug, which needs a night to be replaced during a run. No wrong figure on nights that stay put.

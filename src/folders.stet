@@ -3,7 +3,7 @@ import ./large_files { Series, Version }
 import ./night_sets { Run, add_night, are_in_order, include }
 import ./rules { Settings }
 import ./small_files { Held, Measurer, Wanted }
-import ./sources { Folder }
+import ./sources { Backup, Folder }
 
 // A file or a folder, and the nights that have it.
 pub data Entry { name: Text, runs: List<Run> }
@@ -29,7 +29,7 @@ pub fn Walker.new(night_count: Size, settings: Settings) -> Walker {
   }
 }
 
-pub fn Walker.run(edit self, job: Job, backups: [Path]) -> Leftovers {
+pub fn Walker.run(edit self, job: Job, backups: [Backup]) -> Leftovers {
   claim if succeeds { sources.nothing_failed() }
 
   match job {
@@ -41,7 +41,7 @@ pub fn Walker.run(edit self, job: Job, backups: [Path]) -> Leftovers {
 // Whether the last files that it read had to come from the disk.
 pub fn Walker.is_cold(self) -> Bool { @measurer.is_cold }
 
-fn Walker.list(edit self, folder: Entry, backups: [Path]) -> List<Job> {
+fn Walker.list(edit self, folder: Entry, backups: [Backup]) -> List<Job> {
   var files = Map<Text, List<Run>>(), subfolders = Map<Text, List<Run>>()
   for run in folder.runs {
     for night in run.first..=run.last {
@@ -71,7 +71,7 @@ fn Walker.list(edit self, folder: Entry, backups: [Path]) -> List<Job> {
 
 // Measures the small files, and returns the large ones. It goes a night at a time, so that one open
 // folder serves them all.
-fn Walker.measure(edit self, folder_name: Str, files: [Entry], backups: [Path]) -> List<Series> {
+fn Walker.measure(edit self, folder_name: Str, files: [Entry], backups: [Backup]) -> List<Series> {
   var held = List<Held?>.filled(files.size, none), large = List<Series>.filled(files.size, [])
   for index, backup in backups {
     night = u32(index)

@@ -12,7 +12,7 @@ import ./report
 import ./rotation
 import ./rules { CutRule, Layout }
 import ./schedule { Schedule }
-import ./sources { Source }
+import ./sources { Backup, Source }
 import ./survey
 
 // Backups are only read, and the only change to a file is to save a report.
@@ -62,12 +62,15 @@ fn measure(
   given: Options,
   detail: ledger.Detail,
 ) -> (List<report.Night>, survey.Survey) {
+  // Measuring can take hours, so a mistyped name is reported before it starts.
+  found = backups.map(backup => Backup.find(backup.path()))
+
   fingerprinting = rules.Fingerprinting { seed: u64(Random.below(Int.max_value())) }
 
   // More threads than were asked for could run on more cores.
   layout = if given.jobs is none { Layout {} } else { Layout { cold_threads: 1 } }
   settings = rules.Settings { rule: given.cut_rule(), layout, fingerprinting, detail }
-  measured = survey.measure(backups.map(backup => backup.path()), settings)
+  measured = survey.measure(found, settings)
   nights = List.filled_by(backups.size, night => report.Night {
     name: backups[night].text(),
     file_count: measured.contents[night].file_count,

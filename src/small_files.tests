@@ -18,7 +18,7 @@ test "the totals are the same whichever way the files are read" (
   names = ["0", "1", "2"]
   for night, files in nights {
     saved = fixtures.save("night{night}", files)
-    folder = Folder.open("./night{night}", "")
+    folder = Folder.open(sources.Backup.find("./night{night}"), "")
     wanted = List.filled_by(files.size, index => {
       name = names[index]
       Wanted { index, name, file: folder.file(name, saved[index].stamp) }

@@ -2,7 +2,7 @@
 import file_details
 import io
 import leb128
-import system { Disk, FileTime }
+import system { Disk, FileTime, OpenFile }
 import unix { FileInfo, Metadata }
 
 // What tells a file from others, and from its own earlier states. If it has several names, `linked`
@@ -241,12 +241,40 @@ fn Window.load(edit self, file: Frozen<Source>, offset: Size, size: Size) {
   }
 }
 
-// Fails if there's no such backup, without taking the time to list it.
-pub fn check_exists(backup: Path) {
-  if not io.exists(backup) { fail io.error(backup, :missing) }
+// What tells a file or a folder from any that later takes its name. That one may get its inode too.
+data Identity { device: Int, inode: Int, created: Int? }
+
+fn Identity.of(handle: OpenFile, path: Path) -> Identity {
+  details = match FileInfo.stat_of(handle) {
+    :ok(details) => details
+    :failed(reason) => fail io.error(path, reason)
+  }
+
+  created = match FileInfo.id_of(handle) {
+    :ok(id) => id.created
+    :unsupported => none
+    :failed(reason) => fail io.error(path, reason)
+  }
+
+  Identity { device: details.device, inode: details.inode, created }
 }
 
-pub fn is_folder(backup: Path) -> Bool { io.stat(backup)?.kind == :folder }
+// A night's name, and the file or folder that it led to when the run began. That isn't kept open,
+// since there can be more nights than a process may have open files.
+pub type Backup { pub readonly path: Path, pub readonly is_folder: Bool, identity: Identity }
+
+// Fails if there's no such backup, without taking the time to list it.
+pub fn Backup.find(path: Path) -> Backup {
+  stat = io.stat(path) else fail io.error(path, :missing)
+  is_folder = stat.kind is :folder
+  opened = if is_folder { io.open(path) } else { file_details.open_regular_file(path) }
+  Backup { path, is_folder, identity: Identity.of(opened.handle, path) }
+}
+
+// Fails if its name has come to lead to another file or folder.
+pub fn Backup.check_in_place(self) {
+  if Backup.find(@path).identity != @identity { fail io.error(@path, :changed) }
+}
 
 // An open folder of a backup.
 pub type Folder { backup: Frozen<Path>, name: Text, folder: io.Folder }
@@ -255,8 +283,15 @@ pub type Folder { backup: Frozen<Path>, name: Text, folder: io.Folder }
 pub type Kind = file | folder | other
 
 // `name` is a path within the backup, or is empty for its top.
-pub fn Folder.open(backup: Path, name: Str) -> Folder {
-  Folder { backup: Frozen.of(backup), name, folder: io.Folder.open_to_read(path_in(backup, name)) }
+pub fn Folder.open(backup: Backup, name: Str) -> Folder {
+  top = io.Folder.open_to_read(backup.path)
+  if Identity.of(top.handle, backup.path) != backup.identity {
+    fail io.error(backup.path, :changed)
+  }
+
+  // The backup's name may lead elsewhere by now, so this goes on from the folder that was checked.
+  folder = if name == "" { top } else { top.subfolder(name) }
+  Folder { backup: Frozen.of(backup.path), name, folder }
 }
 
 // Passes each entry's name and kind to `visit`, in no particular order. Most disks give the kinds
@@ -294,7 +329,7 @@ pub fn Folder.file(self, name: Str, stamp: Stamp) -> Source {
 // Reads all of a file that `Folder.file` returned, and fails if it has changed since. This is
 // quicker than `Source.read_all` if the system has the file in memory, and otherwise it's slower.
 pub fn Folder.read_cached(self, name: Str, file: Source) -> List<u8> {
-  bytes = io.read(path_in(@backup, file.name), max_bytes: file.size()) catch e {
+  bytes = @folder.read(name, max_bytes: file.size()) catch e {
     // That call gives up on a disk that's silent for 30 s, and a Reader doesn't.
     if e.reason is :busy { return file.read_all() }
     fail if e.reason is :too_large { @folder.error(name, :changed) } else { e }
@@ -313,8 +348,7 @@ fn Folder.details(self, name: Str) -> Metadata {
 
 // Whether every file and folder so far could be opened and read, and was as it had been listed.
 pub spec fn nothing_failed() -> Bool {
-  is_folder never failed
-    and Folder.open never failed
+  Folder.open never failed
     and Folder.each_entry never failed
     and Folder.stamp never failed
     and Folder.read_cached never failed

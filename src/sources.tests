@@ -27,7 +27,7 @@ test "snapshots that share an inode aren't hard links" {
 test "a small file that has changed since it was looked up is an error" {
   io.make_folders("night")
   io.save("night/a", "text")
-  folder = Folder.open("night", "")
+  folder = Folder.open(Backup.find("night"), "")
   file = folder.file("a", Source.of("night/a").stamp)
   expect folder.read_cached("a", file) == "text".bytes
 
@@ -39,7 +39,7 @@ test "a small file that has changed since it was looked up is an error" {
 test "a disk that's slow to answer is waited for" {
   io.make_folders("night")
   io.save("night/a", "text")
-  folder = Folder.open("night", "")
+  folder = Folder.open(Backup.find("night"), "")
   Fs.read.answer_next(:timed_out)
   expect folder.read_cached("a", folder.file("a", Source.of("night/a").stamp)) == "text".bytes
 }
@@ -58,7 +58,7 @@ test "packed sources come back as they were" (files: List<(u8, Text, Size, Int, 
 test "what was listed as a file is left out if it's a link, and is an error if it's gone" {
   io.make_folders("night/folder")
   file_details.make_symlink("folder", "night/link")
-  folder = Folder.open("night", "")
+  folder = Folder.open(Backup.find("night"), "")
   expect folder.stamp("link") is none
   expect folder.stamp("folder") fails io.Error { reason: :changed, .. }
   expect folder.stamp("gone") fails io.Error { reason: :missing, .. }
@@ -67,7 +67,7 @@ test "what was listed as a file is left out if it's a link, and is an error if i
 test "a file whose size can't be counted is an error" {
   io.make_folders("night")
   io.save("night/a", "")
-  folder = Folder.open("night", "")
+  folder = Folder.open(Backup.find("night"), "")
   huge = Metadata { ..folder.details("a"), size: each((1 << 56) + 1, Int.max_value()) }
 
   FileInfo.stat_of.answer_next(:ok(huge))
@@ -81,7 +81,7 @@ test "a file whose size can't be counted is an error" {
 test "a window tells files apart by their paths too" {
   io.make_folders("monday")
   io.save("monday/a", "text")
-  file = Folder.open("monday", "").file("a", Source.of("monday/a").stamp)
+  file = Folder.open(Backup.find("monday"), "").file("a", Source.of("monday/a").stamp)
   lookalike = each(Source { ..file, backup: Frozen.of("tuesday") }, Source { ..file, name: "b" })
   var window = Window.holding(Frozen.of(lookalike), copy "next".bytes)
   expect window.read(Frozen.of(file), 0, 4) == "text".bytes
@@ -90,8 +90,36 @@ test "a window tells files apart by their paths too" {
 test "a small file's bytes are those of the night that it was looked up in" {
   Fs.write_file("night/a", "text")
   Fs.write_file("next/a", "next")
-  folder = Folder.open("night", "")
+  folder = Folder.open(Backup.find("night"), "")
   file = folder.file("a", Source.of("night/a").stamp)
   expect io.swap("night", "next")
   expect folder.read_cached("a", file) == "text".bytes
+}
+
+test "no folder of a night is opened while another night has its name" {
+  for file in ["night/sub/a", "next/sub/a"] { Fs.write_file(file, "text") }
+  backup = Backup.find("night")
+  name: Str = each("", "sub")
+  expect io.swap("night", "next")
+  expect Folder.open(backup, name) fails io.Error { path: "night", reason: :changed, .. }
+  expect backup.check_in_place() fails io.Error { path: "night", reason: :changed, .. }
+}
+
+test "a new folder that gets a removed night's name and inode is another night" {
+  io.make_folders("night")
+  for created in [1, 2] {
+    FileInfo.id_of.answer_next(:ok(unix.FileIdentity { mount: 1, created }))
+  }
+
+  expect Backup.find("night").check_in_place() fails io.Error { reason: :changed, .. }
+}
+
+test "a night is still in place if its link is made again, or it gains a file" {
+  io.make_folders("night")
+  file_details.make_symlink("night", "latest")
+  backup = Backup.find("latest")
+  io.remove("latest")
+  file_details.make_symlink("/here/night", "latest")
+  io.save("night/a", "text")
+  backup.check_in_place()
 }

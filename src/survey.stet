@@ -11,23 +11,24 @@ import ./night_sets
 import ./rules { Settings }
 import ./shards { Table }
 import ./shares { Share }
-import ./sources { Source }
+import ./sources { Backup, Source }
 
 // There are shares only if the settings asked for every night.
 pub data Survey { contents: List<Contents>, totals: Totals, shares: List<Share>? = none }
 
 // The backups have to be given oldest first.
-pub fn measure(backups: [Path], settings: Settings) -> Survey {
+pub fn measure(backups: [Backup], settings: Settings) -> Survey {
   // No failure is swallowed here. `walk` has its own claim.
-  claim if succeeds { Jobs.new never failed and large_files.measure never failed }
+  claim if succeeds {
+    Jobs.new never failed
+      and large_files.measure never failed
+      and Backup.check_in_place never failed
+  }
 
   // All of the nights' sizes can be added up.
   claim if succeeds { result.contents.sum(night => night.size) < Size.largest() }
 
   claim if succeeds and result.shares is some(found) { shares.have_ordered_runs(found) }
-
-  // Measuring can take hours, so a mistyped name is reported before it starts.
-  for backup in backups { sources.check_exists(backup) }
 
   var table = shards.empty()
   jobs = Jobs.new(backups, settings.layout.large_backlog, settings.detail)
@@ -41,6 +42,8 @@ pub fn measure(backups: [Path], settings: Settings) -> Survey {
       large_files.measure(Agenda.take_large(), settings)
     }
 
+    for backup in backups { backup.check_in_place() }
+
     Survey {
       contents,
       totals: shards.totals(backups.size),
@@ -50,7 +53,7 @@ pub fn measure(backups: [Path], settings: Settings) -> Survey {
 }
 
 // Fails for the night that takes the total past what can be counted, as sparse files can.
-fn check_total_size(contents: [Contents], backups: [Path]) {
+fn check_total_size(contents: [Contents], backups: [Backup]) {
   claim if succeeds { contents.sum(night => night.size) < Size.largest() }
 
   var total = 0
@@ -58,11 +61,11 @@ fn check_total_size(contents: [Contents], backups: [Path]) {
     invariant total == contents[..night].sum(earlier => earlier.size) and total < Size.largest()
 
     total += counted.size
-    if total >= Size.largest() { fail io.error(backups[night], :too_large) }
+    if total >= Size.largest() { fail io.error(backups[night].path, :too_large) }
   }
 }
 
-fn walk(backups: [Path], settings: Settings) {
+fn walk(backups: [Backup], settings: Settings) {
   // No failure is swallowed. `cores.each` passes it on from here, which is only tested.
   claim if succeeds { sources.nothing_failed() }
 
@@ -107,17 +110,17 @@ locked port Agenda = Jobs {
 }
 
 // The nights that are folders begin the walk, and those that are files are versions of one.
-fn Jobs.new(backups: [Path], large_backlog: Size, detail: Detail) -> Jobs {
+fn Jobs.new(backups: [Backup], large_backlog: Size, detail: Detail) -> Jobs {
   claim if succeeds { sources.nothing_failed() }
 
   var runs = List<night_sets.Run>()
   var single: Series = []
   var counted = List.filled(backups.size, Contents {})
   for night, backup in backups {
-    if sources.is_folder(backup) {
+    if backup.is_folder {
       night_sets.add_night(edit runs, u32(night))
     } else {
-      file = Source.of(backup)
+      file = Source.of(backup.path)
       counted[night] = Contents { file_count: 1, size: file.size() }
       large_files.add_version(edit single, file, u32(night), detail)
     }

@@ -10,9 +10,9 @@ with Fs, Disk, FileInfo, FileControl = FakeDisk.new()
 
 const fixed_size = plain.Rule { min: 4, max: 4, bits: 1, pattern: 0 }
 
-fn save(nights: [List<List<u8>>]) -> List<Path> {
+fn save(nights: [List<List<u8>>]) -> List<Backup> {
   for night, files in nights { _ = fixtures.save("night{night}", files) }
-  List.filled_by(nights.size, night => "./night{night}")
+  List.filled_by(nights.size, night => Backup.find("./night{night}"))
 }
 
 fn totals_of(nights: [List<List<u8>>], rule: plain.Rule, layout: Layout, mask: u64) -> Totals {
@@ -38,8 +38,8 @@ test "the totals are those of a set of every chunk's bytes" (
 }
 
 // A night is one file, or a tree whose names often come in other nights, perhaps as another kind.
-type Backup = single(plain.Parts) | tree(Leaves)
-type Backups = List<Backup> where 1 <= it.size <= 5
+type Shape = single(plain.Parts) | tree(Leaves)
+type Shapes = List<Shape> where 1 <= it.size <= 5
 type Leaves = List<(Leaf, plain.Part)> where it.size <= 5
 
 table Leaf | folder: Str | file: Str {
@@ -51,7 +51,7 @@ table Leaf | folder: Str | file: Str {
 }
 
 // Saves a night, and returns its files' bytes.
-fn save_backup(backup: Backup, path: Path) -> List<List<u8>> {
+fn save_backup(backup: Shape, path: Path) -> List<List<u8>> {
   match backup {
     :single(parts) => {
       io.save(path, plain.contents(parts), durable: false)
@@ -72,19 +72,20 @@ fn save_backup(backup: Backup, path: Path) -> List<List<u8>> {
 }
 
 test "every file of every night is counted once, whatever the nights' shapes" (
-  backups: Backups,
+  backups: Shapes,
   small: plain.SmallRule,
   layout: fixtures.SmallLayout,
 ) {
   paths: List<Path> = List.filled_by(backups.size, night => "./night{night}")
   nights = List.filled_by(backups.size, night => save_backup(backups[night], paths[night]))
-  expect measure(paths, fixtures.settings(small.rule(), layout.layout())) == Survey {
-    contents: nights.map(files => Contents {
-      file_count: files.size,
-      size: files.sum(f => f.size),
-    }),
-    totals: fixtures.plain_totals(nights, small.rule()),
-  }
+  expect measure(paths.map(Backup.find), fixtures.settings(small.rule(), layout.layout()))
+    == Survey {
+      contents: nights.map(files => Contents {
+        file_count: files.size,
+        size: files.sum(f => f.size),
+      }),
+      totals: fixtures.plain_totals(nights, small.rule()),
+    }
 }
 
 test "hard links count as separate files with equal bytes" {
@@ -185,7 +186,7 @@ test "no file is measured by its listed size alone" (size: u8, layout: fixtures.
 }
 
 // Measures every night, and returns the shares in the plain version's form.
-fn sizes_by_users(backups: [Path], settings: Settings) -> Map<List<Int>, Int> {
+fn sizes_by_users(backups: [Backup], settings: Settings) -> Map<List<Int>, Int> {
   measured = measure(backups, Settings { ..settings, detail: :every_night })
   var sizes = Map<List<Int>, Int>()
   for share in measured.shares else panic("they were asked for") {
@@ -197,15 +198,17 @@ fn sizes_by_users(backups: [Path], settings: Settings) -> Map<List<Int>, Int> {
 }
 
 test "each chunk is shared by just the nights that have it, whatever the nights' shapes" (
-  backups: Backups,
+  backups: Shapes,
   small: plain.SmallRule,
   layout: fixtures.SmallLayout,
   collisions: Collisions,
 ) {
   paths: List<Path> = List.filled_by(backups.size, night => "./night{night}")
   nights = List.filled_by(backups.size, night => save_backup(backups[night], paths[night]))
-  expect sizes_by_users(paths, fixtures.settings(small.rule(), layout.layout(), collisions.mask))
-    == plain.sizes_by_users(nights, small.rule())
+  expect sizes_by_users(
+    paths.map(Backup.find),
+    fixtures.settings(small.rule(), layout.layout(), collisions.mask),
+  ) == plain.sizes_by_users(nights, small.rule())
 }
 
 test "a file that comes back, as a copy or a hard link, isn't shared by the nights in between" {
