@@ -784,3 +784,12 @@ test "a night that's replaced at any moment is reported whole or refused" with s
     panic("every operation is tried")
   })
 }
+
+test "a night that a failed job left empty is no reason to drop the others" with scenarios {
+  with_tool(() => {
+    write_file("bk/01/db", "AAAA")
+    write_file("bk/02/db", "BBBB")
+    write_file("bk/03/db", "")
+    expect_refusal("estimate bk/01 bk/02 bk/03 --drive 3", "the night \"bk/03\" is empty")
+  })
+}
