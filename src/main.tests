@@ -793,3 +793,31 @@ test "a night that a failed job left empty is no reason to drop the others" with
     expect_refusal("estimate bk/01 bk/02 bk/03 --drive 3", "the night \"bk/03\" is empty")
   })
 }
+
+test "nights are refused exactly if one of them has no bytes" (parts: plain.Nights) with scenarios {
+  nights = parts.map(files => files.map(file => plain.contents(file)))
+  with_tool(() => {
+    for name in reporting_commands {
+      write_file("report", earlier_report)
+      command = "{write_nights(nights, plain.by_byte, name)} -j 2 --output report"
+      if nights.find_where(files => plain.is_empty(files)) is some(night) {
+        expect_refusal(command, "the night \"n{night}\" is empty")
+        expect read_file("report") == earlier_report
+      } else {
+        expect run_command(command) == CommandResult {}
+      }
+    }
+  })
+}
+
+test "a night with only folders and links is empty" with scenarios {
+  with_tool(() => {
+    write_three_nights()
+    main_host().run_function(() => {
+      io.make_folders("thu/old")
+      file_details.make_symlink("../wed.tar", "thu/link")
+    })
+
+    expect_refusal("{each(reporting_commands)} mon thu tue", "the night \"thu\" is empty")
+  })
+}

@@ -100,6 +100,8 @@ pub fn contents(parts: [Part], scale: Size = 1) -> List<u8> {
   })
 }
 
+pub fn is_empty(night: [List<u8>]) -> Bool { night.all(file => file.is_empty()) }
+
 // Generates versions of one file, each made from the one before by a few edits.
 pub data History { first: Parts, nights: EditsByNight }
 pub type EditsByNight = List<Edits> where it.size <= 4

@@ -8,6 +8,10 @@ import ./rotation { Step }
 
 pub data Night { name: Text, file_count: Size, size: Int, skipped: Size }
 
+spec fn all_have_data(nights: [Night]) -> Bool {
+  every night in nights { night.size > 0 }
+}
+
 pub type Units = exact | rounded
 
 fn Units.cell(self, bytes: Int) -> Text {
@@ -26,6 +30,8 @@ fn Units.amount(self, bytes: Int) -> Text {
 
 // Returns a table with a row for each night, and a summary.
 pub fn sharing(nights: [Night], totals: Totals, units: Units) -> Text {
+  proved require all_have_data(nights)
+
   var rows: List<List<Text>> = [["night", "files", "size", "new", "stored", "freeable"]]
   for index, night in nights {
     stored = totals.stored[index + 1]
@@ -47,6 +53,8 @@ pub fn sharing(nights: [Night], totals: Totals, units: Units) -> Text {
 
 // Returns a table with a row for each night of a rotation, and its end state and peak.
 pub fn replayed(nights: [Night], steps: [Step], units: Units) -> Text {
+  proved require all_have_data(nights)
+
   var rows: List<List<Text>> = [
     ["night", "number", "new", "peak", "drops", "freed", "stored", "alone"],
   ]
