@@ -63,8 +63,13 @@ used before that night's drops, "freed" is what they free together, and "stored"
 | `-j N` | Use at most N cores. |
 
 It exits with 0 on success, 1 if the nights, the plan or the rotation don't fit on the drive, 2 for
-a bad option or a file that can't be read or has changed, and 3 if output was lost or the report
-couldn't be saved.
+a bad option, a refused night or a file that can't be read or has changed, and 3 if output was lost
+or the report couldn't be saved.
+
+### Nights that are refused
+`estimate` and `rotate` exit with 2, and give no report, for:
+- A night whose size is 0: an empty file, or a folder with no counted bytes. That's only reported
+  once all the nights have been measured. Empty files in a night that has some bytes are fine.
 
 ### Saving the report
     $ out/backup-chunks estimate demo/mon demo/tue demo/wed --drive 4TB --output report.txt
@@ -83,6 +88,7 @@ discards the report.
   labels a prediction with "If they keep growing at that rate".
 - The figures are the bytes of distinct chunks. They leave out compression, and overhead such as an
   index, file names and the file system's own.
+- A backup that failed partway counts as a night, so long as it has a byte.
 - An edit during a run that keeps a file's size and modification time may go unnoticed, and so may a
   file that's added to a folder that has already been listed. The figures then mix old and new.
 - If a night's name comes to lead to another file or folder during a run, that's an error. They're
@@ -90,7 +96,7 @@ discards the report.
   all of those can be mixed, and so can the old and new of a folder that's replaced inside a night.
 - A path of over about 4,096 bytes can be an error.
 - A hard link to the file that had its path in an earlier night may be counted without being read.
-- If several files are bad, the error names any one of them.
+- If several files or nights are bad, the error names any one of them.
 - `--output` replaces a file that merely begins like a report. It looks just before it saves, so it
   also replaces whatever another program puts there during the save itself.
 - `--output` tells whether its file is in a night by their paths, with links followed. It can miss

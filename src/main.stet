@@ -2,6 +2,7 @@
 import cli
 import cores
 import io
+import system { unquoted_line }
 import ./cuts
 import ./drive
 import ./ledger
@@ -29,6 +30,17 @@ table BadPlan      | message: LogLine {
   too_few_measured | "--plan needs at least two nights to measure growth"
   too_short        | "--plan is less than the number of nights given"
   too_long         | "--plan is so long that its size can't be counted"
+}
+
+// Nights are named as the user typed them.
+type BadNight = empty(name: Text)
+
+BadNight is Shown {
+  fn text(self) -> LogLine {
+    match self {
+      :empty(name) => "the night \"{unquoted_line(name)}\" is empty"
+    }
+  }
 }
 
 fn print(text: Str) {
@@ -77,6 +89,8 @@ fn measure(
     size: measured.contents[night].size,
     skipped: measured.contents[night].skipped,
   })
+
+  if nights.first_where(night => night.size == 0) is some(empty) { fail BadNight.empty(empty.name) }
 
   (nights, measured)
 }
@@ -185,6 +199,7 @@ fn main() -> u8 {
       BadPlan(plan) => cli.report(cli.invalid("backup-chunks", plan.message))
       BadPin(_) =>
         cli.report(cli.invalid("backup-chunks", "--pin is over the number of nights given"))
+      BadNight(e) => io.report(exit_bad_input, "backup-chunks: {e}")
       io.Error(e) => io.report(exit_bad_input, "backup-chunks: {e}")
       // A reader such as `head` has all that it wants, so there's nothing to tell the user.
       OutputLost(lost) if lost.cause.reason is :closed => exit_output_lost

@@ -119,9 +119,14 @@ fn write_nights(nights: [List<List<u8>>], rule: plain.Rule, name: Str = "estimat
   command
 }
 
+// Gives each empty night a file with a byte, so that there's a report.
+fn with_data(nights: [List<List<u8>>]) -> List<List<List<u8>>> {
+  nights.map(files => if plain.is_empty(files) { files + [plain.zeros(1)] } else { copy files })
+}
+
 test "each row agrees with a plain model" (parts: plain.Nights, small: plain.SmallRule)
     with scenarios {
-  nights = parts.map(files => files.map(file => plain.contents(file)))
+  nights = with_data(parts.map(files => files.map(file => plain.contents(file))))
   rule = small.rule()
   with_tool(() => {
     outcome = run_command(write_nights(nights, rule))
@@ -198,7 +203,7 @@ test "whether they fit, and what to drop, agree with a plain model" (
   kept: u8,
   is_short: Bool,
 ) with scenarios {
-  nights = parts.map(files => files.map(file => plain.contents(file)))
+  nights = with_data(parts.map(files => files.map(file => plain.contents(file))))
   needs = List.filled_by(nights.size, first => plain.stored_size(nights[first..], small.rule()))
   capacity = max(needs[kept % nights.size] - if is_short { 1 } else { 0 }, 0)
   dropped = needs.find_where(bytes => bytes <= capacity)
@@ -470,22 +475,11 @@ test "lowering the first tier may not be enough" with scenarios {
   })
 }
 
-test "an empty night fits on an empty drive" with scenarios {
-  expected = """
-    night  number  new  peak  drops  freed  stored  alone
-    empty       1    0     0      -      0       0      0
-
-    "alone" is what dropping just that night would free at the end.
-    Keeping 1 night takes 0 bytes.
-    The peak is 0 bytes, on night 1.
-    That fits in 0 bytes, with 0 bytes to spare.
-
-    """
-
+test "an empty file is no night, though it can be cut" with scenarios {
   with_tool(() => {
     write_file("empty", "")
-    expect run_command("rotate empty --keep 7,4x7,12x28 --drive 0 --exact")
-      == CommandResult { stdout: expected }
+    expect_refusal("rotate empty --keep 7,4x7,12x28 --drive 0 --exact", "\"empty\" is empty")
+    expect run_command("cuts empty") == CommandResult {}
   })
 }
 
@@ -513,7 +507,7 @@ test "whether a rotation fits, and what to lower it to, agree with a plain model
   choice: u8,
   is_short: Bool,
 ) with scenarios {
-  nights = plain.letter_files(letters)
+  nights = with_data(plain.letter_files(letters))
   policy = small.policy(nights.size)
   by_count = peaks_by_count(nights, policy)
   capacity = max(highest(by_count[choice % by_count.size]) - if is_short { 1 } else { 0 }, 0)
@@ -595,7 +589,7 @@ test "a saved report and its exit code are those of a printed one" (
 ) with scenarios {
   with_tool(() => {
     for name in reporting_commands {
-      nights = write_nights(plain.letter_files(letters), plain.by_byte, name)
+      nights = write_nights(with_data(plain.letter_files(letters)), plain.by_byte, name)
       command = "{nights} --drive {capacity % 8} -j 2"
       printed = run_command(command)
       expect run_command("{command} --output report")
