@@ -815,3 +815,17 @@ test "a night with only folders and links is empty" with scenarios {
     expect_refusal("{each(reporting_commands)} mon thu tue", "the night \"thu\" is empty")
   })
 }
+
+test "a night that's given twice doesn't make a plan fit" with scenarios {
+  again: Text = each("bk/latest", "bk/01/../02")
+  with_tool(() => {
+    write_file("bk/01/db", "AAAA")
+    write_file("bk/02/db", "BBBB")
+    main_host().run_function(() => file_details.make_symlink("02", "bk/latest"))
+    expect run_command("estimate bk/01 bk/02 --plan 30 --drive 80").exit_code == 1
+    expect_refusal(
+      "estimate bk/01 bk/02 {again} --plan 30 --drive 80",
+      "\"bk/02\" and \"{again}\" are the same night",
+    )
+  })
+}
