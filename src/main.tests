@@ -829,3 +829,65 @@ test "a night that's given twice doesn't make a plan fit" with scenarios {
     )
   })
 }
+
+table Spelling | typed: Str      | leads_to: Str {
+  folder       | "mon"           | "mon"
+  slashed      | "mon/"          | "mon"
+  dotted       | "./mon/."       | "mon"
+  absolute     | "/here//mon"    | "mon"
+  linked       | "latest"        | "mon"
+  above_link   | "archive/.."    | "mon"
+  inner        | "mon/./old"     | "mon/old"
+  inner_linked | "archive"       | "mon/old"
+  file         | "mon/donors"    | "mon/donors"
+  below_link   | "latest/donors" | "mon/donors"
+  hard_link    | "twin"          | "twin"
+  copied       | "tue/../copy"   | "copy"
+}
+
+type Spellings = List<Spelling> where 2 <= it.size <= 4
+
+test "nights are refused exactly if two of them have one full path" (given: Spellings)
+    with scenarios {
+  var errors = List<Text>()
+  for later, second in given {
+    for first in given[..later] {
+      if first.leads_to == second.leads_to {
+        errors.push("backup-chunks: \"{first.typed}\" and \"{second.typed}\" are the same night\n")
+      }
+    }
+  }
+
+  with_tool(() => {
+    write_three_nights()
+    main_host().run_function(() => {
+      file_details.make_symlink("mon", "latest")
+      file_details.make_symlink("latest/old", "archive")
+      file_details.make_hard_link("mon/donors", "twin")
+      io.copy_file("mon/donors", "copy")
+    })
+
+    for name in reporting_commands {
+      write_file("report", earlier_report)
+      outcome = run_command("{name} {given.map(night => night.typed).join(" ")} --output report")
+      if errors.is_empty() {
+        expect outcome == CommandResult {}
+      } else {
+        expect outcome.exit_code == 2 and outcome.stdout == "" and errors.has(outcome.stderr)
+        expect read_file("report") == earlier_report
+      }
+    }
+  })
+}
+
+test "a night inside another is a separate night, and an empty file takes the report"
+    with scenarios {
+  with_tool(() => {
+    write_file("bk/01/db", "AAAA")
+    write_file("bk/02/db", "BBBB")
+    write_file("blank.txt", "")
+    expect run_command("estimate bk/01 bk --drive 7 --output blank.txt")
+      == CommandResult { exit_code: 1 }
+    expect read_file("blank.txt") == run_command("estimate bk/01 bk --drive 7").stdout
+  })
+}
