@@ -24,7 +24,7 @@
 12. Whenever I look, the `--output` file is either as it was before or holds the whole new report,
     never a part of one.
 13. Saving a report never costs me a file that doesn't begin like one, unless it's empty.
-14. Every night in a report is one backup that has data.
+14. Every night in a report is one backup that has data, and is given once.
 
 ## Other rules
 - Each file is cut by itself, so no chunk spans two files, and an empty file has none.

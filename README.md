@@ -70,6 +70,8 @@ or the report couldn't be saved.
 `estimate` and `rotate` exit with 2, and give no report, for:
 - A night whose size is 0: an empty file, or a folder with no counted bytes. That's only reported
   once all the nights have been measured. Empty files in a night that has some bytes are fine.
+- Two nights with the same full path once symbolic links, `.` and `..` are followed, as when `bk/*`
+  catches a link to the latest. Copies, hard links and a night inside another are separate nights.
 
 ### Saving the report
     $ out/backup-chunks estimate demo/mon demo/tue demo/wed --drive 4TB --output report.txt

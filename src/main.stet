@@ -33,12 +33,14 @@ table BadPlan      | message: LogLine {
 }
 
 // Nights are named as the user typed them.
-type BadNight = empty(name: Text)
+type BadNight = empty(name: Text) | repeated(first: Text, second: Text)
 
 BadNight is Shown {
   fn text(self) -> LogLine {
     match self {
       :empty(name) => "the night \"{unquoted_line(name)}\" is empty"
+      :repeated(first, second) =>
+        "\"{unquoted_line(first)}\" and \"{unquoted_line(second)}\" are the same night"
     }
   }
 }
@@ -69,13 +71,29 @@ fn print_cuts(file: Path, rule: CutRule) {
   })
 }
 
+fn find_nights(names: [cli.File]) -> List<Backup> {
+  claim if succeeds { result.size == names.size and sources.are_separate(result) }
+
+  found = names.map(name => Backup.find(name.path()))
+  var night_at = Map<Text, Size>()
+  for night, backup in found {
+    if night_at.get(backup.full_path) is some(earlier) {
+      fail BadNight.repeated(names[earlier].text(), names[night].text())
+    }
+
+    night_at[backup.full_path] = night
+  }
+
+  found
+}
+
 fn measure(
   backups: [cli.File],
   given: Options,
   detail: ledger.Detail,
 ) -> (List<report.Night>, survey.Survey) {
-  // Measuring can take hours, so a mistyped name is reported before it starts.
-  found = backups.map(backup => Backup.find(backup.path()))
+  // Measuring can take hours, so a mistyped or repeated name is reported before it starts.
+  found = find_nights(backups)
 
   fingerprinting = rules.Fingerprinting { seed: u64(Random.below(Int.max_value())) }
 

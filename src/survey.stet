@@ -18,6 +18,8 @@ pub data Survey { contents: List<Contents>, totals: Totals, shares: List<Share>?
 
 // The backups have to be given oldest first.
 pub fn measure(backups: [Backup], settings: Settings) -> Survey {
+  proved require sources.are_separate(backups)
+
   // No failure is swallowed here. `walk` has its own claim.
   claim if succeeds {
     Jobs.new never failed

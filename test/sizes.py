@@ -1,5 +1,5 @@
 #!/usr/bin/env python3
-"""Runs the built program on files whose sizes are wrong or huge, as Linux can provide them."""
+"""Runs the built program on files with a wrong or huge size, or no path, as Linux can provide them."""
 import os
 import subprocess
 import sys
@@ -24,9 +24,16 @@ def check_huge_total():
                 file.truncate(1 << 55)
         for jobs in ("1", "64"):
             expect_refusal(["estimate", night, "--jobs", jobs], b"too large")
-        expect_refusal(["estimate", *[f"{night}/0"] * 300], b"too large")
+        expect_refusal(["estimate", *[f"{night}/{name}" for name in range(300)]], b"too large")
+
+
+def check_file_with_no_path():
+    with tempfile.TemporaryFile() as night:
+        night.truncate(5)
+        assert b" 5 B" in subprocess.check_output([os.environ["PROGRAM"], "estimate", "/dev/stdin"], stdin=night)
 
 
 if sys.platform == "linux":
     check_understated_size()
     check_huge_total()
+    check_file_with_no_path()
