@@ -891,3 +891,55 @@ test "a night inside another is a separate night, and an empty file takes the re
     expect read_file("blank.txt") == run_command("estimate bk/01 bk --drive 7").stdout
   })
 }
+
+test "a rotation that fits so far says that its tiers are still filling" with scenarios {
+  expected = """
+    night  number  new  peak  drops  freed  stored  alone
+    bk/01       1    4     4      -      0       4      4
+    bk/02       2    4     8      -      0       8      4
+
+    "alone" is what dropping just that night would free at the end.
+    Keeping 2 nights takes 8 bytes.
+    The peak is 8 bytes, on night 2.
+    That fits in 12 bytes, with 4 bytes to spare.
+    The tiers are still filling, so later nights may need more space.
+
+    """
+
+  with_tool(() => {
+    write_file("bk/01/db", "AAAA")
+    write_file("bk/02/db", "BBBB")
+    expect run_command("rotate bk/01 bk/02 --keep 7,4x7,12x28 --drive 12 {in_fours} --exact")
+      == CommandResult { stdout: expected }
+  })
+}
+
+test "a tier is still filling on its last night, and a saved report with no drive says so"
+    with scenarios {
+  expected = """
+    night  number  new  peak  drops  freed  stored  alone
+    n1          1    8     8      -      0       8      4
+    n2          2    0     8      -      0       8      -
+    n3          3    4    12      2      0      12      -
+    n4          4    4    16      3      4      12      4
+    n5          5    4    16      -      0      16      -
+    n6          6    4    20      5      4      16      4
+
+    "alone" is what dropping just that night would free at the end.
+    Keeping 3 nights takes 16 bytes.
+    The peak is 20 bytes, on night 6.
+    The tiers are still filling, so later nights may need more space.
+
+    """
+
+  with_tool(() => {
+    write_file("n1/db", "AAAABBBB")
+    write_file("n1/lock", "")
+    for k, letter in ["B", "C", "D", "E", "F"] { write_file("n{k + 2}", "AAAA" + letter.repeat(4)) }
+    write_file("report.txt", earlier_report + "old        1     8\n".repeat(40))
+    expect run_command(
+      "rotate n1 n2 n3 n4 n5 n6 --keep 1,2x3 {in_fours} --exact --output report.txt"
+    ) == CommandResult {}
+    expect read_file("report.txt") == expected
+  })
+}
