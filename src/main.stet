@@ -139,6 +139,13 @@ fn report_rotation(backups: [cli.File], given: Options, wanted: Rotate) -> Bool 
   claim before print(_) { survey.measure returned _ }
   claim before output.save(_, _, _) { survey.measure returned _ }
 
+  // The report ends with a warning if there are too few nights to show what some tier will need.
+  claim before deliver(text, _, _) {
+    wanted.policy(backups.size) is some(asked) and every tier in asked.tiers {
+      if backups.size <= tier.count * tier.step { text.ends_with("may need more space.\n") }
+    }
+  }
+
   policy = wanted.policy(backups.size) else fail BadPin {}
   (nights, measured) = measure(backups, given, :every_night)
   shares = measured.shares else panic("every night was recorded")

@@ -498,6 +498,8 @@ fn peaks_by_count(nights: [List<List<u8>>], policy: plain.Policy) -> List<List<I
   })
 }
 
+const still_filling = "The tiers are still filling, so later nights may need more space.\n"
+
 fn highest(peaks: [Int]) -> Int { peaks.max() else panic("there's at least one night") }
 
 // The drive has just the room for one of the first tier's counts, or a byte less.
@@ -519,14 +521,15 @@ test "whether a rotation fits, and what to lower it to, agree with a plain model
     none => "Lowering the first tier wouldn't be enough."
   }
 
+  warning = if policy.is_filling(nights.size) { still_filling } else { "" }
   with_tool(() => {
     command = write_nights(nights, plain.by_byte, "rotate")
     outcome = run_command("{command} {policy_flags(policy)} --drive {capacity} -j 2")
     if by_count[by_count.size - 1].find_where(peak => peak > capacity) is some(night) {
       expect outcome.exit_code == 1 and not outcome.stdout.contains("That fits")
-      expect outcome.stdout.ends_with("first overflows on night {night + 1}.\n{advice}\n")
+      expect outcome.stdout.ends_with("first overflows on night {night + 1}.\n{advice}\n{warning}")
     } else {
-      expect outcome.exit_code == 0 and outcome.stdout.ends_with(" to spare.\n")
+      expect outcome.exit_code == 0 and outcome.stdout.ends_with(" to spare.\n{warning}")
     }
   })
 }

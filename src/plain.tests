@@ -143,6 +143,10 @@ pub fn Policy.keeps(self, number: Int, newest: Int) -> Bool {
   })
 }
 
+pub fn Policy.is_filling(self, night_count: Int) -> Bool {
+  @tiers.any(((count, step)) => night_count <= count * step)
+}
+
 pub data Row { new: Int, peak: Int, drops: List<Int>, freed: Int, stored: Int, alone: Int? = none }
 
 pub fn Policy.replay(self, nights: [List<List<u8>>], rule: Rule) -> List<Row> {
