@@ -50,6 +50,10 @@ nothing keeps is dropped. It only reports, and deletes nothing:
 "new" is what wasn't on the drive, so a freed chunk that returns is new again. "peak" is the space
 used before that night's drops, "freed" is what they free together, and "stored" is what's left.
 
+If, for any tier `CxS`, you gave at most C times S nights, the report ends with "The tiers are still
+filling, so later nights may need more space." The verdict and the exit code are still about just
+the nights that you gave.
+
 | Option | Meaning |
 |-|-|
 | `--drive SIZE` | Say whether the nights fit, and how many to drop if they don't. For `rotate`, say whether the peak fits, and if not, the largest count for the first tier that would. 4TB is decimal, as on a drive's box, and 4TiB is binary. |

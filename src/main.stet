@@ -153,7 +153,8 @@ fn report_rotation(backups: [cli.File], given: Options, wanted: Rotate) -> Bool 
   assessment = wanted.drive.map(capacity => overflow.assess(shares, policy, steps, capacity.bytes))
   units: report.Units = if wanted.exact { :exact } else { :rounded }
   conclusion = assessment.map(found => report.peak_conclusion(found, units)) else ""
-  deliver(report.replayed(nights, steps, units) + conclusion, wanted.output, backups)
+  warning = if policy.is_filling(backups.size) { report.still_filling } else { "" }
+  deliver(report.replayed(nights, steps, units) + conclusion + warning, wanted.output, backups)
   assessment?.overflow is none
 }
 

@@ -341,7 +341,7 @@ test "lists that are given twice are joined, and a number can be of any size" wi
     ("--keep 2 --keep 1x9", "--keep 2,1x9"),
     ("--keep 1 --pin 1 --pin 3", "--keep 1 --pin 1,3"),
     ("--keep 99999999999999999999999", "--keep 4"),
-    ("--keep 9223372036854775807x9223372036854775807", "--keep 1 --pin 1"),
+    ("--keep 9223372036854775807x9223372036854775807", "--keep 1x9"),
     ("--keep 02x01", "--keep 2"),
   )
 
@@ -437,6 +437,7 @@ test "a rotation that overflows gets the largest first tier that fits" with scen
     That doesn't fit in 20 bytes: it's 12 bytes over.
     The drive first overflows on night 5.
     Lowering the first tier to 2 would make the peak 20 bytes, which fits.
+    The tiers are still filling, so later nights may need more space.
 
     """
 

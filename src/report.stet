@@ -134,6 +134,8 @@ pub fn peak_conclusion(assessment: overflow.Assessment, units: Units) -> Text {
   text
 }
 
+pub const still_filling = "The tiers are still filling, so later nights may need more space.\n"
+
 fn lowering(found: overflow.Lowered?, units: Units) -> Text {
   lowered = found else return "Lowering the first tier wouldn't be enough.\n"
   peak = units.amount(lowered.peak)

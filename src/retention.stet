@@ -49,6 +49,15 @@ pub fn Policy.with_first_count(self, count: Positive) -> Policy {
   changed
 }
 
+// Whether some tier has yet to let go of a night, once this many have been written.
+pub fn Policy.is_filling(self, night_count: Positive) -> Bool {
+  claim result == any tier in @tiers { night_count <= tier.count * tier.step }
+  claim result == any tier in @tiers { tier.keeps(0, night_count - 1) }
+
+  // The count and the step can be too large to multiply.
+  @tiers.any(tier => (night_count - 1) / tier.step < tier.count)
+}
+
 // Item n of the result is the night whose pruning drops night n, or `night_count` if none does.
 pub fn Policy.drop_nights(self, night_count: Size) -> List<Size> {
   claim result.size == night_count
