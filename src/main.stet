@@ -37,11 +37,10 @@ type BadNight = empty(name: Text) | repeated(first: Text, second: Text)
 
 BadNight is Shown {
   fn text(self) -> LogLine {
-    match self {
-      :empty(name) => "the night \"{unquoted_line(name)}\" is empty"
-      :repeated(first, second) =>
-        "\"{unquoted_line(first)}\" and \"{unquoted_line(second)}\" are the same night"
-    }
+    unquoted_line(match self {
+      :empty(name) => "the night \"{name}\" is empty"
+      :repeated(first, second) => "\"{first}\" and \"{second}\" are the same night"
+    })
   }
 }
 

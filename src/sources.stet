@@ -276,7 +276,11 @@ pub fn Backup.find(path: Path) -> Backup {
   identity = Identity.of(opened.handle, path)
 
   // A name such as /dev/stdin can lead to an open file that no longer has a path.
-  full_path = io.real_path(path) catch io.Error { reason: :missing, .. } { path.display() }
+  full_path = io.real_path(path) catch e {
+    if file_details.metadata_of(opened).links > 0 { fail e }
+    path.display()
+  }
+
   Backup { path, full_path, is_folder, identity }
 }
 
@@ -287,8 +291,10 @@ pub spec fn are_separate(backups: [Backup]) -> Bool {
 }
 
 // Fails if its name has come to lead to another file or folder.
-pub fn Backup.check_in_place(self) {
-  if Backup.find(@path).identity != @identity { fail io.error(@path, :changed) }
+pub fn Backup.check_in_place(self) { @check_identity(io.open(@path).handle) }
+
+fn Backup.check_identity(self, opened: OpenFile) {
+  if Identity.of(opened, @path) != @identity { fail io.error(@path, :changed) }
 }
 
 // An open folder of a backup.
@@ -300,9 +306,7 @@ pub type Kind = file | folder | other
 // `name` is a path within the backup, or is empty for its top.
 pub fn Folder.open(backup: Backup, name: Str) -> Folder {
   top = io.Folder.open_to_read(backup.path)
-  if Identity.of(top.handle, backup.path) != backup.identity {
-    fail io.error(backup.path, :changed)
-  }
+  backup.check_identity(top.handle)
 
   // The backup's name may lead elsewhere by now, so this goes on from the folder that was checked.
   folder = if name == "" { top } else { top.subfolder(name) }

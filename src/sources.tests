@@ -123,3 +123,9 @@ test "a night is still in place if its link is made again, or it gains a file" {
   io.save("night/a", "text")
   backup.check_in_place()
 }
+
+test "a night whose full path can't be found is an error, since it may be a repeat" {
+  io.make_folders("night")
+  Disk.real_path.answer_next(:failed(:missing))
+  expect Backup.find("night") fails io.Error { reason: :missing, .. }
+}

@@ -70,6 +70,15 @@ def check_discarding():
         assert outcome.returncode == 0 and outcome.stdout == outcome.stderr == b"", outcome
 
 
+def check_repeat_among_thousands():
+    name = 'café "late"\\st'
+    os.symlink("night7", name)
+    earlier = Path("report").read_bytes()
+    outcome = run("estimate", *NIGHTS, f"././{name}/", "--output", "report")
+    assert outcome.returncode == 2 and f'"night7" and "././{name}/"'.encode() in outcome.stderr, outcome
+    assert Path("report").read_bytes() == earlier
+
+
 for night in NIGHTS:
     os.mkdir(night)
     Path(night, "db").write_text(night)
@@ -77,3 +86,4 @@ check_reader_sees_whole_reports()
 check_refusals()
 check_huge_files()
 check_discarding()
+check_repeat_among_thousands()
