@@ -85,13 +85,14 @@ def check_advice(nights):
     peak, drive = max(peaks(rows)), max(peaks(lowered))
     assert max(peaks(one_more)) > drive
     code, lines = run("rotate", "--keep", "3000,12x365", "--drive", drive)
-    assert code == 1 and lines[-5:] == [
+    assert code == 1 and lines[-6:] == [
         f"Keeping {sum(row[-1] != '-' for row in rows):,} nights takes {rows[-1][-2]:,} bytes.",
         f"The peak is {peak:,} bytes, on night {peaks(rows).index(peak) + 1}.",
         f"That doesn't fit in {drive:,} bytes: it's {peak - drive:,} bytes over.",
         f"The drive first overflows on night {[p > drive for p in peaks(rows)].index(True) + 1}.",
         f"Lowering the first tier to 1234 would make the peak {drive:,} bytes, which fits.",
-    ], lines[-5:]
+        "The tiers are still filling, so later nights may need more space.",
+    ], lines[-6:]
 
 
 def processor_time(*arguments):
