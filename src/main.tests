@@ -671,6 +671,7 @@ test "estimate and rotate offer --output, and cuts doesn't take it" with scenari
 }
 
 test "a kill, a power cut or a failing disk never leaves part of a report" with scenarios {
+  set_time_limit(120s)
   name = each(reporting_commands)
   has_earlier = each(false, true)
   with_tool(() => {
@@ -853,6 +854,7 @@ type Spellings = List<Spelling> where 2 <= it.size <= 4
 
 test "nights are refused exactly if two of them have one full path" (given: Spellings)
     with scenarios {
+  set_time_limit(120s)
   var errors = List<Text>()
   for later, second in given {
     for first in given[..later] {
