@@ -36,6 +36,8 @@
 - A pipe or a device can't be a night, since earlier chunks have to be read again.
 - A file that holds more or fewer bytes than its size says, as those in /proc do, is reported as
   changed. So a file of size 0 has to be readable too.
+- A removed file that's still open, as /dev/stdin can be, has no full path. It only counts as given
+  twice if it's named the same way.
 - Nights are taken in the order given, whatever their names and dates.
 - `--max` is at most 1 GiB. A file of over 64 PiB is refused, and so are nights whose sizes add up
   to 64 PiB or more.
@@ -48,11 +50,11 @@
 - A night's number and a suggested count are printed without commas, as they would be typed.
 - If several files can't be read, the error names one of them, which can differ from run to run.
 - If `cuts` fails partway, the lines that it has printed stand, and it exits with 2.
-- A report can't be saved over one of the nights given, or inside one, even by way of a link. That
-  exits with 3.
+- A report can't be saved over one of the nights given, or inside one, even by way of a link, or if
+  the file there is empty or begins like a report. That exits with 3.
 - `--output` follows a link, even to a missing file, and the link stays. Other hard links to the
   file keep their old bytes. A file that's replaced keeps its permissions.
 - A report can't be saved to a pipe, a device or a file in a read-only folder, since those can't be
-  replaced whole. /dev/null discards it, and `--output -` is a bad option.
+  replaced whole. `--output -` is a bad option.
 - The `--output` file isn't looked at until the report is ready. So a bad night's exit 2 comes
   before a failed save's 3, and that comes before the 1 for backups that don't fit.

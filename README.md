@@ -195,6 +195,10 @@ Proved:
 - **A rotation and the drive.** It's judged to fit exactly when there's room for each night on top
   of those that were kept. The night that's named is the first to overflow. The suggested count has
   the peak that's given and fits, and no higher one does. If none is suggested, none fits.
+- **Tiers that are still filling.** If a tier `CxS` was given at most C times S nights, the report
+  ends by saying that more space may be needed.
+- **The nights.** No night in a report has a size of 0, and no two were found to have the same full
+  path. Working out their sizes and paths is only tested.
 - **Exit codes.** With `--drive`, a run that meets no error exits with 0 exactly when everything is
   judged to fit.
 - **Files.** Without `--output`, the program changes no file. Once a thread has noticed that it
@@ -203,7 +207,7 @@ Proved:
 - **Saved reports.** With `--output`, the finished report goes to be saved instead of printed, and
   the run meets an error unless the save succeeds. Saving changes files only by one call of Stet's
   all-or-nothing save, once the path has been checked against each night that the saving code is
-  given.
+  given, and any file there has been found to be empty or to begin like a report.
 
 Only tested, mostly against the plain single-pass versions in src/plain.tests:
 - Reading the options, including that a rotation gets just your tiers and pins, in your order.
@@ -211,6 +215,9 @@ Only tested, mostly against the plain single-pass versions in src/plain.tests:
   nights that a rotation keeps, and is the same with and without `--output`.
 - That a file that's missing, unreadable, not of its listed size or changed while it's read is
   noticed, and gives an error and exit code 2. That a failed save exits with 3 and names the file.
+- That a night that's replaced at any moment of a run is refused or reported whole, that nights with
+  data and paths of their own aren't refused, and that tiers that have filled get no warning.
+- That an empty file or an earlier report is replaced, and an unreadable one isn't.
 - That every file is found once, in the right night, and is counted and in the end recorded.
 - The code that joins the stages: handing work, chunks and failures from thread to thread, in any
   order, and threads that record chunks at the same time.
