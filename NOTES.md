@@ -50,8 +50,8 @@
 - A night's number and a suggested count are printed without commas, as they would be typed.
 - If several files can't be read, the error names one of them, which can differ from run to run.
 - If `cuts` fails partway, the lines that it has printed stand, and it exits with 2.
-- A report can't be saved over one of the nights given, or inside one, even by way of a link, or if
-  the file there is empty or begins like a report. That exits with 3.
+- A report can't be saved over one of the nights given, or inside one, even by way of a link. That
+  exits with 3, whatever the file there holds.
 - `--output` follows a link, even to a missing file, and the link stays. Other hard links to the
   file keep their old bytes. A file that's replaced keeps its permissions.
 - A report can't be saved to a pipe, a device or a file in a read-only folder, since those can't be
