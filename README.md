@@ -90,6 +90,13 @@ spaces. Any other file, or one that can't be read, is left alone, with exit code
 discards the report.
 
 ## Limits
+- Nights are taken in the order given, and a shell's `night*` puts night10 before night2. The advice
+  to drop the "oldest" can then mean the newest.
+- A report that's saved beside the nights is caught by the next `backups/*`, and that run exits
+  with 3.
+- A sparse file's holes are read.
+- Hard links under other names are read again, which can take far more than three times as long.
+- If the system has no memory, threads or random bytes to give, the exit code can be 101 or 102.
 - A month is measured from the nights that you give, or else predicted by `--plan`. The report
   labels a prediction with "If they keep growing at that rate".
 - The figures are the bytes of distinct chunks. They leave out compression, and overhead such as an
