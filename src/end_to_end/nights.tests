@@ -52,26 +52,19 @@ test "rotate says what wasn't counted, even in a night that's dropped" with scen
   })
 }
 
-test "there's no estimate if any part of a backup is missing or can't be read" with scenarios {
-  with_tool(() => {
-    write_three_nights()
-    expect_refusal("estimate", "NIGHTS")
-    expect_refusal("estimate mon thu", "thu\": no such file or folder")
-
-    denied: Text = each("mon/old", "mon/old/donors", "wed.tar")
-    main_host().edit_disk(disk => { disk.denied = [denied] })
-    expect_refusal("estimate mon tue wed.tar", "access is denied")
-  })
+test "there's no report without a night" with scenarios {
+  with_tool(() => expect_refusal(each(reporting_commands), "NIGHTS"))
 }
 
-test "there's no rotation if any part of a backup is missing or can't be read" with scenarios {
+test "there's no report if any part of a night is missing or can't be read" with scenarios {
+  name = each(reporting_commands)
   with_tool(() => {
     write_three_nights()
-    expect_refusal("rotate mon thu --keep 1", "thu\": no such file or folder")
+    expect_refusal("{name} mon thu", "thu\": no such file or folder")
 
     denied: Text = each("mon/old", "mon/old/donors", "wed.tar")
     main_host().edit_disk(disk => { disk.denied = [denied] })
-    expect_refusal("rotate mon tue wed.tar --keep 1", "access is denied")
+    expect_refusal("{name} mon tue wed.tar", "access is denied")
   })
 }
 

@@ -24,12 +24,30 @@ fn write_sample(sample: Sample, name: Str) {
 }
 
 fn link_latest(night: Path) {
-  io.remove("latest")
-  file_details.make_symlink(night, "latest")
+  main_host().run_function(() => {
+    io.remove("latest")
+    file_details.make_symlink(night, "latest")
+  })
 }
 
 fn swap_nights() {
   main_host().run_function(() => { expect io.swap("latest", "other", durable: false) })
+}
+
+// Runs the command with `change` made just before its first file operation, then before its second,
+// and so on, until a run ends with no change. Returns how each run ended.
+fn outcomes_with_change(command: Str, change: concurrent fn(), undo: fn()) -> List<CommandResult> {
+  var outcomes = List<CommandResult>()
+  for operation in 1..=last_operation {
+    (outcome, changed) =
+      sim.pause_at_file_operation(operation, 1m, () => run_command(command), _ => change())
+    outcomes.push(outcome)
+    if changed is none { return outcomes }
+
+    undo()
+  }
+
+  panic("every operation is tried")
 }
 
 test "a night whose link is moved during a run isn't said to fit" with scenarios {
@@ -37,16 +55,13 @@ test "a night whose link is moved during a run isn't said to fit" with scenarios
     for file in ["mon/a", "mon/sub/a", "tue/a", "tue/sub/a"] { write_file(file, "A") }
     write_file("mon/sub/db", "BBBB")
     write_file("tue/db", "CCCC")
-    for operation in 1..=last_operation {
-      main_host().run_function(() => link_latest("mon"))
-      (outcome, moved) = sim.pause_at_file_operation(
-        operation,
-        1m,
-        () => run_command("estimate latest --drive 4 --exact -j 1"),
-        _ => main_host().run_function(() => link_latest("tue")),
-      )
-
-      if operation == last_operation { expect moved is none }
+    link_latest("mon")
+    command = "estimate latest --drive 4 --exact -j 1"
+    for outcome in outcomes_with_change(
+      command,
+      () => link_latest("tue"),
+      () => link_latest("mon"),
+    ) {
       expect outcome.exit_code != 0 and not outcome.stdout.contains("That fits")
     }
   })
@@ -72,16 +87,9 @@ test "a night that's replaced at any moment is reported whole or refused" with s
       swap_nights()
     }
 
-    for operation in 1..=last_operation {
-      (outcome, swapped) =
-        sim.pause_at_file_operation(operation, 1m, () => run_command(command), _ => swap_nights())
-      if swapped is none { return }
-
+    for outcome in outcomes_with_change(command, swap_nights, swap_nights) {
       expect whole.has(outcome)
         or (outcome.exit_code == 2 and outcome.stdout == "" and outcome.stderr.contains("latest"))
-      swap_nights()
     }
-
-    panic("every operation is tried")
   })
 }

@@ -116,7 +116,6 @@ test "a bad rotation is refused before any backup is read" with scenarios {
     }
 
     expect_refusal("rotate a b --keep 7 --plan 30", "--plan")
-    expect_refusal("rotate --keep 7", "NIGHTS")
   })
 }
 
