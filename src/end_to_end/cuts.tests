@@ -24,6 +24,13 @@ test "cuts lists a single pass's chunks" (parts: plain.Parts, small: plain.Small
   })
 }
 
+test "an empty file has no cuts" with scenarios {
+  with_tool(() => {
+    write_file("empty", "")
+    expect run_command("cuts empty") == CommandResult {}
+  })
+}
+
 test "a unit is a power of 1,000 unless it has an i" with scenarios {
   with_tool(() => {
     write_file("zeros", plain.zeros(1500))

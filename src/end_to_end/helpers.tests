@@ -9,6 +9,7 @@ pub const in_fours = "--min 4 --max 4"
 pub const reporting_commands: List<Text> = ["estimate", "rotate --keep 1"]
 
 pub const earlier_report = "night  files  size\n"
+pub const still_filling = "The tiers are still filling, so later nights may need more space.\n"
 
 pub fn expect_refusal(arguments: Str, message: Str) {
   outcome = run_command(arguments)

@@ -68,11 +68,10 @@ test "there's no report if any part of a night is missing or can't be read" with
   })
 }
 
-test "an empty file is no night, though it can be cut" with scenarios {
+test "an empty file is no night" with scenarios {
   with_tool(() => {
     write_file("empty", "")
     expect_refusal("rotate empty --keep 7,4x7,12x28 --drive 0 --exact", "\"empty\" is empty")
-    expect run_command("cuts empty") == CommandResult {}
   })
 }
 
@@ -161,14 +160,12 @@ test "nights are refused exactly if two of them have one full path" (given: Spel
   })
 }
 
-test "a night inside another is a separate night, and an empty file takes the report"
-    with scenarios {
+test "a night inside another is a separate night" with scenarios {
   with_tool(() => {
     write_file("bk/01/db", "AAAA")
     write_file("bk/02/db", "BBBB")
-    write_file("blank.txt", "")
-    expect run_command("estimate bk/01 bk --drive 7 --output blank.txt")
-      == CommandResult { exit_code: 1 }
-    expect read_file("blank.txt") == run_command("estimate bk/01 bk --drive 7").stdout
+    outcome = run_command("estimate bk/01 bk --drive 7")
+    expect outcome.exit_code == 1 and outcome.stderr == ""
+    expect outcome.stdout.contains("Storing 2 nights takes 8 B instead of 12 B")
   })
 }

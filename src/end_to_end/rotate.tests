@@ -1,12 +1,10 @@
 // What `rotate` reports: its table, then its options, the drive, and tiers that are still filling.
-import server/scenarios { CommandResult, read_file, run_command, write_file }
+import server/scenarios { CommandResult, run_command, write_file }
 import /src/main { with_tool }
 import /src/plain
 import ./helpers {
-  earlier_report, expect_refusal, in_fours, with_data, write_nights, write_numbered,
+  expect_refusal, in_fours, still_filling, with_data, write_nights, write_numbered,
 }
-
-const still_filling = "The tiers are still filling, so later nights may need more space.\n"
 
 fn policy_flags(policy: plain.Policy) -> Text {
   tiers = policy.tiers.map(((count, step)) => "{count}x{step}").join(",")
@@ -24,6 +22,12 @@ fn peaks_by_count(nights: [List<List<u8>>], policy: plain.Policy) -> List<List<I
 }
 
 fn highest(peaks: [Int]) -> Int { peaks.max() else panic("there's at least one night") }
+
+fn expect_same_rotation(given: Str, same_as: Str) {
+  nights = write_numbered(["a", "bb", "cccc", "dddddddd"])
+  outcome = run_command("rotate {nights} {given}")
+  expect outcome.exit_code == 0 and outcome == run_command("rotate {nights} {same_as}")
+}
 
 test "rotate replays tiers, and chunks that come back" with scenarios {
   expected = """
@@ -52,7 +56,7 @@ test "rotate replays tiers, and chunks that come back" with scenarios {
   })
 }
 
-test "a pinned night stays, and repeated tiers and pins are harmless" with scenarios {
+test "a pinned night stays" with scenarios {
   expected = """
     night   number  new  peak  drops  freed  stored  alone
     mon          1    8     8      -      0       8      -
@@ -76,24 +80,27 @@ test "a pinned night stays, and repeated tiers and pins are harmless" with scena
     write_file("thu/db", "AAAACCCC")
     write_file("friday/db", "AAAAEEEE")
     write_file("friday/clip", "VVVVVVVV")
-    expect run_command("rotate mon tue wed thu friday --keep 1,1 --pin 5,2,2 {in_fours} --exact")
+    expect run_command("rotate mon tue wed thu friday --keep 1 --pin 5,2 {in_fours} --exact")
       == CommandResult { stdout: expected }
   })
 }
 
-test "lists that are given twice are joined, and a number can be of any size" with scenarios {
-  (given, same_as): (Text, Text) = each(
-    ("--keep 2 --keep 1x9", "--keep 2,1x9"),
-    ("--keep 1 --pin 1 --pin 3", "--keep 1 --pin 1,3"),
-    ("--keep 99999999999999999999999", "--keep 4"),
-    ("--keep 9223372036854775807x9223372036854775807", "--keep 1x9"),
-    ("--keep 02x01", "--keep 2"),
-  )
+test "a repeated tier or pin changes nothing" with scenarios {
+  with_tool(() => expect_same_rotation("--keep 1,1 --pin 4,2,2", "--keep 1 --pin 4,2"))
+}
 
+test "lists that are given twice are joined" with scenarios {
   with_tool(() => {
-    nights = write_numbered(["a", "bb", "cccc", "dddddddd"])
-    outcome = run_command("rotate {nights} {given}")
-    expect outcome.exit_code == 0 and outcome == run_command("rotate {nights} {same_as}")
+    expect_same_rotation("--keep 2 --keep 1x9", "--keep 2,1x9")
+    expect_same_rotation("--keep 1 --pin 1 --pin 3", "--keep 1 --pin 1,3")
+  })
+}
+
+test "a tier's numbers can have any number of digits" with scenarios {
+  with_tool(() => {
+    expect_same_rotation("--keep 99999999999999999999999", "--keep 4")
+    expect_same_rotation("--keep 9223372036854775807x9223372036854775807", "--keep 1x9")
+    expect_same_rotation("--keep 02x01", "--keep 2")
   })
 }
 
@@ -250,8 +257,7 @@ test "a rotation that fits so far says that its tiers are still filling" with sc
   })
 }
 
-test "a tier is still filling on its last night, and a saved report with no drive says so"
-    with scenarios {
+test "a tier is still filling on its last night, even with no drive" with scenarios {
   expected = """
     night  number  new  peak  drops  freed  stored  alone
     n1          1    8     8      -      0       8      4
@@ -272,10 +278,7 @@ test "a tier is still filling on its last night, and a saved report with no driv
     write_file("n1/db", "AAAABBBB")
     write_file("n1/lock", "")
     for k, letter in ["B", "C", "D", "E", "F"] { write_file("n{k + 2}", "AAAA" + letter.repeat(4)) }
-    write_file("report.txt", earlier_report + "old        1     8\n".repeat(40))
-    expect run_command(
-      "rotate n1 n2 n3 n4 n5 n6 --keep 1,2x3 {in_fours} --exact --output report.txt"
-    ) == CommandResult {}
-    expect read_file("report.txt") == expected
+    expect run_command("rotate n1 n2 n3 n4 n5 n6 --keep 1,2x3 {in_fours} --exact")
+      == CommandResult { stdout: expected }
   })
 }

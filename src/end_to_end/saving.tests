@@ -5,8 +5,8 @@ import server/scenarios { CommandResult, main_host, read_file, run_command, writ
 import /src/main { with_tool }
 import /src/plain
 import ./helpers {
-  earlier_report, expect_refusal, in_fours, reporting_commands, with_data, write_nights,
-  write_numbered, write_three_nights,
+  earlier_report, expect_refusal, in_fours, reporting_commands, still_filling, with_data,
+  write_nights, write_numbered, write_three_nights,
 }
 
 test "estimate and rotate offer --output, and cuts doesn't take it" with scenarios {
@@ -47,7 +47,7 @@ test "a saved report and its exit code are those of a printed one" (
   })
 }
 
-test "--output replaces a longer report, and a run that fails leaves it" with scenarios {
+test "--output replaces a longer report" with scenarios {
   expected = """
     night  files  size  new  stored  freeable
     mon        1     8    8       8         4
@@ -66,9 +66,16 @@ test "--output replaces a longer report, and a run that fails leaves it" with sc
     expect run_command("estimate mon tue --drive 12 {in_fours} --exact --output reports/latest.txt")
       == CommandResult {}
     expect read_file("reports/latest.txt") == expected
+  })
+}
 
-    expect_refusal("estimate mon tue wed --output reports/latest.txt", "wed")
-    expect read_file("reports/latest.txt") == expected
+test "--output replaces an empty file" with scenarios {
+  with_tool(() => {
+    write_three_nights()
+    write_file("blank.txt", "")
+    expect run_command("estimate mon tue --drive 7 --output blank.txt")
+      == CommandResult { exit_code: 1 }
+    expect read_file("blank.txt") == run_command("estimate mon tue --drive 7").stdout
   })
 }
 
@@ -93,6 +100,26 @@ test "a rotation that doesn't fit is saved too" with scenarios {
     command = "rotate {nights} --keep 2 --drive 15 {in_fours} --exact --output rotation.txt"
     expect run_command(command) == CommandResult { exit_code: 1 }
     expect read_file("rotation.txt") == expected
+  })
+}
+
+test "a saved rotation has the warning about its tiers" with scenarios {
+  with_tool(() => {
+    command = "rotate {write_numbered(["AAAA", "BBBB"])} --keep 1,2x3"
+    write_file("report.txt", earlier_report.repeat(40))
+    expect run_command("{command} --output report.txt") == CommandResult {}
+
+    printed = run_command(command).stdout
+    expect printed.ends_with(still_filling) and read_file("report.txt") == printed
+  })
+}
+
+test "a run that fails leaves the report that the last one saved" with scenarios {
+  with_tool(() => {
+    write_three_nights()
+    expect run_command("estimate mon tue --output report") == CommandResult {}
+    expect_refusal("estimate mon tue thu --output report", "thu")
+    expect read_file("report") == run_command("estimate mon tue").stdout
   })
 }
 
