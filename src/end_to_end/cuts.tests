@@ -24,6 +24,24 @@ test "cuts lists a single pass's chunks" (parts: plain.Parts, small: plain.Small
   })
 }
 
+test "a text is cut where the pattern shows, within the sizes" with scenarios {
+  letter = "Thank you for your gift. It keeps the food bank open all through the winter.\n"
+  expected = "0 10\n10 4\n14 4\n18 4\n22 12\n34 12\n46 9\n55 9\n64 12\n76 1\n"
+  with_tool(() => {
+    write_file("letter.txt", letter)
+    expect run_command("cuts letter.txt --min 4 --max 12 --bits 3 --pattern 1")
+      == CommandResult { stdout: expected }
+  })
+}
+
+test "a run of zeros that shows the pattern is cut at the minimum size" with scenarios {
+  with_tool(() => {
+    write_file("disk.img", concat(["boot", plain.zeros(70), "the last block"]))
+    expect run_command("cuts disk.img --min 7 --max 30 --bits 8 --pattern 0 -j 3")
+      == CommandResult { stdout: "0 30\n30 7\n37 7\n44 7\n51 7\n58 7\n65 7\n72 16\n" }
+  })
+}
+
 test "an empty file has no cuts" with scenarios {
   with_tool(() => {
     write_file("empty", "")

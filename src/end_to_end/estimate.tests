@@ -1,5 +1,5 @@
 // What `estimate` reports: its table, then the drive, then the plan.
-import server/scenarios { CommandResult, run_command }
+import server/scenarios { CommandResult, run_command, write_file }
 import /src/main { with_tool }
 import /src/plain
 import ./helpers { expect_refusal, in_fours, with_data, write_nights, write_three_nights }
@@ -25,6 +25,49 @@ test "estimate reports each night's new bytes, and what dropping old nights free
   with_tool(() => {
     write_three_nights()
     expect run_command("estimate mon tue wed.tar {in_fours}") == CommandResult { stdout: expected }
+  })
+}
+
+test "nights are taken in the order given, whatever their names" with scenarios {
+  expected = """
+    night    files  size  new  stored  freeable
+    night2       1     4    4       4         0
+    night10      1     8    4       8         8
+    night1       1    14   10      18        18
+
+    "freeable" is what dropping that night and all older ones would free.
+    Storing 3 nights takes 18 bytes instead of 26 bytes, since 30.7% is shared.
+    That doesn't fit in 9 bytes: it's 9 bytes over.
+    Even the newest night alone takes 10 bytes.
+
+    """
+
+  with_tool(() => {
+    write_file("night2", "AAAA")
+    write_file("night10", "AAAABBBB")
+    write_file("night1", "CCCCDDDDCCCCEE")
+    expect run_command("estimate night2 night10 night1 --drive 9 --exact {in_fours}")
+      == CommandResult { exit_code: 1, stdout: expected }
+  })
+}
+
+test "sizes are rounded in powers of 1,000" with scenarios {
+  expected = """
+    night  files    size     new  stored  freeable
+    mon        1  2.0 kB  2.0 kB  2.0 kB    1.0 kB
+    tue        1  1.5 kB   500 B  2.5 kB    2.5 kB
+
+    "freeable" is what dropping that night and all older ones would free.
+    Storing 2 nights takes 2.5 kB instead of 3.5 kB, since 28.5% is shared.
+    That fits in 4.1 kB, with 1.6 kB to spare.
+
+    """
+
+  with_tool(() => {
+    write_file("mon", "A".repeat(1000) + "B".repeat(1000))
+    write_file("tue", "A".repeat(1000) + "C".repeat(500))
+    expect run_command("estimate mon tue --min 1kB --max 1kB --drive 4KiB")
+      == CommandResult { stdout: expected }
   })
 }
 
@@ -65,6 +108,31 @@ test "--drive says whether the nights fit, and what to drop if they don't" with 
         1,
         ["That doesn't fit in 9 B: it's 13 B over.", "Even the newest night alone takes 10 B."],
       )
+  })
+}
+
+test "a chunk that comes back isn't freed by dropping its first night" with scenarios {
+  expected = """
+    night  files  size  new  stored  freeable
+    mon        1    12   12      12         4
+    tue        1    12    8      20        12
+    wed        1     8    4      24        16
+    thu        1    12    4      28        28
+
+    "freeable" is what dropping that night and all older ones would free.
+    Storing 4 nights takes 28 bytes instead of 44 bytes, since 36.3% is shared.
+    That doesn't fit in 16 bytes: it's 12 bytes over.
+    Dropping 2 nights, oldest first, would leave 16 bytes, which fits.
+
+    """
+
+  with_tool(() => {
+    write_file("mon", "AAAABBBBCCCC")
+    write_file("tue", "AAAADDDDEEEE")
+    write_file("wed", "AAAAFFFF")
+    write_file("thu", "AAAABBBBGGGG")
+    expect run_command("estimate mon tue wed thu --drive 16 --exact {in_fours}")
+      == CommandResult { exit_code: 1, stdout: expected }
   })
 }
 
@@ -134,6 +202,30 @@ test "--plan extends the nights to a month, and that has to fit too" with scenar
           "That doesn't fit in 102 B: it's 1 B over.",
         ],
       )
+  })
+}
+
+test "a plan is rounded up, even if that takes it over the drive" with scenarios {
+  expected = """
+    night  files  size  new  stored  freeable
+    mon        1     8    8       8         4
+    tue        1     8    4      12         4
+    wed        1     9    1      13        13
+
+    "freeable" is what dropping that night and all older ones would free.
+    Storing 3 nights takes 13 bytes instead of 25 bytes, since 48.0% is shared.
+    That fits in 80 bytes, with 67 bytes to spare.
+    If they keep growing at that rate, 30 nights would take about 81 bytes.
+    That doesn't fit in 80 bytes: it's 1 byte over.
+
+    """
+
+  with_tool(() => {
+    write_file("mon", "AAAABBBB")
+    write_file("tue", "AAAACCCC")
+    write_file("wed", "AAAACCCCD")
+    expect run_command("estimate mon tue wed --plan 30 --drive 80 --exact {in_fours}")
+      == CommandResult { exit_code: 1, stdout: expected }
   })
 }
 

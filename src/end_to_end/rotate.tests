@@ -96,6 +96,28 @@ test "lists that are given twice are joined" with scenarios {
   })
 }
 
+test "no tier or pin is ignored when both options are given twice" with scenarios {
+  expected = """
+    night  number  new  peak  drops  freed  stored  alone
+    n1          1    8     8      -      0       8      -
+    n2          2    4    12      -      0      12      4
+    n3          3    4    16      -      0      16      4
+    n4          4    4    20      1      4      16      4
+    n5          5    4    20      -      0      20      4
+
+    "alone" is what dropping just that night would free at the end.
+    Keeping 4 nights takes 20 bytes.
+    The peak is 20 bytes, on night 4.
+
+    """
+
+  with_tool(() => {
+    nights = write_numbered(["AAAABBBB", "AAAACCCC", "AAAADDDD", "AAAAEEEE", "AAAABBBB"])
+    expect run_command("rotate {nights} --keep 1 --keep 1x3 --pin 2 --pin 3 --exact {in_fours}")
+      == CommandResult { stdout: expected }
+  })
+}
+
 test "a tier's numbers can have any number of digits" with scenarios {
   with_tool(() => {
     expect_same_rotation("--keep 99999999999999999999999", "--keep 4")

@@ -142,6 +142,16 @@ test "with no report, the file stays as it was or stays missing" with scenarios 
   })
 }
 
+test "a bad night is reported before a file that can't be replaced" with scenarios {
+  with_tool(() => {
+    write_file("mon/db", "AAAA")
+    write_file("tue/db", "")
+    write_file("notes.txt", "Buy a drive.\n")
+    expect_refusal("rotate mon tue --keep 1 --output notes.txt", "the night \"tue\" is empty")
+    expect read_file("notes.txt") == "Buy a drive.\n"
+  })
+}
+
 test "a report that can't be saved gives exit code 3 and the file's name" with scenarios {
   (file, reason): (Text, Text) = each(
     ("nowhere/report.txt", "no such file or folder"),
