@@ -25,7 +25,7 @@ test "a file is kept only if it has a new chunk" {
   record_file("monday", 0)
   record_file("tuesday", 1)
   expect Holders.add.calls.size == 1
-  expect shards.totals(2) == ledger.Totals { stored: [0, 4, 4], freed: [0, 0, 4] }
+  expect shards.totals(2) == ledger.Totals { stored: [0, 4, 4], freeable: [0, 0, 4] }
 }
 
 // Records a file of `count` chunks that all differ, and returns how many times the table was asked.

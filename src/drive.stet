@@ -10,35 +10,35 @@ pub type Verdict =
 pub fn needed(totals: Totals, dropped: Size) -> Int {
   // That's each chunk that a kept night uses, and no other.
   claim every usages: List<Usage> {
-    if totals.describes(usages, totals.stored.size - 1) {
-      result == room_for(usages, dropped, totals.stored.size - 1)
+    if totals.describes(usages, totals.night_count()) {
+      result == room_for(usages, dropped, totals.night_count())
     }
   }
 
-  totals.stored[totals.stored.size - 1] - totals.freed[dropped]
+  totals.stored[totals.night_count()] - totals.freeable[dropped]
 }
 
 pub fn verdict(totals: Totals, capacity: Int) -> Verdict {
-  require totals.stored.size == totals.freed.size >= 2
+  require totals.stored.size == totals.freeable.size >= 2
 
-  spec night_count = totals.stored.size - 1
+  spec night_count = totals.night_count()
   spec all = totals.stored[night_count]
 
   // What's said to fit does, the newest night is always kept, and no more are dropped than must be.
   claim match result {
     :all_fit => all <= capacity
-    :drop_oldest(count) => 1 <= count < night_count and all - totals.freed[count] <= capacity
-    :none_fit => every count in 1..night_count { all - totals.freed[count] > capacity }
+    :drop_oldest(count) => 1 <= count < night_count and all - totals.freeable[count] <= capacity
+    :none_fit => every count in 1..night_count { all - totals.freeable[count] > capacity }
   }
 
   claim result is :all_fit or all > capacity
   claim if result is :drop_oldest(count) {
-    every fewer in 1..count { all - totals.freed[fewer] > capacity }
+    every fewer in 1..count { all - totals.freeable[fewer] > capacity }
   }
 
-  if totals.stored[totals.stored.size - 1] <= capacity { return :all_fit }
+  if totals.stored[totals.night_count()] <= capacity { return :all_fit }
 
-  for count in 1..totals.stored.size - 1 {
+  for count in 1..totals.night_count() {
     if needed(totals, count) <= capacity { return :drop_oldest(count) }
   }
 
@@ -49,10 +49,10 @@ pub fn verdict(totals: Totals, capacity: Int) -> Verdict {
 // measured ones. The first night is left out of that average, since all of it is new. Returns none
 // if the answer is too large for an Int.
 pub fn forecast(totals: Totals, planned: Int) -> Int? {
-  require 2 <= totals.stored.size - 1 <= planned
+  require 2 <= totals.night_count() <= planned
 
   // It's the exact average, rounded up, and is only refused if it's too large.
-  spec night_count = totals.stored.size - 1
+  spec night_count = totals.night_count()
   spec first = totals.stored[1]
   spec all = totals.stored[night_count]
   spec exact = all + ((all - first) * (planned - night_count)).ceil_div(night_count - 1)
@@ -62,7 +62,7 @@ pub fn forecast(totals: Totals, planned: Int) -> Int? {
   // A plan never comes out smaller than the nights that are already there.
   claim if first <= all and result is some(bytes) { bytes >= all }
 
-  measured = totals.stored.size - 1
+  measured = totals.night_count()
   growth = totals.stored[measured] - totals.stored[1]
   to_come = try growth.mul_div(planned - measured, measured - 1, :ceiling)
   totals.stored[measured].checked_add(to_come)
@@ -108,7 +108,7 @@ pub fn Assessment.fits(self) -> Bool {
 
 // Returns none if the plan is too large for an Int.
 pub fn assess(totals: Totals, capacity: Int?, planned: Int?) -> Assessment? {
-  spec night_count = totals.stored.size - 1
+  spec night_count = totals.night_count()
   spec all = totals.stored[night_count]
   claim (result is none) == (planned is some(nights) and forecast(totals, nights) is none)
 
@@ -122,8 +122,8 @@ pub fn assess(totals: Totals, capacity: Int?, planned: Int?) -> Assessment? {
         and (measured.verdict is :all_fit) == (measured.fit.margin is :spare(_))
         and measured.kept == match measured.verdict {
           :all_fit => all
-          :drop_oldest(count) => all - totals.freed[count]
-          :none_fit => all - totals.freed[night_count - 1]
+          :drop_oldest(count) => all - totals.freeable[count]
+          :none_fit => all - totals.freeable[night_count - 1]
         }
     }
   }
@@ -160,34 +160,34 @@ pub fn assess(totals: Totals, capacity: Int?, planned: Int?) -> Assessment? {
 }
 
 fn Measured.of(totals: Totals, capacity: Int) -> Measured {
-  all = totals.stored[totals.stored.size - 1]
+  all = totals.stored[totals.night_count()]
   found = verdict(totals, capacity)
   kept = match found {
     :all_fit => all
     :drop_oldest(count) => needed(totals, count)
-    :none_fit => needed(totals, totals.stored.size - 2)
+    :none_fit => needed(totals, totals.night_count() - 1)
   }
 
   Measured { fit: Fit.of(all, capacity), verdict: found, kept }
 }
 
-const three_nights = Totals { stored: [0, 16, 20, 22], freed: [0, 8, 12, 22] }
+const three_nights = Totals { stored: [0, 16, 20, 22], freeable: [0, 8, 12, 22] }
 
 test verdict {
-  three_nights, 22                            => :all_fit
-  three_nights, 21                            => :drop_oldest(1)
-  three_nights, 14                            => :drop_oldest(1)
-  three_nights, 13                            => :drop_oldest(2)
-  three_nights, 10                            => :drop_oldest(2)
-  three_nights, 9                             => :none_fit
-  Totals { stored: [0, 5], freed: [0, 5] }, 0 => :none_fit
+  three_nights, 22                               => :all_fit
+  three_nights, 21                               => :drop_oldest(1)
+  three_nights, 14                               => :drop_oldest(1)
+  three_nights, 13                               => :drop_oldest(2)
+  three_nights, 10                               => :drop_oldest(2)
+  three_nights, 9                                => :none_fit
+  Totals { stored: [0, 5], freeable: [0, 5] }, 0 => :none_fit
 }
 
 test forecast {
   three_nights, 3               => 22
   three_nights, 30              => 103
   three_nights, Int.max_value() => none
-  Totals { stored: [0, 9, 10, 10], freed: [0, 0, 0, 10] }, 4 => 11
+  Totals { stored: [0, 9, 10, 10], freeable: [0, 0, 0, 10] }, 4 => 11
 }
 
 test "it all fits only if both the nights and the plan do" {

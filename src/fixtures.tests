@@ -58,7 +58,7 @@ pub fn SmallLayout.layout(self) -> rules.Layout {
 pub fn plain_totals(nights: [List<List<u8>>], rule: plain.Rule) -> ledger.Totals {
   ledger.Totals {
     stored: List.filled_by(nights.size + 1, k => plain.stored_size(nights[..k], rule)),
-    freed: List.filled_by(nights.size + 1, k => plain.freed_size(nights, k, rule)),
+    freeable: List.filled_by(nights.size + 1, k => plain.freeable_size(nights, k, rule)),
   }
 }
 

@@ -60,7 +60,7 @@ spec fn Usage.stored_before(self, end: Int) -> Int {
 }
 
 // The chunk's size if no night from `first_kept` on uses it, and otherwise 0.
-spec fn Usage.freed_before(self, first_kept: Int) -> Int {
+spec fn Usage.freeable_before(self, first_kept: Int) -> Int {
   if @nights.all.any(night => night >= first_kept) { 0 } else { @size }
 }
 
@@ -76,15 +76,22 @@ pub spec fn room_to_keep(usages: [Usage], kept: [Int]) -> Int {
 
 // Item k of each list is about the k oldest nights together: the bytes that it takes to store them,
 // and the bytes that dropping them frees while the rest are kept.
-pub data Totals { stored: List<Int>, freed: List<Int> }
+pub data Totals { stored: List<Int>, freeable: List<Int> }
+
+pub fn Totals.night_count(self) -> Int {
+  // There's an item for no nights too.
+  claim @stored.size == result + 1
+
+  @stored.size - 1
+}
 
 // Whether these are the totals of just these chunks, over this many nights.
 pub spec fn Totals.describes(self, usages: [Usage], night_count: Int) -> Bool {
   (every usage in usages { usage.nights.last < night_count })
     and @stored.size == night_count + 1
-    and @freed.size == night_count + 1
+    and @freeable.size == night_count + 1
     and (every k in 0..night_count + 1 { @stored[k] == usages.sum(u => u.stored_before(k)) })
-    and (every k in 0..night_count + 1 { @freed[k] == usages.sum(u => u.freed_before(k)) })
+    and (every k in 0..night_count + 1 { @freeable[k] == usages.sum(u => u.freeable_before(k)) })
 }
 
 pub fn totals(usages: [Usage], night_count: Size) -> Totals {
@@ -92,7 +99,7 @@ pub fn totals(usages: [Usage], night_count: Size) -> Totals {
 
   Totals {
     stored: sizes_before(usages, night_count, usage => usage.nights.first),
-    freed: sizes_before(usages, night_count, usage => usage.nights.last),
+    freeable: sizes_before(usages, night_count, usage => usage.nights.last),
   }
 }
 
@@ -105,7 +112,7 @@ pub fn combined(parts: [Totals], night_count: Size) -> Totals {
   } by {
     prove every k in 0..night_count + 1 {
       result.stored[k] == groups.flat_map(group => group).sum(u => u.stored_before(k))
-        and result.freed[k] == groups.flat_map(group => group).sum(u => u.freed_before(k))
+        and result.freeable[k] == groups.flat_map(group => group).sum(u => u.freeable_before(k))
     } by {
       parts_add_up(parts, groups, night_count, k)
     }
@@ -113,7 +120,7 @@ pub fn combined(parts: [Totals], night_count: Size) -> Totals {
 
   Totals {
     stored: List.filled_by(night_count + 1, k => parts.sum(part => part.stored[k])),
-    freed: List.filled_by(night_count + 1, k => parts.sum(part => part.freed[k])),
+    freeable: List.filled_by(night_count + 1, k => parts.sum(part => part.freeable[k])),
   }
 }
 
@@ -126,7 +133,7 @@ proof fn parts_add_up(parts: [Totals], groups: [List<Usage>], night_count: Int, 
 
   spec usages = groups.flat_map(group => group)
   claim parts.sum(part => part.stored[k]) == usages.sum(u => u.stored_before(k))
-  claim parts.sum(part => part.freed[k]) == usages.sum(u => u.freed_before(k))
+  claim parts.sum(part => part.freeable[k]) == usages.sum(u => u.freeable_before(k))
 
   if parts.size > 0 {
     parts_add_up(parts[..parts.size - 1], groups[..parts.size - 1], night_count, k)

@@ -48,13 +48,13 @@ fn print(text: Str) {
   io.write_stdout(text) catch cause { fail OutputLost { cause } }
 }
 
-fn deliver(text: Str, destination: cli.File?, backups: [cli.File]) {
+fn deliver(text: Str, destination: cli.File?, names: [cli.File]) {
   // The text is the same wherever it goes.
   claim before print(printed) { destination is none and printed == text }
   claim before output.save(_, saved, _) { destination is not none and saved == text }
 
   match destination {
-    some(file) => output.save(file.path(), text, backups.map(backup => backup.path()))
+    some(file) => output.save(file.path(), text, names.map(name => name.path()))
     none => print(text)
   }
 }
@@ -73,9 +73,9 @@ fn print_cuts(file: Path, rule: CutRule) {
 fn find_nights(names: [cli.File]) -> List<Backup> {
   claim if succeeds { result.size == names.size and sources.are_separate(result) }
 
-  found = names.map(name => Backup.find(name.path()))
+  backups = names.map(name => Backup.find(name.path()))
   var night_at = Map<Text, Size>()
-  for night, backup in found {
+  for night, backup in backups {
     if night_at.get(backup.full_path) is some(earlier) {
       fail BadNight.repeated(names[earlier].text(), names[night].text())
     }
@@ -83,86 +83,86 @@ fn find_nights(names: [cli.File]) -> List<Backup> {
     night_at[backup.full_path] = night
   }
 
-  found
+  backups
 }
 
 fn measure(
-  backups: [cli.File],
+  names: [cli.File],
   given: Options,
   detail: ledger.Detail,
 ) -> (List<report.Night>, survey.Survey) {
   // Measuring can take hours, so a mistyped or repeated name is reported before it starts.
-  found = find_nights(backups)
+  backups = find_nights(names)
 
   fingerprinting = rules.Fingerprinting { seed: u64(Random.below(Int.max_value())) }
 
   // More threads than were asked for could run on more cores.
   layout = if given.jobs is none { Layout {} } else { Layout { cold_threads: 1 } }
   settings = rules.Settings { rule: given.cut_rule(), layout, fingerprinting, detail }
-  measured = survey.measure(found, settings)
-  nights = List.filled_by(backups.size, night => report.Night {
-    name: backups[night].text(),
-    file_count: measured.contents[night].file_count,
-    size: measured.contents[night].size,
-    skipped: measured.contents[night].skipped,
+  measured = survey.measure(backups, settings)
+  nights = List.filled_by(names.size, night => report.Night {
+    name: names[night].text(),
+    contents: measured.contents[night],
   })
 
-  if nights.first_where(night => night.size == 0) is some(empty) { fail BadNight.empty(empty.name) }
+  if nights.first_where(night => night.contents.size == 0) is some(empty) {
+    fail BadNight.empty(empty.name)
+  }
 
   (nights, measured)
 }
 
 // Returns false if there's a drive and the backups don't fit on it.
-fn report_estimate(backups: [cli.File], given: Options, wanted: Estimate) -> Bool {
+fn report_estimate(names: [cli.File], given: Options, wanted: Estimate) -> Bool {
   // Nothing is printed or saved until all of the backups have been measured.
   claim before print(_) { survey.measure returned _ }
   claim before output.save(_, _, _) { survey.measure returned _ }
 
   if wanted.plan is some(planned) {
-    if backups.size < 2 { fail BadPlan.too_few_measured }
-    if planned < backups.size { fail BadPlan.too_short }
+    if names.size < 2 { fail BadPlan.too_few_measured }
+    if planned < names.size { fail BadPlan.too_short }
   }
 
-  (nights, measured) = measure(backups, given, :ends)
+  (nights, measured) = measure(names, given, :ends)
   totals = measured.totals
   assessment = drive.assess(totals, wanted.drive?.bytes, wanted.plan) else fail BadPlan.too_long
   units: report.Units = if wanted.exact { :exact } else { :rounded }
   text = report.sharing(nights, totals, units) + report.conclusion(assessment, units)
-  deliver(text, wanted.output, backups)
+  deliver(text, wanted.output, names)
   assessment.fits()
 }
 
 // Returns false if there's a drive and the rotation overflows it.
-fn report_rotation(backups: [cli.File], given: Options, wanted: Rotate) -> Bool {
+fn report_rotation(names: [cli.File], given: Options, wanted: Rotate) -> Bool {
   // Nothing is printed or saved until all of the backups have been measured.
   claim before print(_) { survey.measure returned _ }
   claim before output.save(_, _, _) { survey.measure returned _ }
 
   // The report ends with a warning if there are too few nights to show what some tier will need.
   claim before deliver(text, _, _) {
-    wanted.policy(backups.size) is some(asked) and every tier in asked.tiers {
-      if backups.size <= tier.count * tier.step { text.ends_with("may need more space.\n") }
+    wanted.policy(names.size) is some(asked) and every tier in asked.tiers {
+      if names.size <= tier.count * tier.step { text.ends_with("may need more space.\n") }
     }
   }
 
-  policy = wanted.policy(backups.size) else fail BadPin {}
-  (nights, measured) = measure(backups, given, :every_night)
+  policy = wanted.policy(names.size) else fail BadPin {}
+  (nights, measured) = measure(names, given, :every_night)
   shares = measured.shares else panic("every night was recorded")
-  steps = rotation.replay(shares, Schedule.of(policy, backups.size))
+  steps = rotation.replay(shares, Schedule.of(policy, names.size))
   assessment = wanted.drive.map(capacity => overflow.assess(shares, policy, steps, capacity.bytes))
   units: report.Units = if wanted.exact { :exact } else { :rounded }
   conclusion = assessment.map(found => report.peak_conclusion(found, units)) else ""
-  warning = if policy.is_filling(backups.size) { report.still_filling } else { "" }
-  deliver(report.replayed(nights, steps, units) + conclusion + warning, wanted.output, backups)
+  warning = if policy.is_filling(names.size) { report.still_filling } else { "" }
+  deliver(report.replayed(nights, steps, units) + conclusion + warning, wanted.output, names)
   assessment?.overflow is none
 }
 
 fn run(given: Options) -> u8 {
   // An estimate for a drive only exits with 0 if the drive has room for every recorded chunk.
-  claim if succeeds and result == 0 and given.command is :estimate(backups, wanted) {
+  claim if succeeds and result == 0 and given.command is :estimate(names, wanted) {
     any survey.measure(_, _) returned measured {
       every usages: List<ledger.Usage> {
-        if measured.totals.describes(usages, backups.size) and wanted.drive is some(capacity) {
+        if measured.totals.describes(usages, names.size) and wanted.drive is some(capacity) {
           usages.sum(usage => usage.size) <= capacity.bytes
         }
       }
@@ -181,13 +181,11 @@ fn run(given: Options) -> u8 {
   }
 
   // A rotation for a drive exits with 0 exactly when there's always room for the recorded chunks.
-  claim if succeeds
-      and given.command is :rotate(backups, wanted)
-      and wanted.drive is some(capacity) {
+  claim if succeeds and given.command is :rotate(names, wanted) and wanted.drive is some(capacity) {
     any survey.measure(_, _) returned measured {
       measured.shares is some(shares)
-        and wanted.policy(backups.size) is some(policy)
-        and (result == 0) == overflow.has_room(shares, policy, backups.size, capacity.bytes)
+        and wanted.policy(names.size) is some(policy)
+        and (result == 0) == overflow.has_room(shares, policy, names.size, capacity.bytes)
     }
   }
 
@@ -204,11 +202,11 @@ fn run(given: Options) -> u8 {
 
   match given.command {
     :cuts(file) => print_cuts(file.path(), given.cut_rule())
-    :estimate(backups, wanted) => {
-      if not report_estimate(backups, given, wanted) { return exit_too_large }
+    :estimate(names, wanted) => {
+      if not report_estimate(names, given, wanted) { return exit_too_large }
     }
-    :rotate(backups, wanted) => {
-      if not report_rotation(backups, given, wanted) { return exit_too_large }
+    :rotate(names, wanted) => {
+      if not report_rotation(names, given, wanted) { return exit_too_large }
     }
   }
 

@@ -22,9 +22,9 @@ pub data Options {
     Int(pattern) < 1 << bits, "--pattern doesn't fit in --bits"
 
 pub type Command =
-  | cuts(file: cli.File)                // print each chunk's offset and size
-  | estimate(nights: Nights, Estimate)  // measure backups, oldest first, each a file or a folder
-  | rotate(nights: Nights, Rotate)      // replay a rotation of backups, and delete nothing
+  | cuts(file: cli.File)               // print each chunk's offset and size
+  | estimate(nights: Names, Estimate)  // measure backups, oldest first, each a file or a folder
+  | rotate(nights: Names, Rotate)      // replay a rotation of backups, and delete nothing
 
 pub spec fn Command.output(self) -> cli.File? {
   match self {
@@ -34,7 +34,8 @@ pub spec fn Command.output(self) -> cli.File? {
   }
 }
 
-pub type Nights = List<cli.File> where it.size > 0
+// The nights as they were typed, oldest first.
+pub type Names = List<cli.File> where it.size > 0
 
 pub data Estimate {
   drive: ByteCount?,  // say whether the backups fit in this much space

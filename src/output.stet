@@ -17,16 +17,16 @@ pub NotSaved is Shown {
   }
 }
 
-// Replaces or creates `file` in one step, unless that would change one of the backups, or lose
+// Replaces or creates `file` in one step, unless that would change one of the nights, or lose
 // anything but a report.
-pub fn save(file: Path, report: Str, backups: [Path]) {
-  // The only change is one atomic save, to a path that was found to be outside every backup.
+pub fn save(file: Path, report: Str, night_paths: [Path]) {
+  // The only change is one atomic save, to a path that was found to be outside every night.
   claim never uses files except [files.read, io.save_with]
   claim io.save_with.calls.size <= 1
   claim before io.save_with(path, _, _) {
-    every backup in backups {
+    every night_path in night_paths {
       any io.is_within(inner, outer) returned false {
-        identical(inner, path) and identical(outer, backup)
+        identical(inner, path) and identical(outer, night_path)
       }
     }
   }
@@ -48,9 +48,9 @@ pub fn save(file: Path, report: Str, backups: [Path]) {
   {
     // `is_within` doesn't follow a link to a missing file, but a save does.
     target = file_details.resolve_link(file)
-    for backup in backups {
-      if io.is_within(target, backup) {
-        fail NotSaved { file: file.display(), cause: :in_backup(backup.display()) }
+    for night_path in night_paths {
+      if io.is_within(target, night_path) {
+        fail NotSaved { file: file.display(), cause: :in_backup(night_path.display()) }
       }
     }
 

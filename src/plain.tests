@@ -51,7 +51,7 @@ pub fn stored_size(nights: [List<List<u8>>], rule: Rule) -> Int {
 }
 
 // Returns how much less it takes to store the nights without the oldest `count` of them.
-pub fn freed_size(nights: [List<List<u8>>], count: Size, rule: Rule) -> Int {
+pub fn freeable_size(nights: [List<List<u8>>], count: Size, rule: Rule) -> Int {
   stored_size(nights, rule) - stored_size(nights[count..], rule)
 }
 
@@ -89,7 +89,7 @@ pub type Part = noise(Seed, u8) | zeros(u8) | stripes(u8)
 pub type Seed = u64 where it < 3
 pub type Parts = List<Part> where it.size <= 6
 pub type Files = List<Parts> where it.size <= 3
-pub type Nights = List<Files> where 1 <= it.size <= 4
+pub type FilesByNight = List<Files> where 1 <= it.size <= 4
 
 // Returns the parts one after another, each `scale` times its size.
 pub fn contents(parts: [Part], scale: Size = 1) -> List<u8> {

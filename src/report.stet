@@ -2,14 +2,16 @@
 import printf
 import unicode
 import ./drive
+import ./folders { Contents }
 import ./ledger { Totals }
 import ./overflow
 import ./rotation { Step }
 
-pub data Night { name: Text, file_count: Size, size: Int, skipped: Size }
+// A night's name as it was typed, and what was found in it.
+pub data Night { name: Text, contents: Contents }
 
 spec fn all_have_data(nights: [Night]) -> Bool {
-  every night in nights { night.size > 0 }
+  every night in nights { night.contents.size > 0 }
 }
 
 pub type Units = exact | rounded
@@ -37,18 +39,23 @@ pub fn sharing(nights: [Night], totals: Totals, units: Units) -> Text {
     stored = totals.stored[index + 1]
     rows.push([
       night.name,
-      "{night.file_count}",
-      units.cell(night.size),
+      "{night.contents.file_count}",
+      units.cell(night.contents.size),
       units.cell(stored - totals.stored[index]),
       units.cell(stored),
-      units.cell(totals.freed[index + 1]),
+      units.cell(totals.freeable[index + 1]),
     ])
   }
 
   var text = unicode.format_table(rows, [:left, :right, :right, :right, :right, :right])
   text.add("\n\"freeable\" is what dropping that night and all older ones would free.\n")
   text.add(not_counted(nights))
-  text + summary(nights.size, nights.sum(night => night.size), totals.stored[nights.size], units)
+  text + summary(
+    nights.size,
+    nights.sum(night => night.contents.size),
+    totals.stored[nights.size],
+    units,
+  )
 }
 
 // Returns a table with a row for each night of a rotation, and its end state and peak.
@@ -86,7 +93,7 @@ pub fn replayed(nights: [Night], steps: [Step], units: Units) -> Text {
 }
 
 fn not_counted(nights: [Night]) -> Text {
-  skipped = nights.sum(night => night.skipped)
+  skipped = nights.sum(night => night.contents.skipped)
   if skipped == 0 { return "" }
 
   "Not counted: {skipped.with_noun("link or special file", "links or special files")}.\n"

@@ -47,10 +47,10 @@ test "a night uses a matched chunk only once the match is confirmed" {
   place = Place { holder: 0, offset: 0 }
   _ = match_or_store(key(7), place, night(0))
   found = match_or_store(key(7), place, night(1)) else panic("it was just stored")
-  expect totals(2).freed == [0, 10, 10]
+  expect totals(2).freeable == [0, 10, 10]
 
   confirm(found, night(1))
-  expect totals(2).freed == [0, 0, 10]
+  expect totals(2).freeable == [0, 0, 10]
 }
 
 test "threads that bring the same chunk at once store it once, for all of their nights" {
@@ -61,6 +61,6 @@ test "threads that bring the same chunk at once store it once, for all of their 
       if match_or_store(key(7), place, nights) is some(found) { confirm(found, nights) }
     })
 
-    expect totals(5) == Totals { stored: [0, 0, 10, 10, 10, 10], freed: [0, 0, 0, 0, 10, 10] }
+    expect totals(5) == Totals { stored: [0, 0, 10, 10, 10, 10], freeable: [0, 0, 0, 0, 10, 10] }
   })
 }

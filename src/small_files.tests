@@ -8,7 +8,7 @@ with Fs, Disk, FileInfo, FileControl = FakeDisk.new()
 with Table = shards.empty(), Holders = sources.Packed.new()
 
 test "the totals are the same whichever way the files are read" (
-  parts: plain.Nights,
+  parts: plain.FilesByNight,
   small: plain.SmallRule,
   is_cold: Bool,
 ) {

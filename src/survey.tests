@@ -27,7 +27,7 @@ table Collisions | mask: u64 {
 }
 
 test "the totals are those of a set of every chunk's bytes" (
-  parts: plain.Nights,
+  parts: plain.FilesByNight,
   small: plain.SmallRule,
   layout: fixtures.SmallLayout,
   collisions: Collisions,
@@ -107,14 +107,14 @@ test "when every fingerprint is the same, only equal bytes are duplicates" {
   nights = one_file_a_night(["aaaabbbbaaaaccccbbbb", "ccccdddd", "ddddbbbb"])
   layout = Layout { read_size: each(1, 3, 100), range_size: each(1, 100) }
   expect totals_of(nights, fixed_size, layout, mask: 0)
-    == Totals { stored: [0, 12, 16, 16], freed: [0, 4, 8, 16] }
+    == Totals { stored: [0, 12, 16, 16], freeable: [0, 4, 8, 16] }
 }
 
 test "one different byte, anywhere in a chunk that spans ranges, makes it new" {
   changed: Str = each("Xbcd", "aXcd", "abXd", "abcX")
   layout = Layout { read_size: each(1, 2, 3), range_size: each(1, 2, 3) }
   expect totals_of(one_file_a_night(["abcd", changed]), fixed_size, layout, mask: 0)
-    == Totals { stored: [0, 4, 8], freed: [0, 4, 8] }
+    == Totals { stored: [0, 4, 8], freeable: [0, 4, 8] }
 }
 
 test "an insertion costs only the chunks around it" {
@@ -133,7 +133,7 @@ test "whatever the disk does, and in any order of threads, the totals are right 
   settings = fixtures.settings(fixed_size, layout, mask: 1)
   simulate(() => {
     measured = measure(backups, settings) catch _ { return }
-    expect measured.totals == Totals { stored: [0, 12, 16, 16], freed: [0, 4, 8, 16] }
+    expect measured.totals == Totals { stored: [0, 12, 16, 16], freeable: [0, 4, 8, 16] }
   })
 }
 

@@ -71,7 +71,7 @@ test "sizes are rounded in powers of 1,000" with scenarios {
   })
 }
 
-test "each row agrees with a plain model" (parts: plain.Nights, small: plain.SmallRule)
+test "each row agrees with a plain model" (parts: plain.FilesByNight, small: plain.SmallRule)
     with scenarios {
   nights = with_data(parts.map(files => files.map(file => plain.contents(file))))
   rule = small.rule()
@@ -82,9 +82,9 @@ test "each row agrees with a plain model" (parts: plain.Nights, small: plain.Sma
       size = files.sum(bytes => bytes.size)
       stored = plain.stored_size(nights[..night + 1], rule)
       added = stored - plain.stored_size(nights[..night], rule)
-      freed = plain.freed_size(nights, night + 1, rule)
+      freeable = plain.freeable_size(nights, night + 1, rule)
       expect outcome.stdout.lines()[night + 1].words().list().join(" ")
-        == "n{night} {files.size} {size} {added} {stored} {freed}"
+        == "n{night} {files.size} {size} {added} {stored} {freeable}"
     }
   })
 }
@@ -138,7 +138,7 @@ test "a chunk that comes back isn't freed by dropping its first night" with scen
 
 // The drive has just the room for the nights from `kept` on, or a byte less.
 test "whether they fit, and what to drop, agree with a plain model" (
-  parts: plain.Nights,
+  parts: plain.FilesByNight,
   small: plain.SmallRule,
   kept: u8,
   is_short: Bool,

@@ -96,7 +96,8 @@ test "a night that a failed job left empty is no reason to drop the others" with
   })
 }
 
-test "nights are refused exactly if one of them has no bytes" (parts: plain.Nights) with scenarios {
+test "nights are refused exactly if one of them has no bytes" (parts: plain.FilesByNight)
+    with scenarios {
   nights = parts.map(files => files.map(file => plain.contents(file)))
   with_tool(() => {
     for name in reporting_commands {
