@@ -2,18 +2,18 @@
 import cli
 import cores
 import io
-import system { unquoted_line }
 import ./cuts
 import ./drive
 import ./ledger
-import ./options { Estimate, Options, Rotate }
+import ./options { BadOption, Estimate, Options, Rotate }
 import ./output
 import ./overflow
+import ./refusals
 import ./report
 import ./rotation
 import ./rules { CutRule, Layout }
 import ./schedule { Schedule }
-import ./sources { Backup, Source }
+import ./sources { Source }
 import ./survey
 
 // Backups are only read, and the only change to a file is to save a report.
@@ -24,25 +24,6 @@ const exit_bad_input = 2
 const exit_output_lost = 3
 
 type OutputLost { cause: io.Error }
-type BadPin {}
-
-table BadPlan      | message: LogLine {
-  too_few_measured | "--plan needs at least two nights to measure growth"
-  too_short        | "--plan is less than the number of nights given"
-  too_long         | "--plan is so long that its size can't be counted"
-}
-
-// Nights are named as the user typed them.
-type BadNight = empty(name: Text) | repeated(first: Text, second: Text)
-
-BadNight is Shown {
-  fn text(self) -> LogLine {
-    unquoted_line(match self {
-      :empty(name) => "the night \"{name}\" is empty"
-      :repeated(first, second) => "\"{first}\" and \"{second}\" are the same night"
-    })
-  }
-}
 
 fn print(text: Str) {
   io.write_stdout(text) catch cause { fail OutputLost { cause } }
@@ -70,46 +51,12 @@ fn print_cuts(file: Path, rule: CutRule) {
   })
 }
 
-fn find_nights(names: [cli.File]) -> List<Backup> {
-  claim if succeeds { result.size == names.size and sources.are_separate(result) }
-
-  backups = names.map(name => Backup.find(name.path()))
-  var night_at = Map<Text, Size>()
-  for night, backup in backups {
-    if night_at.get(backup.full_path) is some(earlier) {
-      fail BadNight.repeated(names[earlier].text(), names[night].text())
-    }
-
-    night_at[backup.full_path] = night
-  }
-
-  backups
-}
-
-fn measure(
-  names: [cli.File],
-  given: Options,
-  detail: ledger.Detail,
-) -> (List<report.Night>, survey.Survey) {
-  // Measuring can take hours, so a mistyped or repeated name is reported before it starts.
-  backups = find_nights(names)
-
+fn survey_settings(given: Options, detail: ledger.Detail) -> rules.Settings {
   fingerprinting = rules.Fingerprinting { seed: u64(Random.below(Int.max_value())) }
 
   // More threads than were asked for could run on more cores.
   layout = if given.jobs is none { Layout {} } else { Layout { cold_threads: 1 } }
-  settings = rules.Settings { rule: given.cut_rule(), layout, fingerprinting, detail }
-  measured = survey.measure(backups, settings)
-  nights = List.filled_by(names.size, night => report.Night {
-    name: names[night].text(),
-    contents: measured.contents[night],
-  })
-
-  if nights.first_where(night => night.contents.size == 0) is some(empty) {
-    fail BadNight.empty(empty.name)
-  }
-
-  (nights, measured)
+  rules.Settings { rule: given.cut_rule(), layout, fingerprinting, detail }
 }
 
 // Returns false if there's a drive and the backups don't fit on it.
@@ -119,13 +66,15 @@ fn report_estimate(names: [cli.File], given: Options, wanted: Estimate) -> Bool 
   claim before output.save(_, _, _) { survey.measure returned _ }
 
   if wanted.plan is some(planned) {
-    if names.size < 2 { fail BadPlan.too_few_measured }
-    if planned < names.size { fail BadPlan.too_short }
+    if names.size < 2 { fail BadOption.plan_without_growth }
+    if planned < names.size { fail BadOption.plan_too_short }
   }
 
-  (nights, measured) = measure(names, given, :ends)
+  measured = survey.measure(refusals.separate_backups(names), survey_settings(given, :ends))
+  nights = refusals.nights_with_data(names, measured.contents)
   totals = measured.totals
-  assessment = drive.assess(totals, wanted.drive?.bytes, wanted.plan) else fail BadPlan.too_long
+  assessment =
+    drive.assess(totals, wanted.drive?.bytes, wanted.plan) else fail BadOption.plan_too_long
   units: report.Units = if wanted.exact { :exact } else { :rounded }
   text = report.sharing(nights, totals, units) + report.conclusion(assessment, units)
   deliver(text, wanted.output, names)
@@ -145,8 +94,9 @@ fn report_rotation(names: [cli.File], given: Options, wanted: Rotate) -> Bool {
     }
   }
 
-  policy = wanted.policy(names.size) else fail BadPin {}
-  (nights, measured) = measure(names, given, :every_night)
+  policy = wanted.policy(names.size) else fail BadOption.pin_too_high
+  measured = survey.measure(refusals.separate_backups(names), survey_settings(given, :every_night))
+  nights = refusals.nights_with_data(names, measured.contents)
   shares = measured.shares else panic("every night was recorded")
   steps = rotation.replay(shares, Schedule.of(policy, names.size))
   assessment = wanted.drive.map(capacity => overflow.assess(shares, policy, steps, capacity.bytes))
@@ -219,10 +169,8 @@ fn main() -> u8 {
   given = cli.read<Options>("backup-chunks") catch e { return cli.report(e) }
   run(given) catch failure {
     match failure {
-      BadPlan(plan) => cli.report(cli.invalid("backup-chunks", plan.message))
-      BadPin(_) =>
-        cli.report(cli.invalid("backup-chunks", "--pin is over the number of nights given"))
-      BadNight(e) => io.report(exit_bad_input, "backup-chunks: {e}")
+      BadOption(bad) => cli.report(cli.invalid("backup-chunks", bad.message))
+      refusals.BadNight(e) => io.report(exit_bad_input, "backup-chunks: {e}")
       io.Error(e) => io.report(exit_bad_input, "backup-chunks: {e}")
       // A reader such as `head` has all that it wants, so there's nothing to tell the user.
       OutputLost(lost) if lost.cause.reason is :closed => exit_output_lost

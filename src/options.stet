@@ -37,6 +37,14 @@ pub spec fn Command.output(self) -> cli.File? {
 // The nights as they were typed, oldest first.
 pub type Names = List<cli.File> where it.size > 0
 
+// An option that's well formed, but doesn't suit the nights that were given.
+pub table BadOption   | message: LogLine {
+  plan_without_growth | "--plan needs at least two nights to measure growth"
+  plan_too_short      | "--plan is less than the number of nights given"
+  plan_too_long       | "--plan is so long that its size can't be counted"
+  pin_too_high        | "--pin is over the number of nights given"
+}
+
 pub data Estimate {
   drive: ByteCount?,  // say whether the backups fit in this much space
   plan: Int?,         // predict the space for N nights in all, from the growth so far

@@ -10,7 +10,7 @@ import ./rotation { Step }
 // A night's name as it was typed, and what was found in it.
 pub data Night { name: Text, contents: Contents }
 
-spec fn all_have_data(nights: [Night]) -> Bool {
+pub spec fn all_have_data(nights: [Night]) -> Bool {
   every night in nights { night.contents.size > 0 }
 }
 
