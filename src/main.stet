@@ -9,7 +9,7 @@ import ./options { BadOption, Estimate, Options, Rotate }
 import ./output
 import ./overflow
 import ./refusals
-import ./report
+import ./report { Report }
 import ./rotation
 import ./rules { CutRule, Layout }
 import ./schedule { Schedule }
@@ -27,17 +27,6 @@ type OutputLost { cause: io.Error }
 
 fn print(text: Str) {
   io.write_stdout(text) catch cause { fail OutputLost { cause } }
-}
-
-fn deliver(text: Str, destination: cli.File?, names: [cli.File]) {
-  // The text is the same wherever it goes.
-  claim before print(printed) { destination is none and printed == text }
-  claim before output.save(_, saved, _) { destination is not none and saved == text }
-
-  match destination {
-    some(file) => output.save(file.path(), text, names.map(name => name.path()))
-    none => print(text)
-  }
 }
 
 fn print_cuts(file: Path, rule: CutRule) {
@@ -59,12 +48,7 @@ fn survey_settings(given: Options, detail: ledger.Detail) -> rules.Settings {
   rules.Settings { rule: given.cut_rule(), layout, fingerprinting, detail }
 }
 
-// Returns false if there's a drive and the backups don't fit on it.
-fn report_estimate(names: [cli.File], given: Options, wanted: Estimate) -> Bool {
-  // Nothing is printed or saved until all of the backups have been measured.
-  claim before print(_) { survey.measure returned _ }
-  claim before output.save(_, _, _) { survey.measure returned _ }
-
+fn estimate(names: [cli.File], given: Options, wanted: Estimate) -> Report {
   if wanted.plan is some(planned) {
     if names.size < 2 { fail BadOption.plan_without_growth }
     if planned < names.size { fail BadOption.plan_too_short }
@@ -75,39 +59,42 @@ fn report_estimate(names: [cli.File], given: Options, wanted: Estimate) -> Bool 
   totals = measured.totals
   assessment =
     drive.assess(totals, wanted.drive?.bytes, wanted.plan) else fail BadOption.plan_too_long
-  units: report.Units = if wanted.exact { :exact } else { :rounded }
-  text = report.sharing(nights, totals, units) + report.conclusion(assessment, units)
-  deliver(text, wanted.output, names)
-  assessment.fits()
+  Report { nights, figures: :estimate(totals, assessment) }
 }
 
-// Returns false if there's a drive and the rotation overflows it.
-fn report_rotation(names: [cli.File], given: Options, wanted: Rotate) -> Bool {
-  // Nothing is printed or saved until all of the backups have been measured.
-  claim before print(_) { survey.measure returned _ }
-  claim before output.save(_, _, _) { survey.measure returned _ }
-
-  // The report ends with a warning if there are too few nights to show what some tier will need.
-  claim before deliver(text, _, _) {
-    wanted.policy(names.size) is some(asked) and every tier in asked.tiers {
-      if names.size <= tier.count * tier.step { text.ends_with("may need more space.\n") }
-    }
-  }
-
+fn rotate(names: [cli.File], given: Options, wanted: Rotate) -> Report {
   policy = wanted.policy(names.size) else fail BadOption.pin_too_high
   measured = survey.measure(refusals.separate_backups(names), survey_settings(given, :every_night))
   nights = refusals.nights_with_data(names, measured.contents)
   shares = measured.shares else panic("every night was recorded")
   steps = rotation.replay(shares, Schedule.of(policy, names.size))
   assessment = wanted.drive.map(capacity => overflow.assess(shares, policy, steps, capacity.bytes))
-  units: report.Units = if wanted.exact { :exact } else { :rounded }
-  conclusion = assessment.map(found => report.peak_conclusion(found, units)) else ""
-  warning = if policy.is_filling(names.size) { report.still_filling } else { "" }
-  deliver(report.replayed(nights, steps, units) + conclusion + warning, wanted.output, names)
-  assessment?.overflow is none
+  Report { nights, figures: :rotation(policy, steps, assessment) }
+}
+
+// Prints or saves the report, and returns the exit code.
+fn deliver(finished: Report, is_exact: Bool, destination: cli.File?, names: [cli.File]) -> u8 {
+  proved require report.all_have_data(finished.nights)
+
+  // The text is the same wherever it goes.
+  claim Report.text.calls.size <= 1
+  claim before print(printed) { destination is none and Report.text returned printed }
+  claim before output.save(_, saved, _) { destination is not none and Report.text returned saved }
+
+  text = finished.text(if is_exact { :exact } else { :rounded })
+  match destination {
+    some(file) => output.save(file.path(), text, names.map(name => name.path()))
+    none => print(text)
+  }
+
+  if finished.fits() { 0 } else { exit_too_large }
 }
 
 fn run(given: Options) -> u8 {
+  // No report is printed or saved until all of the backups have been measured.
+  claim before print(_) { given.command is :cuts(_) or survey.measure returned _ }
+  claim before output.save(_, _, _) { survey.measure returned _ }
+
   // An estimate for a drive only exits with 0 if the drive has room for every recorded chunk.
   claim if succeeds and result == 0 and given.command is :estimate(names, wanted) {
     any survey.measure(_, _) returned measured {
@@ -142,6 +129,15 @@ fn run(given: Options) -> u8 {
   claim overflow.assess.calls.size <= 1
   claim before report.peak_conclusion(shown, _) { overflow.assess returned shown }
 
+  // Its report ends with a warning if there are too few nights to show what some tier will need.
+  claim every Report.text returned text {
+    if given.command is :rotate(names, wanted) {
+      wanted.policy(names.size) is some(asked) and every tier in asked.tiers {
+        if names.size <= tier.count * tier.step { text.ends_with("may need more space.\n") }
+      }
+    }
+  }
+
   // With --output, nothing is printed, and it only succeeds if the report was saved. Without the
   // option, nothing is saved.
   claim before print(_) { given.command.output() is none }
@@ -151,16 +147,15 @@ fn run(given: Options) -> u8 {
   if given.jobs is some(jobs) { cores.at_most(jobs) }
 
   match given.command {
-    :cuts(file) => print_cuts(file.path(), given.cut_rule())
-    :estimate(names, wanted) => {
-      if not report_estimate(names, given, wanted) { return exit_too_large }
+    :cuts(file) => {
+      print_cuts(file.path(), given.cut_rule())
+      0
     }
-    :rotate(names, wanted) => {
-      if not report_rotation(names, given, wanted) { return exit_too_large }
-    }
+    :estimate(names, wanted) =>
+      deliver(estimate(names, given, wanted), wanted.exact, wanted.output, names)
+    :rotate(names, wanted) =>
+      deliver(rotate(names, given, wanted), wanted.exact, wanted.output, names)
   }
-
-  0
 }
 
 fn main() -> u8 {

@@ -1,6 +1,7 @@
 // Saving a report. This is the only module that changes a file.
 import file_details
 import io
+import ./report
 
 // `file` is the name that the user gave, which a cause may lack if it's a link.
 pub type NotSaved { file: Text, cause: Cause }
@@ -19,7 +20,7 @@ pub NotSaved is Shown {
 
 // Replaces or creates `file` in one step, unless that would change one of the nights, or lose
 // anything but a report.
-pub fn save(file: Path, report: Str, night_paths: [Path]) {
+pub fn save(file: Path, text: Str, night_paths: [Path]) {
   // The only change is one atomic save, to a path that was found to be outside every night.
   claim never uses files except [files.read, io.save_with]
   claim io.save_with.calls.size <= 1
@@ -57,20 +58,17 @@ pub fn save(file: Path, report: Str, night_paths: [Path]) {
     if holds_other_data(target) { fail NotSaved { file: file.display(), cause: :not_report } }
 
     // `io.save` would write to a name such as /dev/fd/3 in place, where a part could be seen.
-    io.save_with(target, add => add(report))
+    io.save_with(target, add => add(text))
   } catch io.Error(e) {
     fail NotSaved { file: file.display(), cause: :failed(e) }
   }
 }
 
-// Every report begins with its first column's heading, and the gap after that.
-const report_opening = "night  "
-
 fn holds_other_data(path: Path) -> Bool {
   // A save only ever replaces a regular file, and it could disturb a pipe or a device to open it.
   if io.stat(path)?.kind != :file { return false }
 
-  var opening = List.filled(report_opening.size, u8(0))
+  var opening = List.filled(report.opening.size, u8(0))
   count = io.open(path).read_at(0, edit opening)
-  count > 0 and opening[..count] != report_opening.bytes
+  count > 0 and opening[..count] != report.opening.bytes
 }

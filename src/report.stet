@@ -5,6 +5,7 @@ import ./drive
 import ./folders { Contents }
 import ./ledger { Totals }
 import ./overflow
+import ./retention { Policy }
 import ./rotation { Step }
 
 // A night's name as it was typed, and what was found in it.
@@ -13,6 +14,42 @@ pub data Night { name: Text, contents: Contents }
 pub spec fn all_have_data(nights: [Night]) -> Bool {
   every night in nights { night.contents.size > 0 }
 }
+
+// All that a command has worked out. Its text and its exit code both come from this.
+pub data Report { nights: List<Night>, figures: Figures }
+
+// A rotation has an assessment only if there's a drive.
+pub type Figures =
+  | estimate(totals: Totals, assessment: drive.Assessment)
+  | rotation(policy: Policy, steps: List<Step>, assessment: overflow.Assessment?)
+
+// Returns false if there's a drive, and something doesn't fit on it.
+pub fn Report.fits(self) -> Bool {
+  match @figures {
+    :estimate(_, assessment) => assessment.fits()
+    :rotation(_, _, assessment) => assessment?.overflow is none
+  }
+}
+
+pub fn Report.text(self, units: Units) -> Text {
+  proved require all_have_data(@nights)
+
+  match @figures {
+    :estimate(totals, assessment) => sharing(@nights, totals, units) + conclusion(assessment, units)
+    :rotation(policy, steps, assessment) => {
+      var text = replayed(@nights, steps, units)
+      if assessment is some(found) { text.add(peak_conclusion(found, units)) }
+      if policy.is_filling(@nights.size) { text.add(still_filling) }
+      text
+    }
+  }
+}
+
+const first_heading = "night"
+
+// Every report begins with its first column's heading, and the gap after that. `output.save` knows
+// an earlier report by this, so a change would stop it from replacing those that users have saved.
+pub const opening = "{first_heading}  "
 
 pub type Units = exact | rounded
 
@@ -31,10 +68,10 @@ fn Units.amount(self, bytes: Int) -> Text {
 }
 
 // Returns a table with a row for each night, and a summary.
-pub fn sharing(nights: [Night], totals: Totals, units: Units) -> Text {
+fn sharing(nights: [Night], totals: Totals, units: Units) -> Text {
   proved require all_have_data(nights)
 
-  var rows: List<List<Text>> = [["night", "files", "size", "new", "stored", "freeable"]]
+  var rows: List<List<Text>> = [[first_heading, "files", "size", "new", "stored", "freeable"]]
   for index, night in nights {
     stored = totals.stored[index + 1]
     rows.push([
@@ -59,11 +96,11 @@ pub fn sharing(nights: [Night], totals: Totals, units: Units) -> Text {
 }
 
 // Returns a table with a row for each night of a rotation, and its end state and peak.
-pub fn replayed(nights: [Night], steps: [Step], units: Units) -> Text {
+fn replayed(nights: [Night], steps: [Step], units: Units) -> Text {
   proved require all_have_data(nights)
 
   var rows: List<List<Text>> = [
-    ["night", "number", "new", "peak", "drops", "freed", "stored", "alone"],
+    [first_heading, "number", "new", "peak", "drops", "freed", "stored", "alone"],
   ]
 
   for index, step in steps {
@@ -100,16 +137,16 @@ fn not_counted(nights: [Night]) -> Text {
 }
 
 fn summary(night_count: Size, size: Int, stored: Int, units: Units) -> Text {
-  opening = "Storing {nights_text(night_count)} takes {units.amount(stored)}"
-  if stored == size { return "{opening}, and nothing is shared.\n" }
+  storing = "Storing {nights_text(night_count)} takes {units.amount(stored)}"
+  if stored == size { return "{storing}, and nothing is shared.\n" }
 
   // This rounds down, so that it never says 100%.
   tenths = (size - stored).mul_div(1000, size, :floor) else panic("a share is at most the whole")
-  "{opening} instead of {units.amount(size)}, since {tenths / 10}.{tenths % 10}% is shared.\n"
+  "{storing} instead of {units.amount(size)}, since {tenths / 10}.{tenths % 10}% is shared.\n"
 }
 
 // Returns the lines about the drive and the plan.
-pub fn conclusion(assessment: drive.Assessment, units: Units) -> Text {
+fn conclusion(assessment: drive.Assessment, units: Units) -> Text {
   // It opens by saying whether the nights fit, and closes by saying whether the plan does.
   claim if assessment.measured is some(measured) { result.starts_with(margin(measured.fit, units)) }
   claim if assessment.plan?.fit is some(fit) { result.ends_with(margin(fit, units)) }
@@ -129,7 +166,7 @@ pub fn conclusion(assessment: drive.Assessment, units: Units) -> Text {
 }
 
 // Returns the lines about a rotation's peak and the drive.
-pub fn peak_conclusion(assessment: overflow.Assessment, units: Units) -> Text {
+fn peak_conclusion(assessment: overflow.Assessment, units: Units) -> Text {
   claim result.starts_with(margin(assessment.fit, units))
 
   var text = margin(assessment.fit, units)
@@ -141,7 +178,7 @@ pub fn peak_conclusion(assessment: overflow.Assessment, units: Units) -> Text {
   text
 }
 
-pub const still_filling = "The tiers are still filling, so later nights may need more space.\n"
+const still_filling = "The tiers are still filling, so later nights may need more space.\n"
 
 fn lowering(found: overflow.Lowered?, units: Units) -> Text {
   lowered = found else return "Lowering the first tier wouldn't be enough.\n"
