@@ -7,7 +7,8 @@ import xxh
 import ./ledger { Nights }
 import ./rules { Settings }
 import ./shards { Key, Place }
-import ./sources { Source, Window }
+import ./sources { Source }
+import ./windows { Window }
 
 // The files that stored chunks were found in. Provide it wherever the table is provided.
 pub locked port Holders = sources.Packed { add, get }

@@ -1,4 +1,5 @@
 import system { FakeDisk }
+import ./windows { Window }
 
 with Fs, Disk, FileInfo, FileControl = FakeDisk.new()
 
@@ -24,6 +25,27 @@ test "snapshots that share an inode aren't hard links" {
   expect not linked.is_hard_link_to(Stamp { ..alone, linked: FileTime.from_seconds(2) })
 }
 
+// Snapshots can show different files with one inode, size and time.
+test "a window tells files apart by their paths too" {
+  io.make_folders("monday")
+  io.save("monday/a", "text")
+  file = Folder.open(Backup.find("monday"), "").file("a", Source.of("monday/a").stamp)
+  lookalike = each(Source { ..file, backup: Frozen.of("tuesday") }, Source { ..file, name: "b" })
+  var window = Window.holding(Frozen.of(lookalike), copy "next".bytes)
+  expect window.read(Frozen.of(file), 0, 4) == "text".bytes
+}
+
+test "packed sources come back as they were" (files: List<(u8, Text, Size, Int, Int, Int)>) {
+  given = files.map(((night, name, size, nanos, device, inode)) => {
+    stat = io.Stat { kind: :file, size, modified: FileTime.from_nanos(nanos), device, inode }
+    Source { backup: Frozen.of("./night{night % 3}"), name, stamp: Stamp { stat, linked: none } }
+  })
+
+  var packed = Packed.new(), ids = List<Size>()
+  for file in given { ids.push(packed.add(file)) }
+  for k, id in ids { expect packed.get(id).is_same(given[k]) }
+}
+
 test "a small file that has changed since it was looked up is an error" {
   io.make_folders("night")
   io.save("night/a", "text")
@@ -42,17 +64,6 @@ test "a disk that's slow to answer is waited for" {
   folder = Folder.open(Backup.find("night"), "")
   Fs.read.answer_next(:timed_out)
   expect folder.read_cached("a", folder.file("a", Source.of("night/a").stamp)) == "text".bytes
-}
-
-test "packed sources come back as they were" (files: List<(u8, Text, Size, Int, Int, Int)>) {
-  given = files.map(((night, name, size, nanos, device, inode)) => {
-    stat = io.Stat { kind: :file, size, modified: FileTime.from_nanos(nanos), device, inode }
-    Source { backup: Frozen.of("./night{night % 3}"), name, stamp: Stamp { stat, linked: none } }
-  })
-
-  var packed = Packed.new(), ids = List<Size>()
-  for file in given { ids.push(packed.add(file)) }
-  for k, id in ids { expect packed.get(id).is_same(given[k]) }
 }
 
 test "what was listed as a file is left out if it's a link, and is an error if it's gone" {
@@ -75,16 +86,6 @@ test "a file whose size can't be counted is an error" {
 
   FileInfo.stat.answer_next(:ok(huge))
   expect folder.stamp("a") fails io.Error { reason: :too_large, .. }
-}
-
-// Snapshots can show different files with one inode, size and time.
-test "a window tells files apart by their paths too" {
-  io.make_folders("monday")
-  io.save("monday/a", "text")
-  file = Folder.open(Backup.find("monday"), "").file("a", Source.of("monday/a").stamp)
-  lookalike = each(Source { ..file, backup: Frozen.of("tuesday") }, Source { ..file, name: "b" })
-  var window = Window.holding(Frozen.of(lookalike), copy "next".bytes)
-  expect window.read(Frozen.of(file), 0, 4) == "text".bytes
 }
 
 test "a small file's bytes are those of the night that it was looked up in" {
