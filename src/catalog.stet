@@ -50,7 +50,7 @@ pub fn Recorder.add(edit self, chunk: Chunk, nights: Nights) {
 
   // It's only stored once it has been found to differ from each chunk of a lower rank, and
   // from any that had its quick fingerprint.
-  claim before shards.match_or_store(key, place, recorded) {
+  claim before shards.find_or_store(key, place, recorded) {
     key.size == chunk.size
       and place.offset == chunk.offset
       and recorded == nights
@@ -67,14 +67,14 @@ pub fn Recorder.add(edit self, chunk: Chunk, nights: Nights) {
 
   // It's never left out.
   claim if succeeds {
-    shards.confirm called or last shards.match_or_store returned none
+    shards.confirm called or last shards.find_or_store returned none
   }
 
   var key = Key { fingerprint: @quick_fingerprint(chunk), size: u32(chunk.size), rank: 0 }
   var is_keyed = false
 
   // There's another round only if fingerprints collide.
-  while @match_or_store(key, chunk, nights) is some(stored) {
+  while @find_or_store(key, chunk, nights) is some(stored) {
     invariant key.size == chunk.size and key.rank == max(Recorder.are_equal.calls.size - 1, 0)
     invariant is_keyed == (Recorder.are_equal.calls.size > 0)
     invariant every Recorder.are_equal returned equal { not equal }
@@ -87,7 +87,7 @@ pub fn Recorder.add(edit self, chunk: Chunk, nights: Nights) {
   }
 }
 
-fn Recorder.match_or_store(edit self, key: Key, chunk: Chunk, nights: Nights) -> shards.Match? {
+fn Recorder.find_or_store(edit self, key: Key, chunk: Chunk, nights: Nights) -> shards.Match? {
   holder = if @last_added is some(last) and last.file.is_same(chunk.file) {
     last.id
   } else {
@@ -99,7 +99,7 @@ fn Recorder.match_or_store(edit self, key: Key, chunk: Chunk, nights: Nights) ->
     id
   }
 
-  shards.match_or_store(key, Place { holder, offset: chunk.offset }, nights)
+  shards.find_or_store(key, Place { holder, offset: chunk.offset }, nights)
 }
 
 // Anyone can make these collide, whatever the seed, so only one chunk is stored under each.

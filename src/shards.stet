@@ -238,7 +238,7 @@ pub fn find(key: Key) -> Match? {
 }
 
 // Returns the stored chunk that has this key. If there's none, it stores the one at `place`.
-pub fn match_or_store(key: Key, place: Place, nights: Nights) -> Match? {
+pub fn find_or_store(key: Key, place: Place, nights: Nights) -> Match? {
   claim Table.find_or_store.calls.size == 1
   claim Table.find_or_store(shard_of(key), key, place, nights) returned result
 

@@ -18,7 +18,7 @@ fn two_nights(first: u32, last: u32) -> Nights {
 test "each query matches the first one that had its key" (fingerprints: List<u8>) {
   for offset, fingerprint in fingerprints {
     expect find(key(fingerprint))?.place.offset == fingerprints[..offset].find(fingerprint)
-    found = match_or_store(key(fingerprint), Place { holder: 0, offset }, night(0))
+    found = find_or_store(key(fingerprint), Place { holder: 0, offset }, night(0))
     expect found?.place.offset == fingerprints[..offset].find(fingerprint)
   }
 
@@ -28,7 +28,7 @@ test "each query matches the first one that had its key" (fingerprints: List<u8>
 test "another size or rank is another chunk" {
   var offsets = List<Size?>()
   for offset, asked in [key(7), key(7, size: 11), key(7, rank: 1), key(7, rank: 1)] {
-    offsets.push(match_or_store(asked, Place { holder: 0, offset }, night(0))?.place.offset)
+    offsets.push(find_or_store(asked, Place { holder: 0, offset }, night(0))?.place.offset)
   }
 
   expect offsets == [none, none, none, 2]
@@ -38,15 +38,15 @@ test "ranks stay in order as a shard grows" {
   first = each(0, 250)
   for offset in 0..200 {
     asked = key(u8(first + 2 * (offset % 2)), rank: u32(offset / 2))
-    expect match_or_store(asked, Place { holder: 0, offset }, night(0)) is none
+    expect find_or_store(asked, Place { holder: 0, offset }, night(0)) is none
     expect find(Key { ..asked, rank: asked.rank / 2 })?.place.offset == offset / 4 * 2 + offset % 2
   }
 }
 
 test "a night uses a matched chunk only once the match is confirmed" {
   place = Place { holder: 0, offset: 0 }
-  _ = match_or_store(key(7), place, night(0))
-  found = match_or_store(key(7), place, night(1)) else panic("it was just stored")
+  _ = find_or_store(key(7), place, night(0))
+  found = find_or_store(key(7), place, night(1)) else panic("it was just stored")
   expect totals(2).freeable == [0, 10, 10]
 
   confirm(found, night(1))
@@ -58,7 +58,7 @@ test "threads that bring the same chunk at once store it once, for all of their 
   visits = [night(2), two_nights(1, 2), two_nights(2, 3)]
   simulate(only: [], () => {
     _ = cores.map(visits, nights => {
-      if match_or_store(key(7), place, nights) is some(found) { confirm(found, nights) }
+      if find_or_store(key(7), place, nights) is some(found) { confirm(found, nights) }
     })
 
     expect totals(5) == Totals { stored: [0, 0, 10, 10, 10, 10], freeable: [0, 0, 0, 0, 10, 10] }
