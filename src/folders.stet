@@ -90,12 +90,7 @@ fn Walker.measure(edit self, folder_name: Str, files: [Entry], backups: [Backup]
       @contents[night].file_count += 1
       @contents[night].size.add_capped(stamp.size())
       if stamp.size() > @settings.layout.read_size {
-        large_files.add_version(
-          edit large[k],
-          folder.file(entry.name, stamp),
-          night,
-          @settings.detail,
-        )
+        large_files.add_version(edit large[k], folder.file(entry.name, stamp), night)
       } else if not small_files.add_if_linked(edit held[k], stamp, night) {
         wanted.push(Wanted { index: k, name: entry.name, file: folder.file(entry.name, stamp) })
       }

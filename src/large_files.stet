@@ -2,7 +2,7 @@
 // they arrive, and the chunks that it finds go back to the threads to be recorded.
 import cores
 import ./catalog { Chunk, Recorder }
-import ./ledger { Detail, Nights }
+import ./ledger { Nights }
 import ./ranges { Findings }
 import ./rules { Settings }
 import ./series { Lasting, Stitcher }
@@ -14,7 +14,7 @@ pub data Version { file: Frozen<Source>, nights: Nights }
 // The versions of one file, oldest first.
 pub type Series = List<Version>
 
-pub fn add_version(edit versions: Series, take file: Source, night: u32, detail: Detail) {
+pub fn add_version(edit versions: Series, take file: Source, night: u32) {
   // The night joins the newest version if its file is a hard link to that, and else starts another.
   spec count = old versions.size
   claim if count > 0 and file.stamp.is_hard_link_to((old versions)[count - 1].file.stamp) {
@@ -32,7 +32,7 @@ pub fn add_version(edit versions: Series, take file: Source, night: u32, detail:
   if edit versions.last() is some(previous) and file.stamp.is_hard_link_to(previous.file.stamp) {
     previous.nights.add_night(night)
   } else {
-    versions.push(Version { file: Frozen.of(file), nights: Nights.of(night, detail) })
+    versions.push(Version { file: Frozen.of(file), nights: Nights.of(night) })
   }
 }
 
@@ -151,11 +151,24 @@ fn record(chunks: [Lasting], versions: [Version], settings: Settings) {
   claim if succeeds { Recorder.add.calls.size == chunks.size }
 
   var recorder = Recorder.new(settings)
+
+  // Many chunks last through the same versions, and joining nights that have gaps is slow.
+  var joined = List.filled(versions.size, List<Nights?>.filled(versions.size, none))
   for chunk in chunks {
-    recorder.add(
-      Chunk { file: versions[chunk.first].file, offset: chunk.offset, size: chunk.size },
-      nights_of(versions[chunk.first..=chunk.last]),
-    )
+    invariant every first, row in joined {
+      every last, known in row {
+        if known is some(nights) {
+          first <= last < versions.size
+            and nights.all() == versions[first..=last].flat_map(version => version.nights.all())
+        }
+      }
+    }
+
+    edit known = joined[chunk.first][chunk.last]
+    nights = known.take() else nights_of(versions[chunk.first..=chunk.last])
+    file = versions[chunk.first].file
+    recorder.add(Chunk { file, offset: chunk.offset, size: chunk.size }, nights)
+    known = nights
   }
 }
 

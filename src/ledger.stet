@@ -16,22 +16,18 @@ pub fn Ends.add(edit self, more: Ends) {
   @all = proof_only(@all + more.all)
 }
 
-// What's recorded of a chunk's nights. Only a rotation needs every one, which takes more memory.
-pub type Detail = ends | every_night
-
-// The nights that have some bytes, such as a file's or a chunk's. There's a `set` only if every
-// night is being recorded.
-pub type Nights { pub readonly ends: Ends, pub readonly set: Frozen<NightSet>? }
-  claim if @set is some(set) { set.is_of(@ends.all) }
+// The nights that have some bytes, such as a file's or a chunk's.
+pub type Nights { pub readonly ends: Ends, pub readonly set: NightSet }
+  claim @set.is_of(@ends.all)
 
 pub spec fn Nights.all(self) -> [u32] { @ends.all }
 
-pub fn Nights.of(night: u32, detail: Detail = :ends) -> Nights {
+pub fn Nights.of(night: u32) -> Nights {
   claim result.all() == [night]
 
   Nights {
     ends: Ends { first: night, last: night, all: proof_only([night]) },
-    set: if detail is :every_night { Frozen.of(NightSet.of(night)) } else { none },
+    set: NightSet.of(night),
   }
 }
 
@@ -39,16 +35,13 @@ pub fn Nights.add(edit self, more: Nights) {
   claim @all() == (old self).all() + more.all()
 
   @ends.add(more.ends)
-  if edit @set is some(set) {
-    added = more.set else panic("a survey has one level of detail")
-    set.edit_value((edit nights) => { nights = nights.union(added) })
-  }
+  @set.add(more.set)
 }
 
 pub fn Nights.add_night(edit self, night: u32) {
   claim @all() == (old self).all() + [night]
 
-  @add(Nights.of(night, if @set is none { :ends } else { :every_night }))
+  @add(Nights.of(night))
 }
 
 // A stored chunk, and the nights that use it.

@@ -40,12 +40,12 @@ fn print_cuts(file: Path, rule: CutRule) {
   })
 }
 
-fn survey_settings(given: Options, detail: ledger.Detail) -> rules.Settings {
+fn survey_settings(given: Options) -> rules.Settings {
   fingerprinting = rules.Fingerprinting { seed: u64(Random.below(Int.max_value())) }
 
   // More threads than were asked for could run on more cores.
   layout = if given.jobs is none { Layout {} } else { Layout { cold_threads: 1 } }
-  rules.Settings { rule: given.cut_rule(), layout, fingerprinting, detail }
+  rules.Settings { rule: given.cut_rule(), layout, fingerprinting }
 }
 
 fn estimate(names: [cli.File], given: Options, wanted: Estimate) -> Report {
@@ -54,9 +54,9 @@ fn estimate(names: [cli.File], given: Options, wanted: Estimate) -> Report {
     if planned < names.size { fail BadOption.plan_too_short }
   }
 
-  measured = survey.measure(refusals.separate_backups(names), survey_settings(given, :ends))
+  measured = survey.measure_totals(refusals.separate_backups(names), survey_settings(given))
   nights = refusals.nights_with_data(names, measured.contents)
-  totals = measured.totals
+  totals = measured.sums
   assessment =
     drive.assess(totals, wanted.drive?.bytes, wanted.plan) else fail BadOption.plan_too_long
   Report { nights, figures: :estimate(totals, assessment) }
@@ -64,9 +64,9 @@ fn estimate(names: [cli.File], given: Options, wanted: Estimate) -> Report {
 
 fn rotate(names: [cli.File], given: Options, wanted: Rotate) -> Report {
   policy = wanted.policy(names.size) else fail BadOption.pin_too_high
-  measured = survey.measure(refusals.separate_backups(names), survey_settings(given, :every_night))
+  measured = survey.measure_shares(refusals.separate_backups(names), survey_settings(given))
   nights = refusals.nights_with_data(names, measured.contents)
-  shares = measured.shares else panic("every night was recorded")
+  shares = measured.sums
   steps = rotation.replay(shares, Schedule.of(policy, names.size))
   assessment = wanted.drive.map(capacity => overflow.assess(shares, policy, steps, capacity.bytes))
   Report { nights, figures: :rotation(policy, steps, assessment) }
@@ -90,16 +90,20 @@ fn deliver(finished: Report, is_exact: Bool, destination: cli.File?, names: [cli
   if finished.fits() { 0 } else { exit_too_large }
 }
 
+spec fn has_measured() -> Bool {
+  survey.measure_totals returned _ or survey.measure_shares returned _
+}
+
 fn run(given: Options) -> u8 {
   // No report is printed or saved until all of the backups have been measured.
-  claim before print(_) { given.command is :cuts(_) or survey.measure returned _ }
-  claim before output.save(_, _, _) { survey.measure returned _ }
+  claim before print(_) { given.command is :cuts(_) or has_measured() }
+  claim before output.save(_, _, _) { has_measured() }
 
   // An estimate for a drive only exits with 0 if the drive has room for every recorded chunk.
   claim if succeeds and result == 0 and given.command is :estimate(names, wanted) {
-    any survey.measure(_, _) returned measured {
+    any survey.measure_totals(_, _) returned measured {
       every usages: List<ledger.Usage> {
-        if measured.totals.describes(usages, names.size) and wanted.drive is some(capacity) {
+        if measured.sums.describes(usages, names.size) and wanted.drive is some(capacity) {
           usages.sum(usage => usage.size) <= capacity.bytes
         }
       }
@@ -119,10 +123,9 @@ fn run(given: Options) -> u8 {
 
   // A rotation for a drive exits with 0 exactly when there's always room for the recorded chunks.
   claim if succeeds and given.command is :rotate(names, wanted) and wanted.drive is some(capacity) {
-    any survey.measure(_, _) returned measured {
-      measured.shares is some(shares)
-        and wanted.policy(names.size) is some(policy)
-        and (result == 0) == overflow.has_room(shares, policy, names.size, capacity.bytes)
+    any survey.measure_shares(_, _) returned measured {
+      wanted.policy(names.size) is some(policy)
+        and (result == 0) == overflow.has_room(measured.sums, policy, names.size, capacity.bytes)
     }
   }
 

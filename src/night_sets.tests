@@ -1,6 +1,6 @@
 fn set_of(nights: [u32]) -> NightSet {
   var set = NightSet.of(nights[0])
-  for night in nights[1..] { set = set.union(NightSet.of(night)) }
+  for night in nights[1..] { set.add(NightSet.of(night)) }
   set
 }
 
@@ -17,7 +17,7 @@ test "a union has just the nights of its parts, in whatever order they come" (
   var set = NightSet.of(first), expected: List<u32> = [first]
   for (start, length, others) in parts {
     nights = stretch(start, u32(start) + length) + others.map(night => 2 * u32(night))
-    set = set.union(set_of(nights))
+    set.add(set_of(nights))
     expected += nights
     expect set.list() == Set.of(expected).keys().sorted()
   }
@@ -30,6 +30,6 @@ test "a gap is kept on either side of a block's edge" {
 }
 
 test "ten years take no words without a gap, and few with many" {
-  expect set_of(stretch(0, 3649)).words.is_empty()
-  expect set_of(stretch(0, 3649).filter(night => night % 2 == 0)).words.size == 58
+  expect set_of(stretch(0, 3649)).words is none
+  expect set_of(stretch(0, 3649).filter(night => night % 2 == 0)).words?.size == 58
 }

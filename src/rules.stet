@@ -1,6 +1,5 @@
 // The settings that the other modules share.
 import ./checksum
-import ./ledger
 import ./stitch
 
 // All that decides where the cuts fall.
@@ -42,12 +41,7 @@ pub data Fingerprinting {
   keyed_mask: u64 = u64.max_value(),
 }
 
-pub data Settings {
-  rule: CutRule,
-  layout: Layout,
-  fingerprinting: Fingerprinting,
-  detail: ledger.Detail = :ends,
-}
+pub data Settings { rule: CutRule, layout: Layout, fingerprinting: Fingerprinting }
 
 // Candidates and chunks take far more memory to track than a byte, so where they'd be close
 // together, ranges are shorter.

@@ -19,7 +19,7 @@ pub data Place { holder: Size, offset: Size }
 // A stored chunk that has the key that was asked for. Its bytes have yet to be compared.
 pub type Match { pub readonly place: Place, shard: Size, slot: Size }
 
-// Provide this with `empty()`, around the threads that share it.
+// Provide this with `empty()` or `empty_with_histories()`, around the threads that share it.
 pub port Table {
   find(shard: Int, key: Key) -> Match?
   find_or_store(shard: Int, key: Key, place: Place, nights: Nights) -> Match?
@@ -28,21 +28,23 @@ pub port Table {
   histories(shard: Int) -> List<History>
 }
 
-// A slot is an index into `tags`, `places` and `usages`, and into `sets` if every night is being
-// recorded. `buckets` is a hash table of slots, with
-// linear probing. It takes about half the memory of a Map, mostly by not storing whole keys.
+// A slot is an index into `tags`, `places`, `usages` and `sets`. `buckets` is a hash table of
+// slots, with linear probing. It takes about half the memory of a Map, mostly by not storing whole
+// keys.
 pub locked type Shard {
   buckets: Buckets = Buckets { slots: List.filled(8, vacant), positions: proof_only([]) },
   tags: List<u32> = [],
   places: List<Place> = [],
   usages: List<Usage> = [],
-  sets: List<Frozen<NightSet>> = [],
+  sets: List<NightSet>? = none,
+  // Without these, it keeps just each chunk's first and last night, which is enough for the totals.
 }
   claim @places.size == @tags.size and @usages.size == @tags.size
   claim @buckets.slots.size >= 8 and 4 * @tags.size <= 3 * @buckets.slots.size
   claim @buckets.are_for(@tags)
-  claim @sets.is_empty() or @sets.size == @usages.size
-  claim every slot, set in @sets { set.is_of(@usages[slot].nights.all) }
+  claim if @sets is some(sets) {
+    sets.size == @usages.size and every slot, set in sets { set.is_of(@usages[slot].nights.all) }
+  }
 
 // `positions` has the bucket that each slot is in.
 type Buckets { slots: List<u32>, positions: ProofOnly<List<Int>> }
@@ -159,11 +161,6 @@ fn Shard.match_in(self, shard: Size, bucket: Size) -> Match? {
   if slot == vacant { none } else { Match { place: @places[slot], shard, slot } }
 }
 
-fn Shard.check_detail(self, nights: Nights) {
-  expected = if nights.set is none { 0 } else { @usages.size }
-  if @sets.size != expected { panic("a survey has one level of detail") }
-}
-
 pub Shard is Table {
   fn find(self, shard: Int, key: Key) -> Match? {
     claim @answers(shard, key, result)
@@ -182,14 +179,13 @@ pub Shard is Table {
       identical(self, old self)
     }
 
-    @check_detail(nights)
     bucket = @bucket_of(key)
     if @match_in(shard, bucket) is some(stored) { return stored }
 
     @tags.push(tag_of(key))
     @places.push(place)
     @usages.push(Usage { size: key.size, nights: nights.ends })
-    if nights.set is some(set) { @sets.push(set) }
+    if edit @sets is some(sets) { sets.push(nights.set) }
     @buckets.put(@tags, bucket)
     if 4 * @tags.size > 3 * @buckets.slots.size {
       @buckets = Buckets.of(@tags, 2 * @buckets.slots.size)
@@ -207,11 +203,8 @@ pub Shard is Table {
           == usage.nights.all + if other == slot { nights.all() } else { [] }
     }
 
-    @check_detail(nights)
     @usages[slot].nights.add(nights.ends)
-    if nights.set is some(added) {
-      @sets[slot].edit_value((edit set) => { set = set.union(added) })
-    }
+    if edit @sets is some(sets) { sets[slot].add(nights.set) }
   }
 
   fn totals(self, _shard: Int, night_count: Size) -> Totals {
@@ -223,11 +216,17 @@ pub Shard is Table {
   fn histories(self, _shard: Int) -> List<History> {
     claim shares.are_histories_of(result, @usages)
 
-    List.filled_by(@usages.size, slot => History { size: @usages[slot].size, nights: @sets[slot] })
+    sets = @sets else panic("the table was made with histories")
+    List.filled_by(@usages.size, slot => History { size: @usages[slot].size, nights: sets[slot] })
   }
 }
 
 pub fn empty() -> List<Shard> { List.filled_by(shard_count, _ => Shard {}) }
+
+// This table can give `all_shares` too, but takes more memory.
+pub fn empty_with_histories() -> List<Shard> {
+  List.filled_by(shard_count, _ => Shard { sets: List<NightSet>() })
+}
 
 fn shard_of(key: Key) -> Int { Int(key.fingerprint % shard_count) }
 
@@ -286,7 +285,7 @@ spec fn answered_for(held: [List<Usage>], night_count: Int) -> Bool {
     }
 }
 
-// Call this only if every night was recorded.
+// The table has to be from `empty_with_histories`.
 pub fn all_shares() -> List<Share> {
   claim shares.have_ordered_runs(result)
 

@@ -4,7 +4,7 @@ import ./ledger { Usage, room_to_keep }
 import ./night_sets { NightSet, Run, are_in_order, include }
 
 // A stored chunk, and every night that uses it.
-pub data History { size: u32, nights: Frozen<NightSet> }
+pub data History { size: u32, nights: NightSet }
 
 pub spec fn are_histories_of(chunks: [History], usages: [Usage]) -> Bool {
   chunks.size == usages.size and every k, chunk in chunks {
@@ -34,7 +34,7 @@ pub spec fn have_ordered_runs(shares: [Share]) -> Bool {
   every share in shares { are_in_order(share.runs) }
 }
 
-pub type Tally { sizes: Map<Frozen<NightSet>, Size> }
+pub type Tally { sizes: Map<NightSet, Size> }
 
 spec fn size_if_kept(nights: NightSet, size: Int, kept: [Int]) -> Int {
   if kept.any(night => nights.has(night)) { size } else { 0 }

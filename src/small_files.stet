@@ -1,7 +1,7 @@
 // Measures files that one thread can hold whole.
 import ./catalog { Chunk, Recorder }
 import ./checksum
-import ./ledger { Detail, Nights }
+import ./ledger { Nights }
 import ./rules { CutRule, Settings }
 import ./sources { Folder, Source, Stamp }
 import ./stitch
@@ -13,12 +13,7 @@ pub type Held { file: Source, bytes: List<u8>, nights: Nights }
 pub data Wanted { index: Size, name: Str, file: Source }
 
 // One thread's tools. `is_cold` is whether its last reads had to wait for the disk.
-pub type Measurer {
-  rule: CutRule,
-  detail: Detail,
-  recorder: Recorder,
-  pub readonly is_cold: Bool = false,
-}
+pub type Measurer { rule: CutRule, recorder: Recorder, pub readonly is_cold: Bool = false }
 
 // Measuring files that the system has in memory takes well under this.
 fn cached_read_time(files: [Wanted]) -> Duration {
@@ -26,7 +21,7 @@ fn cached_read_time(files: [Wanted]) -> Duration {
 }
 
 pub fn Measurer.new(settings: Settings) -> Measurer {
-  Measurer { rule: settings.rule, detail: settings.detail, recorder: Recorder.new(settings) }
+  Measurer { rule: settings.rule, recorder: Recorder.new(settings) }
 }
 
 // Takes a later night's versions of some of the files that are `held`.
@@ -95,7 +90,7 @@ fn Measurer.add(edit self, edit held: Held?, take file: Source, take bytes: List
     earlier.file = file
     earlier.nights.add_night(night)
   } else {
-    next = Held { file, bytes, nights: Nights.of(night, @detail) }
+    next = Held { file, bytes, nights: Nights.of(night) }
     if replace(edit held, next) is some(earlier) { @record(earlier) }
   }
 }

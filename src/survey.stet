@@ -6,20 +6,43 @@ import tasks
 import ./catalog { Holders }
 import ./folders { Contents, Entry, Job, Leftovers, Walker }
 import ./large_files { Series }
-import ./ledger { Detail, Totals }
+import ./ledger { Totals }
 import ./night_sets
 import ./rules { Settings }
 import ./shards { Table }
 import ./shares { Share }
 import ./sources { Backup, Source }
 
-// There are shares only if the settings asked for every night.
-pub data Survey { contents: List<Contents>, totals: Totals, shares: List<Share>? = none }
+// What's in each night, and the sums of their chunks' sizes.
+pub data Survey<Sums> { contents: List<Contents>, sums: Sums }
 
-// The backups have to be given oldest first.
-pub fn measure(backups: [Backup], settings: Settings) -> Survey {
+// Measures for an estimate. The backups have to be given oldest first.
+pub fn measure_totals(backups: [Backup], settings: Settings) -> Survey<Totals> {
   proved require sources.are_separate(backups)
+  claim if succeeds { record_all returned result.contents }
 
+  var table = shards.empty()
+  with Table = edit table {
+    contents = record_all(backups, settings)
+    Survey { contents, sums: shards.totals(backups.size) }
+  }
+}
+
+// Measures for a rotation, which has to know every night that has each chunk.
+pub fn measure_shares(backups: [Backup], settings: Settings) -> Survey<List<Share>> {
+  proved require sources.are_separate(backups)
+  claim if succeeds { record_all returned result.contents }
+  claim if succeeds { shares.have_ordered_runs(result.sums) }
+
+  var table = shards.empty_with_histories()
+  with Table = edit table {
+    contents = record_all(backups, settings)
+    Survey { contents, sums: shards.all_shares() }
+  }
+}
+
+// Adds every night's chunks to the table.
+fn record_all(backups: [Backup], settings: Settings) -> List<Contents> {
   // No failure is swallowed here. `walk` has its own claim.
   claim if succeeds {
     Jobs.new never failed
@@ -28,13 +51,10 @@ pub fn measure(backups: [Backup], settings: Settings) -> Survey {
   }
 
   // All of the nights' sizes can be added up.
-  claim if succeeds { result.contents.sum(night => night.size) < Size.largest() }
+  claim if succeeds { result.sum(night => night.size) < Size.largest() }
 
-  claim if succeeds and result.shares is some(found) { shares.have_ordered_runs(found) }
-
-  var table = shards.empty()
-  jobs = Jobs.new(backups, settings.layout.large_backlog, settings.detail)
-  with Table = edit table, Holders = sources.Packed.new(), Agenda = take jobs {
+  jobs = Jobs.new(backups, settings.layout.large_backlog)
+  with Holders = sources.Packed.new(), Agenda = take jobs {
     var contents = List<Contents>()
     while not Agenda.is_empty() {
       least = if Agenda.begin_round() { settings.layout.cold_threads } else { 1 }
@@ -46,11 +66,7 @@ pub fn measure(backups: [Backup], settings: Settings) -> Survey {
 
     for backup in backups { backup.check_in_place() }
 
-    Survey {
-      contents,
-      totals: shards.totals(backups.size),
-      shares: if settings.detail is :every_night { shards.all_shares() } else { none },
-    }
+    contents
   }
 }
 
@@ -112,7 +128,7 @@ locked port Agenda = Jobs {
 }
 
 // The nights that are folders begin the walk, and those that are files are versions of one.
-fn Jobs.new(backups: [Backup], large_backlog: Size, detail: Detail) -> Jobs {
+fn Jobs.new(backups: [Backup], large_backlog: Size) -> Jobs {
   claim if succeeds { sources.nothing_failed() }
 
   var runs = List<night_sets.Run>()
@@ -124,7 +140,7 @@ fn Jobs.new(backups: [Backup], large_backlog: Size, detail: Detail) -> Jobs {
     } else {
       file = Source.of(backup.path)
       counted[night] = Contents { file_count: 1, size: file.size() }
-      large_files.add_version(edit single, file, u32(night), detail)
+      large_files.add_version(edit single, file, u32(night))
     }
   }
 

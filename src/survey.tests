@@ -16,7 +16,7 @@ fn save(nights: [List<List<u8>>]) -> List<Backup> {
 }
 
 fn totals_of(nights: [List<List<u8>>], rule: plain.Rule, layout: Layout, mask: u64) -> Totals {
-  measure(save(nights), fixtures.settings(rule, layout, mask)).totals
+  measure_totals(save(nights), fixtures.settings(rule, layout, mask)).sums
 }
 
 fn one_file_a_night(texts: [Str]) -> List<List<List<u8>>> { texts.map(text => [copy text.bytes]) }
@@ -78,13 +78,13 @@ test "every file of every night is counted once, whatever the nights' shapes" (
 ) {
   paths: List<Path> = List.filled_by(backups.size, night => "./night{night}")
   nights = List.filled_by(backups.size, night => save_backup(backups[night], paths[night]))
-  expect measure(paths.map(Backup.find), fixtures.settings(small.rule(), layout.layout()))
+  expect measure_totals(paths.map(Backup.find), fixtures.settings(small.rule(), layout.layout()))
     == Survey {
       contents: nights.map(files => Contents {
         file_count: files.size,
         size: files.sum(f => f.size),
       }),
-      totals: fixtures.plain_totals(nights, small.rule()),
+      sums: fixtures.plain_totals(nights, small.rule()),
     }
 }
 
@@ -97,9 +97,9 @@ test "hard links count as separate files with equal bytes" {
   }
 
   settings = fixtures.settings(fixed_size, Layout { read_size: each(3, 100) })
-  expect measure(backups, settings) == Survey {
+  expect measure_totals(backups, settings) == Survey {
     contents: List.filled(5, Contents { file_count: 1, size: 8 }),
-    totals: fixtures.plain_totals(nights, fixed_size),
+    sums: fixtures.plain_totals(nights, fixed_size),
   }
 }
 
@@ -132,13 +132,13 @@ test "whatever the disk does, and in any order of threads, the totals are right 
   layout = Layout { read_size: each(3, 8), range_size: 6, group_size: 1, large_backlog: 1 }
   settings = fixtures.settings(fixed_size, layout, mask: 1)
   simulate(() => {
-    measured = measure(backups, settings) catch _ { return }
-    expect measured.totals == Totals { stored: [0, 12, 16, 16], freeable: [0, 4, 8, 16] }
+    measured = measure_totals(backups, settings) catch _ { return }
+    expect measured.sums == Totals { stored: [0, 12, 16, 16], freeable: [0, 4, 8, 16] }
   })
 }
 
 test "the walk starts again with more threads once the disk has slowed many jobs in a row" {
-  var jobs = Jobs.new([], large_backlog: 100, detail: :ends)
+  var jobs = Jobs.new([], large_backlog: 100)
   expect not jobs.begin_round()
   for was_cold in [true, true, false] + List.filled(cold_jobs_to_add_threads, true) {
     some(:run(job)) = jobs.next() else panic("there's a job, and no reason to stop yet")
@@ -159,10 +159,10 @@ test "no file is lost or counted twice when the walk starts again for a cold dis
   start = Clock.monotonic()
   for k in 0..2 * (files.size + 30) { Clock.monotonic.answer_next(start + 1s * k) }
 
-  measured = measure(backups, fixtures.settings(fixed_size, Layout { group_size: 1 }))
+  measured = measure_totals(backups, fixtures.settings(fixed_size, Layout { group_size: 1 }))
   expect Agenda.begin_round returned true
   expect measured.contents.map(night => night.file_count) == [files.size, 30]
-  expect measured.totals == fixtures.plain_totals(nights, fixed_size)
+  expect measured.sums == fixtures.plain_totals(nights, fixed_size)
 }
 
 test "an entry is looked up if the listing gives no kind, and a link is never read as a file" {
@@ -173,7 +173,7 @@ test "an entry is looked up if the listing gives no kind, and a link is never re
     unix.Entry { name: copy "link".bytes, kind: each(:unknown, :file) },
   ]))
 
-  expect measure(backups, fixtures.settings(fixed_size, Layout {})).contents
+  expect measure_totals(backups, fixtures.settings(fixed_size, Layout {})).contents
     == [Contents { file_count: 1, size: 8, skipped: 1 }]
 }
 
@@ -182,14 +182,14 @@ test "no file is measured by its listed size alone" (size: u8, layout: fixtures.
   Fs.read.answer_next(:failed(:denied))
   Disk.read_at.answer_next(:failed(:denied))
   settings = fixtures.settings(fixed_size, layout.layout())
-  expect measure(backups, settings) fails io.Error { reason: :denied, .. }
+  expect measure_totals(backups, settings) fails io.Error { reason: :denied, .. }
 }
 
-// Measures every night, and returns the shares in the plain version's form.
+// Returns the shares in the plain version's form.
 fn sizes_by_users(backups: [Backup], settings: Settings) -> Map<List<Int>, Int> {
-  measured = measure(backups, Settings { ..settings, detail: :every_night })
+  measured = measure_shares(backups, settings)
   var sizes = Map<List<Int>, Int>()
-  for share in measured.shares else panic("they were asked for") {
+  for share in measured.sums {
     users = share.runs.flat_map(run => List.filled_by(run.last - run.first + 1, k => run.first + k))
     sizes.get_or_insert(users, 0) += share.size
   }
