@@ -2,7 +2,8 @@
 """Compares the built program's cuts, on real threads, with a single pass written from README.md."""
 import os
 import random
-import subprocess
+
+from harness import printed, run
 
 MIB = 1 << 20
 
@@ -23,8 +24,7 @@ def single_pass(data, smallest, largest, bits, pattern):
 def check(data, flags, rule):
     expected = single_pass(data, *rule)
     for jobs in ("1", "3", "64"):
-        command = [os.environ["PROGRAM"], "cuts", "disk.img", "--jobs", jobs, *flags.split()]
-        assert subprocess.check_output(command, text=True) == expected, command
+        assert printed("cuts", "disk.img", "--jobs", jobs, *flags.split()) == expected, (jobs, flags)
 
 
 # The zeros span many ranges.
@@ -38,6 +38,5 @@ check(image, "--min 5000 --max 3MB --bits 20 --pattern 0", (5000, 3_000_000, 20,
 
 # A list of cuts that couldn't all be written mustn't pass for a whole one.
 with open("/dev/full", "w") as full:
-    command = [os.environ["PROGRAM"], "cuts", "disk.img"]
-    lost = subprocess.run(command, stdout=full, stderr=subprocess.PIPE)
+    lost = run("cuts", "disk.img", stdout=full)
 assert lost.returncode == 3 and lost.stderr.startswith(b"backup-chunks: "), lost

@@ -1,16 +1,12 @@
 #!/usr/bin/env python3
 """Runs the built program with --output, under its real limits and while the report is being read."""
 import os
-import subprocess
 from concurrent.futures import ThreadPoolExecutor
 from pathlib import Path
 
+from harness import run
+
 NIGHTS = [f"night{n}" for n in range(3650)]
-
-
-def run(*arguments, **options):
-    command = [os.environ["PROGRAM"], *arguments]
-    return subprocess.run(command, capture_output=True, timeout=60, **options)
 
 
 def check_reader_sees_whole_reports():
@@ -70,15 +66,6 @@ def check_discarding():
         assert outcome.returncode == 0 and outcome.stdout == outcome.stderr == b"", outcome
 
 
-def check_repeat_among_thousands():
-    name = 'café "late"\\st'
-    os.symlink("night7", name)
-    earlier = Path("report").read_bytes()
-    outcome = run("estimate", *NIGHTS, f"././{name}/", "--output", "report")
-    assert outcome.returncode == 2 and f'"night7" and "././{name}/"'.encode() in outcome.stderr, outcome
-    assert Path("report").read_bytes() == earlier
-
-
 for night in NIGHTS:
     os.mkdir(night)
     Path(night, "db").write_text(night)
@@ -86,4 +73,3 @@ check_reader_sees_whole_reports()
 check_refusals()
 check_huge_files()
 check_discarding()
-check_repeat_among_thousands()

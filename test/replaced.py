@@ -2,9 +2,10 @@
 """Replaces a night while the built program is measuring it."""
 import os
 import random
-import subprocess
 import time
 from pathlib import Path
+
+from harness import run, start
 
 rng = random.Random(1)
 
@@ -29,13 +30,13 @@ def rename_folders():
 
 def check(command, replace):
     """Both nights have the same figures."""
-    command = [os.environ["PROGRAM"], *command.split(), "latest", "--drive", "1MB", "--exact"]
-    start = time.monotonic()
-    whole = subprocess.run(command, capture_output=True)
-    duration = time.monotonic() - start
+    arguments = [*command.split(), "latest", "--drive", "1MB", "--exact"]
+    began = time.monotonic()
+    whole = run(*arguments)
+    duration = time.monotonic() - began
     assert whole.returncode == 1 and b"5,204,800 bytes" in whole.stdout, whole
 
-    with subprocess.Popen(command, stdout=subprocess.PIPE, stderr=subprocess.PIPE) as process:
+    with start(*arguments) as process:
         time.sleep(duration / 4)
         replace()
         report, error = process.communicate()

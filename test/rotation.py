@@ -4,7 +4,8 @@ import collections
 import os
 import random
 import resource
-import subprocess
+
+from harness import run
 
 NIGHTS, CHUNK = 3650, 4096
 NAMES = [f"n{number}" for number in range(1, NIGHTS + 1)]
@@ -65,16 +66,15 @@ def peaks(rows):
     return [row[3] for row in rows]
 
 
-def run(command, *flags):
-    arguments = [command, *NAMES, "--exact", "--min", CHUNK, "--max", CHUNK, *flags]
-    outcome = subprocess.run([os.environ["PROGRAM"], *map(str, arguments)], stdout=subprocess.PIPE)
+def report(command, *flags):
+    outcome = run(command, *NAMES, "--exact", "--min", CHUNK, "--max", CHUNK, *flags)
     return outcome.returncode, outcome.stdout.decode().splitlines()
 
 
 def check_rows(nights):
     rows = replay(nights, [(7, 1), (4, 7), (12, 28), (3, 365)], [3, 40])
     for jobs in (1, 3, 64):
-        code, lines = run("rotate", "--keep", "7,4x7,12x28,3x365", "--pin", "40,3", "--jobs", jobs)
+        code, lines = report("rotate", "--keep", "7,4x7,12x28,3x365", "--pin", "40,3", "--jobs", jobs)
         assert code == 0
         for row, line in zip(rows, lines[1:NIGHTS + 1], strict=True):
             assert line.split() == list(map(str, row)), (jobs, line, row)
@@ -84,7 +84,7 @@ def check_advice(nights):
     rows, lowered, one_more = (replay(nights, [(c, 1), (12, 365)], []) for c in (3000, 1234, 1235))
     peak, drive = max(peaks(rows)), max(peaks(lowered))
     assert max(peaks(one_more)) > drive
-    code, lines = run("rotate", "--keep", "3000,12x365", "--drive", drive)
+    code, lines = report("rotate", "--keep", "3000,12x365", "--drive", drive)
     assert code == 1 and lines[-6:] == [
         f"Keeping {sum(row[-1] != '-' for row in rows):,} nights takes {rows[-1][-2]:,} bytes.",
         f"The peak is {peak:,} bytes, on night {peaks(rows).index(peak) + 1}.",
@@ -97,7 +97,7 @@ def check_advice(nights):
 
 def processor_time(*arguments):
     before = sum(resource.getrusage(resource.RUSAGE_CHILDREN)[:2])
-    run(*arguments, "--jobs", 1)
+    report(*arguments, "--jobs", 1)
     return sum(resource.getrusage(resource.RUSAGE_CHILDREN)[:2]) - before
 
 

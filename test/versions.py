@@ -1,27 +1,21 @@
 #!/usr/bin/env python3
 """Runs the built program, on real threads, on folders whose files change a little each night."""
+import functools
 import os
 import random
-import subprocess
+
+from harness import check_estimate, chunks
 
 KIB, MIB = 1 << 10, 1 << 20
 NIGHTS = 35  # More than are searched together.
 rng = random.Random(1)
-known_chunks = {}
 
 
-def run(*arguments):
-    return subprocess.check_output([os.environ["PROGRAM"], *arguments], text=True).splitlines()
-
-
-def chunks(data):
-    """Returns a file's distinct chunks. cuts.py checks where they're cut."""
-    if data not in known_chunks:
-        with open("scratch", "wb") as file:
-            file.write(data)
-        cuts = (map(int, line.split()) for line in run("cuts", "scratch"))
-        known_chunks[data] = {data[offset:offset + size] for offset, size in cuts}
-    return known_chunks[data]
+@functools.cache
+def chunks_in(data):
+    with open("scratch", "wb") as file:
+        file.write(data)
+    return chunks("scratch")
 
 
 def edited(data, count, removed, added):
@@ -56,30 +50,20 @@ def save(night, files, before):
                 file.write(data)
 
 
-def size_of(nights):
-    return sum(map(len, set().union(*(chunks(data) for files in nights for data in files.values()))))
-
-
 def check():
     # The documents' names aren't UTF-8.
     files = {b"docs/%d/\xff%d" % (n % 3, n): document() for n in range(80)}
     files[b"disk.img"] = rng.randbytes(2 * MIB) + bytes(2 * MIB) + rng.randbytes(MIB)
     files[b"dump.sql"] = b"".join(b"INSERT INTO gifts VALUES (%d);\n" % n for n in range(80_000))
-    nights = []
+    nights, before = [], {}
     for night in range(NIGHTS):
         change(files)
-        save(night, files, nights[-1] if nights else {})
-        nights.append(dict(files))
+        save(night, files, before)
+        before = dict(files)
+        sizes = list(map(len, files.values()))
+        nights.append((night, sizes, set().union(*map(chunks_in, files.values()))))
 
-    expected = []
-    for n, files in enumerate(nights):
-        size, stored = sum(map(len, files.values())), size_of(nights[:n + 1])
-        freeable = size_of(nights) - size_of(nights[n + 1:])
-        expected.append(f"{n} {len(files)} {size} {stored - size_of(nights[:n])} {stored} {freeable}")
-
-    for flags in ([], ["--jobs", "1"], ["--jobs", "3"]):
-        rows = run("estimate", *map(str, range(NIGHTS)), "--exact", *flags)[1:NIGHTS + 1]
-        assert [" ".join(row.split()) for row in rows] == expected, (flags, rows, expected)
+    check_estimate(nights, ["", "--jobs 1", "--jobs 3"])
 
 
 check()
