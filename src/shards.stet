@@ -36,8 +36,9 @@ pub locked type Shard {
   tags: List<u32> = [],
   places: List<Place> = [],
   usages: List<Usage> = [],
-  sets: List<NightSet>? = none,
+
   // Without these, it keeps just each chunk's first and last night, which is enough for the totals.
+  sets: List<NightSet>? = none,
 }
   claim @places.size == @tags.size and @usages.size == @tags.size
   claim @buckets.slots.size >= 8 and 4 * @tags.size <= 3 * @buckets.slots.size

@@ -21,6 +21,9 @@ pub fn measure_totals(backups: [Backup], settings: Settings) -> Survey<Totals> {
   proved require sources.are_separate(backups)
   claim if succeeds { record_all returned result.contents }
 
+  // The totals don't need histories, which would take a third more memory or worse.
+  claim shards.empty_with_histories never called
+
   var table = shards.empty()
   with Table = edit table {
     contents = record_all(backups, settings)
