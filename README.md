@@ -1,12 +1,13 @@
 # backup-chunks
 
-Will a month of backups fit on one drive? This command cuts backups into chunks by their content, on
-every core, and reports each night's new bytes and what dropping old nights would free. It can
-also replay a rotation of daily, weekly and monthly backups. It only reads your backups.
+Will a month of backups fit on one drive? This command cuts your nightly backups into chunks by
+their content, on every core, and works out the space that they would take if each distinct chunk
+were stored once. It reports each night's new bytes and what dropping old nights would free. It only
+reads your backups.
 
-## Running it
-Build it with `stet release -o out/backup-chunks`. Name the nights oldest first, each a file or a
-folder:
+## Estimating a month
+Build the program with `stet release -o out/backup-chunks`. Then give `estimate` the nights, oldest
+first. Each night is a file or a folder.
 
     $ mkdir -p demo/mon demo/tue demo/wed
     $ seq 1 3000000 > demo/mon/donors.db
@@ -23,16 +24,15 @@ folder:
     That fits in 100.0 MB, with 72.7 MB to spare.
     If they keep growing at that rate, 30 nights would take about 87.5 MB.
     That fits in 100.0 MB, with 12.5 MB to spare.
-    $ out/backup-chunks cuts demo/mon/donors.db | head -3
-    0 22982
-    22982 126051
-    149033 87132
 
-`cuts` prints each chunk's offset and size. In `estimate`, "stored" is the space for that night and
-all older ones, with each distinct chunk kept once and no compression or overhead.
+"stored" is the space for that night and all older ones. `--drive` says whether the nights fit, and
+how many to drop if they don't. A size such as 4TB is decimal, as on a drive's box, and 4TiB is
+binary. `--plan 30` predicts the space for 30 nights in all, from the average growth after the
+first. Add `--exact` to see sizes in bytes, or `-j N` to use at most N cores.
 
+## Trying a rotation
 `rotate` replays a rotation from an empty drive. Each night is written, and then every night that
-nothing keeps is dropped. It only reports, and deletes nothing:
+nothing keeps is dropped.
 
     $ out/backup-chunks rotate demo/mon demo/tue demo/wed --keep 2 --drive 26MB
     night     number      new     peak  drops   freed   stored   alone
@@ -50,198 +50,178 @@ nothing keeps is dropped. It only reports, and deletes nothing:
 "new" is what wasn't on the drive, so a freed chunk that returns is new again. "peak" is the space
 used before that night's drops, "freed" is what they free together, and "stored" is what's left.
 
-If, for any tier `CxS`, you gave at most C times S nights, the report ends with "The tiers are still
-filling, so later nights may need more space." The verdict and the exit code are still about just
-the nights that you gave.
+`--keep` takes a list of tiers, such as `7,4x7,12x28` for daily, weekly and monthly backups. The
+tier `CxS` keeps the newest C so far of nights 1, 1+S, 1+2S and so on, and `C` means `Cx1`. Tiers
+count independently, and the night just written is always kept. `--pin 3,40` keeps nights 3 and 40
+for good.
 
-| Option | Meaning |
-|-|-|
-| `--drive SIZE` | Say whether the nights fit, and how many to drop if they don't. For `rotate`, say whether the peak fits, and if not, the largest count for the first tier that would. 4TB is decimal, as on a drive's box, and 4TiB is binary. |
-| `--plan N` | For `estimate`: predict the space for N nights in all, from the average growth after the first. |
-| `--keep TIERS` | Needed by `rotate`, as in `7,4x7,12x28`. Nights are numbered from 1. The tier `CxS` keeps the newest C so far of nights 1, 1+S, 1+2S and so on, and `C` means `Cx1`. Tiers count independently, and the night just written is always kept. |
-| `--pin NUMBERS` | For `rotate`: never drop these nights, as in `3,40`. |
-| `--exact` | Print sizes as numbers of bytes. |
-| `--output FILE` | For `estimate` and `rotate`: save the report in FILE instead of printing it. |
-| `--min SIZE`, `--max SIZE` | The limits on a chunk: 16KiB and 256KiB by default. |
-| `--bits N`, `--pattern N` | The pattern to cut at: 16 bits that equal 1 by default. |
-| `-j N` | Use at most N cores. |
+If you gave at most C times S nights for any tier, the report ends with a warning that the tiers are
+still filling. The verdict and the exit code are still about just the nights that you gave.
 
-It exits with 0 on success, 1 if the nights, the plan or the rotation don't fit on the drive, 2 for
-a bad option, a refused night or a file that can't be read or has changed, and 3 if output was lost
-or the report couldn't be saved.
+## Saving a report
+Both commands take `--output FILE`, which saves the report instead of printing it. The file is
+created or replaced in one step when the report is ready, even if the backups don't fit, so you keep
+the last report until there's a new one. Its folder has to exist and be writable.
 
-### Nights that are refused
-`estimate` and `rotate` exit with 2, and give no report, for:
-- A night whose size is 0: an empty file, or a folder with no counted bytes. That's only reported
-  once all the nights have been measured. Empty files in a night that has some bytes are fine.
-- Two nights with the same full path once symbolic links, `.` and `..` are followed, as when `bk/*`
-  catches a link to the latest. Copies, hard links and a night inside another are separate nights.
+The report isn't saved over a night or inside one. An existing file is only replaced if it can be
+read, and is empty or begins as every report does, with `night` and two spaces. /dev/null discards
+the report.
 
-### Saving the report
-    $ out/backup-chunks estimate demo/mon demo/tue demo/wed --drive 4TB --output report.txt
+## Seeing the cuts
+`cuts` prints the offset and size of each chunk of one file.
 
-The file is created or replaced in one step when the report is ready, even one that says that the
-backups don't fit. So you can read the last report while the command runs, and you keep it if there's
-no new one. The file's folder has to exist and be writable. If the file is one of the nights, or is
-inside one, the report isn't saved, since that would change a backup.
+    $ out/backup-chunks cuts demo/mon/donors.db | head -3
+    0 22982
+    22982 126051
+    149033 87132
 
-An existing file is only replaced if it's empty or begins as every report does, with `night` and two
-spaces. Any other file, or one that can't be read, is left alone, with exit code 3. /dev/null
-discards the report.
+A checksum starts at 0 in each file, and each byte makes it `(sum + byte) * 0x9e3779b2` modulo 2^32,
+so it depends on at most the last 32 bytes. A chunk ends after the first byte where it has at least
+`--min` bytes and the checksum's top `--bits` bits equal `--pattern`. Failing that, it ends at
+`--max` bytes or with its file. All three commands take these options, and the defaults are
+`--min 16KiB --max 256KiB --bits 16 --pattern 1`.
+
+## Exit codes
+The program exits with 0 on success, and with 1 if the nights, the plan or the rotation don't fit.
+It exits with 2 for a bad option, a file that can't be read or has changed, or a refused night, and
+with 3 if output was lost or the report couldn't be saved. If the system has no memory, threads or
+random bytes to give, the exit code can be 101 or 102.
+
+A night is refused if it has no counted bytes, which is only reported once all the nights have been
+measured. It's also refused if another has the same full path once symbolic links, `.` and `..` are
+followed, as when `backups/*` catches a link to the latest. Copies, hard links and a night inside
+another are separate nights. If several files or nights are bad, the error names any one of them.
 
 ## Limits
+### The nights and the figures
 - Nights are taken in the order given, and a shell's `night*` puts night10 before night2. The advice
   to drop the "oldest" can then mean the newest.
+- The figures leave out compression, and overhead such as an index, file names and the file system's
+  own.
+- A backup that failed partway counts as a night, so long as it has a byte.
+- A hard link to the file that had its path in an earlier night may be counted without being read.
+- A path of over about 4,096 bytes can be an error.
+
+### Changes during a run
+Every night has to stay readable and unchanged until the command ends. Some changes can go
+unnoticed, and the figures may then mix old and new.
+- The program can miss an edit that keeps a file's size and modification time, any change after a
+  file's last read, and a file that's added to a folder that has already been listed.
+- It tells a night from one that takes its name by device, inode and, where the disk records it,
+  time of creation. So it can mix snapshots that share all of those. It can also mix the old and new
+  of a folder that's replaced inside a night.
+
+### Saved reports
 - A report that's saved beside the nights is caught by the next `backups/*`, and that run exits
   with 3.
-- A sparse file's holes are read.
-- Hard links under other names are read again, which can take far more than three times as long.
-- If the system has no memory, threads or random bytes to give, the exit code can be 101 or 102.
-- A month is measured from the nights that you give, or else predicted by `--plan`. The report
-  labels a prediction with "If they keep growing at that rate".
-- The figures are the bytes of distinct chunks. They leave out compression, and overhead such as an
-  index, file names and the file system's own.
-- A backup that failed partway counts as a night, so long as it has a byte.
-- An edit during a run that keeps a file's size and modification time may go unnoticed, and so may a
-  file that's added to a folder that has already been listed. The figures then mix old and new.
-- If a night's name comes to lead to another file or folder during a run, that's an error. They're
-  told apart by device, inode and, where the disk records it, time of creation. Snapshots that share
-  all of those can be mixed, and so can the old and new of a folder that's replaced inside a night.
-- A path of over about 4,096 bytes can be an error.
-- A hard link to the file that had its path in an earlier night may be counted without being read.
-- If several files or nights are bad, the error names any one of them.
 - `--output` replaces a file that merely begins like a report. It looks just before it saves, so it
   also replaces whatever another program puts there during the save itself.
-- `--output` tells whether its file is in a night by their paths, with links followed. It can miss
-  a night that's reached through a second mount, or spelled in another case on a disk that allows it.
+- It tells whether its file is in a night by their paths, with links followed. It can miss a night
+  that's reached through a second mount, or spelled in another case on a disk that allows it.
 - A report is written to a hidden file beside the old one, and then renamed. A crash can leave that
   file until a later save. If the disk fails just after the rename, the exit code is 3 though the
   whole new report is there. On FAT or exFAT, a power cut during the rename can lose both reports.
 
-## How it works
-The checksum starts at 0 in each file, and each byte makes it `(sum + byte) * 0x9e3779b2` modulo
-2^32, so it depends on at most the last 32 bytes. A chunk ends after the first byte where it has the
-minimum size and the checksum's top bits equal the pattern, or at the maximum size, or with its file.
-
-Threads search separate ranges for candidate cuts (src/checksum.stet, src/ranges.stet), and one pass
-selects the real ones (src/stitch.stet). Fingerprints in 64 shards suggest repeats
-(src/shards.stet), and each is confirmed by reading the earlier chunk again and comparing the bytes
-(src/catalog.stet). So every night has to stay readable and unchanged until the command ends.
-A chunk that turns out to differ is looked up again by a keyed hash, so files that were made to
-collide can't stall the command.
-
-Most of a night is the same as the night before, so the nights are walked side by side
-(src/survey.stet, src/folders.stet), and each file is compared with the one that had its path then:
-- A hard link to it isn't read at all.
-- A file of up to 256 KiB is cut only if its bytes differ (src/small_files.stet).
-- A larger one is read 256 KiB at a time, from each night in turn. Bytes that are the same, even up
-  to about 64 KiB away, aren't searched again (src/overlaps.stet), and a chunk that lies within them
-  isn't looked up again (src/series.stet, src/large_files.stet).
-
-Repeats in files that were renamed, or whose bytes moved further, are all still found, through the
-shards. That takes two or three times as long.
-
-`estimate` only keeps each chunk's first and last night. `rotate` keeps every night that has it
-(src/night_sets.stet), and adds up the chunks that have the same nights (src/shares.stet). It works
-out when each night is dropped (src/retention.stet, src/schedule.stet), and replays those sums a run
-of nights at a time (src/rotation.stet). It finds a lower first tier by bisection
-(src/overflow.stet), without reading the backups again.
+### What's slow
+- A sparse file's holes are read.
+- Files that were renamed, or whose bytes moved by over about 64 KiB, take two or three times as
+  long. Hard links under other names are read again, which can take far more than that.
+- A filler that shows the pattern every few bytes goes at about 0.2 GB/s for each core, and takes up
+  to about 50 MB for each.
+- The program hasn't been timed on a spinning disk, where going from night to night will cost seeks.
 
 ## Speed and memory
-bench/load.py makes the loads. Each night has 1.8 GB: a disk image, a database dump and 20,000
-documents, with the unchanged documents kept as copies or as hard links. These times are on four
-cores, with a disk that `cat` read at 3 GB/s. It hasn't been timed on a spinning disk, where going
-from night to night will cost seeks.
+This table was measured on 2027-01-08, on four cores and a fast virtual disk. The figures under
+"What's slow" are from an earlier version. `bench/load.py FOLDER 10` makes the loads. Each night has
+1.8 GB: a disk image, a database dump and 20,000 documents, of which the unchanged ones are copies
+or hard links.
 
-| Load | From the page cache | From a cold disk |
+| Load | From the page cache | From the disk |
 |-|-|-|
-| `cuts`, 8 GiB | 0.38 s, 4 MB | 2.5 s, 4 MB |
-| `estimate`, copies | 10 nights: 1.1 s, 16 MB | 30 nights: 20 s, 48 MB |
-| `estimate`, hard links | 10 nights: 0.7 s, 15 MB | 30 nights: 13 s, 35 MB |
+| `cuts`, 8 GiB | 0.2 s, 4 MB | 1.5 s, 4 MB |
+| `estimate`, 10 nights of copies | 1.0 s, 17 MB | 5.4 s, 46 MB |
+| `estimate`, 10 nights of hard links | 0.5 s, 15 MB | 2.6 s, 34 MB |
 
-A cold disk takes more memory, because small files are then read on at least 16 threads, unless you
-give `-j`. Memory also grows by about 0.6 GB for each TB of distinct data at the default sizes, by
-about 50 bytes for each file that has a new chunk, and with the number of names in one folder.
+Reading from the disk takes more memory, because small files are then read on at least 16 threads,
+unless you give `-j`. Memory also grows by about 0.6 GB for each TB of distinct data at the default
+sizes, by about 50 bytes for each file that has a new chunk, and with the number of names in one
+folder. Each core can have about 32 files open.
 
-`rotate` takes about as long as `estimate`, even on 3,650 nights and with a first tier to lower.
-With chunks of only 16 bytes, where there's little to read, it took up to about three times as long.
-It needs about twice the memory for each chunk. One with gaps between its nights can also take a bit
-for each night from its first to its last.
+`rotate` takes about as long as `estimate`, even on 3,650 nights. It needs about a third more memory
+for each chunk. One with gaps between its nights takes more again, including a bit for each night
+from its first to its last.
 
-A filler that shows the pattern every few bytes is much slower. It goes at about 0.2 GB/s for each
-core, and takes up to about 50 MB for each. Each core can also have about 32 files open.
+## What's proved and what's only tested
+The proofs go a stage at a time, and each takes the options, chunks and nights that it's given as
+right. They suppose that your backups stay the same during the run, that a read returns what's
+there, and that one file isn't taken for another. None of them says that the program finishes or
+never panics.
 
-## What's proved and what's tested
-The proofs go a stage at a time, and each takes the one before as given. They suppose that your
-backups stay the same during the run, that a read returns what's there, and that one file isn't
-taken for another. None of them says that the program finishes or never panics.
+**Cuts.** It's proved that a file's cuts are those of a single pass, however the work is divided,
+even through long runs of zeros or where the night before's search is reused. No chunk is empty or
+over the maximum, only a file's last is under the minimum, and they reach its end.
 
-They cover what's worked out from the options, the chunks and the nights that each stage is given.
-Reading the options, finding every file and writing the report's text are only tested.
+**Duplicates.** It's proved that a chunk only counts as a duplicate if every byte is equal, or its
+file was judged to be a hard link. It's only stored as new once it has differed from each stored
+chunk that its fingerprints lead to. No chunk of a large file is left out, and a chunk that's
+carried from night to night is recorded with just those nights. Recognizing hard links and opening
+the right file are only tested. So is giving equal chunks the same fingerprints. A slip in that
+would store a chunk twice, and could call one copy freeable, but couldn't make different ones equal.
 
-Proved:
-- **Cuts.** However the work is divided, a file's cuts are those of a single pass, even through
-  long runs of zeros, or where the night before's search is reused. No chunk is empty or over the
-  maximum, only a file's last is under the minimum, and they reach its end.
-- **Night to night.** When a file is compared with the night before's, a chunk is only carried over
-  if the bytes are equal, or the file was judged to be a hard link. No chunk of a large file is left
-  out, and a chunk is recorded with all of the nights that it was carried through, and no others.
-- **Duplicates.** Any other chunk only counts as a duplicate once every byte has been compared. It's
-  only stored as new once it has differed from each stored chunk that its fingerprints lead to.
-- **Totals.** A chunk is freeable exactly when no kept night uses it, and stored exactly when one of
-  the nights so far does.
-- **The drive.** The nights and the plan are judged to fit exactly when they do. The advice drops as
-  few nights as it can, and never the newest, and its figure is the size of the chunks that the
-  others use. The prediction uses the average growth, rounded up.
-- **What a rotation keeps.** A night stays for exactly as long as it's pinned, the newest or kept by
-  a tier.
-- **A rotation's space.** A chunk counts under "freed" or "alone" exactly when a night that goes
-  uses it and none that remains does, whatever gaps lie between its nights. "peak" and "stored" are
-  the size of the chunks that the nights on the drive use, and "new" is that of the chunks that
-  weren't there.
-- **A rotation and the drive.** It's judged to fit exactly when there's room for each night on top
-  of those that were kept. The night that's named is the first to overflow. The suggested count has
-  the peak that's given and fits, and no higher one does. If none is suggested, none fits.
-- **Tiers that are still filling.** If a tier `CxS` was given at most C times S nights, the report
-  ends by saying that more space may be needed.
-- **The nights.** No night in a report has a size of 0, and no two were found to have the same full
-  path. Working out their sizes and paths is only tested.
-- **Exit codes.** With `--drive`, a run that meets no error exits with 0 exactly when everything is
-  judged to fit.
-- **Files.** Without `--output`, the program changes no file. Once a thread has noticed that it
-  can't open, list or read something, it never ends in success. No report is printed or saved until
-  the measuring has succeeded.
-- **Saved reports.** With `--output`, the finished report goes to be saved instead of printed, and
-  the run meets an error unless the save succeeds. Saving changes files only by one call of Stet's
-  all-or-nothing save, once the path has been checked against each night that the saving code is
-  given, and any file there has been found to be empty or to begin like a report.
+**Estimates.** It's proved that a chunk is freeable exactly when no kept night uses it, and stored
+exactly when one of the nights so far does. The nights and the plan are judged to fit exactly when
+they do, and the plan uses the average growth, rounded up. The advice drops as few nights as it can,
+and never the newest, and gives the size of the chunks that the others use.
 
-Only tested, mostly against the plain single-pass versions in src/plain.tests:
-- Reading the options, including that a rotation gets just your tiers and pins, in your order.
-- The report's text: that it shows the figures and the verdict that were worked out, counts the
-  nights that a rotation keeps, and is the same with and without `--output`.
-- That a file that's missing, unreadable, not of its listed size or changed while it's read is
-  noticed, and gives an error and exit code 2. That a failed save exits with 3 and names the file.
-- That a night that's replaced at any moment of a run is refused or reported whole, that nights with
-  data and paths of their own aren't refused, and that tiers that have filled get no warning.
-- That an empty file or an earlier report is replaced, and an unreadable one isn't.
-- That every file is found once, in the right night, and is counted and in the end recorded.
-- The code that joins the stages: handing work, chunks and failures from thread to thread, in any
-  order, and threads that record chunks at the same time.
-- Telling a hard link from a copy and one file from another, and opening the right file, also when a
-  stored chunk is read again.
-- That equal chunks get the same fingerprints. A slip there would store a chunk twice, and could
-  call one copy freeable, but couldn't make different ones equal.
-- That the file that `--output` names ends up with exactly the report, and that no reader, other
-  run, kill, power cut or full disk meets or leaves a part of it. That it's checked against every
-  night, also through links.
-- That chunks with the same fingerprint don't take long, that a pattern that shows often doesn't
-  take much memory, and that `rotate` takes about as long as `estimate`.
-- The built program on real threads, on up to ten years of backups and a file of over 4 GiB (test/).
+**Rotations.** It's proved that a night stays for exactly as long as it's pinned, the newest or kept
+by a tier, and that each column's sizes are as described above, whatever gaps lie between a chunk's
+nights. A rotation is judged to fit exactly when every peak does, and the night that's named is the
+first to overflow. The suggested count is the highest that fits, and has the peak that's given. If
+none is suggested, none fits. Tiers that are still filling are proved to get their warning, but it's
+only tested that others don't.
 
-Checked at run time: the program can only read what its command line names, and only change what
-`--output` names. The parts of a file have to be joined in order, with no gap, and reach its end.
-Each read checks that the file's size, time and identity are as they were when it was first looked
-up. A night's name has to lead where it first did whenever one of its folders is opened, and again
-when the measuring ends. That doesn't show that all of a night stayed the same: a file that changes
-after its last read goes unnoticed.
+**Nights.** It's proved that no night in a report has a size of 0, and that no two were found to
+have the same full path. Finding and counting every file once, working out those paths, and
+accepting good nights are only tested.
+
+**Errors.** It's proved that no report is printed or saved until the measuring has succeeded, and
+that a thread never ends in success once it has noticed that it can't open, list or read something.
+With `--drive`, a run that meets no error exits with 0 exactly when everything is judged to fit.
+Noticing a missing, unreadable or changed file or a replaced night is only tested, and so are the
+errors' messages and exit codes.
+
+**Saving.** It's proved that without `--output` the program changes no file. With it, the finished
+report goes to be saved instead of printed, and the run meets an error unless the save succeeds.
+Files only change by one call of Stet's all-or-nothing save, once the path has been checked against
+each night that the saving code is given, and any file there has been found to be empty or to begin
+like a report. It's only tested that this code is given every night, that an earlier report does get
+replaced, and that no reader, other run, kill, power cut or full disk meets or leaves a part of one.
+
+**The rest is only tested.** That includes reading the options, showing the right figures and
+verdict in the report's text, handing work and failures from thread to thread, and speed and memory
+on awkward input. Most tests compare the program with the plain single-pass versions in
+src/plain.tests.
+
+Some things are checked on every run. The program can only read what its command line names, and
+only change what `--output` names. A file's parts have to be joined in order and reach its end. Each
+read checks the file's size, time and identity. A night's name has to lead where it first did
+whenever one of its folders is opened, and again when the measuring ends.
+
+## Finding your way in src/
+Threads search separate ranges of a file for candidate cuts (checksum, ranges), and one pass selects
+the real ones (stitch). Fingerprints suggest repeats (shards), and each is confirmed by reading the
+earlier chunk again (catalog). A chunk that turns out to differ is looked up again by a keyed hash,
+so files that were made to collide can't stall the command.
+
+Most of a night is the same as the night before, so the nights are walked side by side (survey,
+folders), and each file is compared with the one that had its path then. A file of up to 256 KiB is
+cut only if its bytes differ (small_files). In a larger one, bytes that are the same aren't searched
+again (overlaps), and their chunks aren't looked up again (series, large_files).
+
+`estimate` needs only each chunk's first and last night (ledger, drive). `rotate` adds up the chunks
+that have the same nights (night_sets, shares), works out when each night is dropped (retention,
+schedule), replays those sums (rotation), and finds a lower first tier by bisection (overflow).
+
+Each module's tests are beside it, and those of the whole command are in src/end_to_end/. The
+scripts in test/ run the built program on real threads, on up to ten years of backups and a file of
+over 4 GiB. `stet prove` checks the proofs, and `stet test --scripts` runs all the tests.
