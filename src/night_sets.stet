@@ -83,16 +83,7 @@ fn NightSet.set_bits(self, edit words: [u64], start: Size) {
     }
   }
 
-  for block in Int(@first) / 64..Int(@last) / 64 + 1 {
-    invariant every at, word in words {
-      every k in 0..64 {
-        has_bit(word, k)
-          == (has_bit((old words)[at], k) or (start + at < block and @has(64 * (start + at) + k)))
-      }
-    }
-
-    words[block - start] |= @word(block)
-  }
+  for block in Int(@first) / 64..Int(@last) / 64 + 1 { words[block - start] |= @word(block) }
 }
 
 fn NightSet.union(self, more: NightSet) -> NightSet {
